@@ -1,0 +1,20 @@
+# Notes
+
+## Open questions about the spec
+- **Which sizes are "the few smallest"?** We take QR versions 1 to 4: 21, 25, 29 and 33 squares a side.
+- **What is a symbol's "correction capacity"?** We take the QR standard's figure for each block of
+  codewords. In sizes 21 (low and medium) and 25 (low), that is one codeword less than the parity
+  could mend, because the standard keeps some parity back to guard against a wrong repair.
+- **How is a record spelled?** The spec names no format, so we write `ORCHARD:GRADE:YYYYMMDD`. If
+  another system has to read these labels, check that before any are printed.
+- **What if a grid is within the capacity of two different records?** A grid can be built that way,
+  with one record upright and the other turned. Neither is then "the original", so we refuse it.
+
+## Rules that must always hold
+1. A label whose format marks are readable, and whose damage is within its correction capacity,
+   gives back exactly what was written on it, whichever quarter turn it is in.
+2. A result that fails the final parity check is never returned.
+3. A label gets the strongest correction level that fits, and is never larger than permitted.
+4. The repair count is the true number of squares that were wrong.
+5. No record and no grid, however bad, crashes or hangs the line program.
+6. What we print is a standard QR symbol.

@@ -1,0 +1,2 @@
+# Carton Code Squares
+A library for C that writes citrus carton records as small QR symbols, and reads them back.

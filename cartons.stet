@@ -1,0 +1,1 @@
+// Writes citrus carton records as small QR symbols, and reads them back from sampled grids.
