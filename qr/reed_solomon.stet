@@ -1,0 +1,137 @@
+// Reed-Solomon error correction. A block is its data codewords followed by its parity codewords,
+// and is read as a polynomial whose highest coefficient comes first.
+
+import ./field
+
+// The field has only 255 powers of two with which to tell positions apart.
+pub const max_block_size = 255
+
+pub type ParityCount = Int where 1 <= it < max_block_size
+
+// A block passes the parity check if the first `parity_count` powers of two are all roots of it.
+pub spec fn passes_parity(block: [u8], parity_count: ParityCount) -> Bool {
+  every i in 0..parity_count { field.value_at(block, field.power_of_two(i)) == 0 }
+}
+
+// Returns the parity codewords for some data: the remainder of its division by the generator.
+pub fn parity_of(data: [u8], parity_count: ParityCount) -> List<u8> {
+  claim result.size == parity_count
+
+  divisor = generator(parity_count)
+  var remainder = List.filled(parity_count, u8(0))
+  for codeword in data {
+    factor = codeword ^ remainder.remove(0)
+    remainder.push(0)
+    for i in 0..parity_count { remainder[i] ^= field.multiply(divisor[i + 1], factor) }
+  }
+
+  remainder
+}
+
+// Returns (x - 2^0)(x - 2^1)..., with `degree` factors.
+fn generator(degree: ParityCount) -> List<u8> {
+  claim result.size == degree + 1
+
+  var product = List.filled(degree + 1, u8(0))
+  product[0] = 1
+  for factor in 0..degree {
+    root = field.power_of_two(factor)
+    for i in reverse 0..=factor { product[i + 1] ^= field.multiply(product[i], root) }
+  }
+
+  product
+}
+
+// Returns the block as it was written, if no more than `capacity` of its codewords are wrong.
+// With more damage than that, it almost always returns none.
+pub fn repair(block: [u8], parity_count: ParityCount, capacity: Size) -> List<u8>? {
+  require block.size <= max_block_size, capacity <= parity_count / 2
+  claim if result is some(repaired) {
+    repaired.size == block.size and passes_parity(repaired, parity_count)
+  }
+
+  syndromes = syndromes_of(block, parity_count)
+  locator = find_locator(syndromes)
+  if locator.error_count > capacity { return none }
+
+  var repaired = copy block
+  for at in 0..block.size {
+    position = field.power_of_two(block.size - 1 - at)
+    repaired[at] ^= try error_at(position, locator, syndromes)
+  }
+
+  // This is the final parity check. Damage beyond the capacity can get this far.
+  if syndromes_of(repaired, parity_count).any(syndrome => syndrome != 0) { return none }
+  repaired
+}
+
+// The syndromes are all zero for a block that passes the parity check. Otherwise they depend only
+// on the damage.
+fn syndromes_of(block: [u8], parity_count: ParityCount) -> List<u8> {
+  claim result.size == parity_count
+  claim every i in 0..parity_count { result[i] == field.value_at(block, field.power_of_two(i)) }
+
+  List.filled_by(parity_count, i => field.evaluate(block, field.power_of_two(i)))
+}
+
+// A polynomial of degree `error_count` whose roots are the positions of the wrong codewords. The
+// coefficients after its constant term are zero.
+type Locator { coefficients: List<u8>, error_count: Size } where error_count < coefficients.size
+
+// Finds the shortest linear recurrence that the syndromes follow, by Berlekamp and Massey's method.
+fn find_locator(syndromes: [u8]) -> Locator {
+  require syndromes.size < max_block_size
+  claim result.error_count <= syndromes.size
+
+  var current = List.filled(syndromes.size + 1, u8(0)), length = 0
+  current[0] = 1
+
+  // This is the recurrence from before the length last grew, scaled so that it missed by 1. It's
+  // shifted along at each step, so that adding a multiple of it cancels a later miss.
+  var correction = copy current
+  for step in 0..syndromes.size {
+    invariant 0 <= length <= step
+    invariant current.size == syndromes.size + 1 and correction.size == current.size
+
+    _ = correction.pop()
+    correction.insert(0, 0)
+
+    miss = convolve(current, syndromes, step)
+    if miss == 0 { continue }
+
+    next = List.filled_by(current.size, i => current[i] ^ field.multiply(miss, correction[i]))
+    if 2 * length <= step {
+      correction = current.map(coefficient => field.divide(coefficient, miss))
+      length = step + 1 - length
+    }
+
+    current = next
+  }
+
+  Locator { coefficients: current, error_count: length }
+}
+
+// Returns the bits that are wrong in the codeword at a position, by Forney's formula. Returns none
+// if the locator has a repeated root there, which no damage within the capacity can cause.
+fn error_at(position: u8, locator: Locator, syndromes: [u8]) -> u8? {
+  require locator.error_count <= syndromes.size
+
+  coefficients = locator.coefficients[..locator.error_count + 1]
+  if field.evaluate(coefficients, position) != 0 { return 0 }
+
+  // Dividing the locator by (x - position) leaves the other errors' locator. Applying that to the
+  // syndromes cancels those errors, and leaves this one times the quotient's value here.
+  others = List.filled_by(locator.error_count, i => field.evaluate(coefficients[..i + 1], position))
+  scale = field.evaluate(others, position)
+  if others.is_empty() or scale == 0 { return none }
+  field.divide(convolve(others, syndromes, others.size - 1), scale)
+}
+
+// Returns the coefficient at index `at` in the product of two polynomials.
+fn convolve(a: [u8], b: [u8], at: Size) -> u8 {
+  require at < a.size, at < b.size
+
+  var sum = u8(0)
+  for i in 0..=at { sum ^= field.multiply(a[i], b[at - i]) }
+  sum
+}
