@@ -1,0 +1,100 @@
+// The sizes and correction levels of symbols, and how each one shares its codewords between data
+// and parity. The numbers are the QR standard's (ISO/IEC 18004).
+
+pub type Version = Int where 1 <= it <= 4
+pub type Side = Int where min_side <= it <= max_side
+
+pub const min_side = 21
+pub const max_side = 33
+
+// QR's correction levels L, M, Q and H, from the weakest to the strongest.
+pub type Level = low | medium | quartile | high
+
+// In these versions, all the blocks of a symbol are the same size.
+pub data Blocks {
+  count: Int,
+  data_size: Int,
+  parity_size: Int,
+  // This is how many wrong codewords can be repaired in each block. Where it's less than half of
+  // the parity, the rest is kept back to detect heavier damage.
+  capacity: Int,
+}
+  where 1 <= count <= 4,
+    1 <= data_size <= 80,
+    1 <= parity_size <= 28,
+    0 <= capacity <= parity_size / 2
+
+pub data Layout { version: Version, level: Level }
+
+pub fn side_of(version: Version) -> Side { 17 + 4 * version }
+
+pub fn version_with_side(side: Int) -> Version? {
+  claim if result is some(version) { side_of(version) == side }
+  claim (result is not none) == (side is 21 | 25 | 29 | 33)
+
+  for version in 1..=4 {
+    if side_of(version) == side { return version }
+  }
+
+  none
+}
+
+pub table blocks_of(version: Version, level: Level) -> Blocks {
+  1 | :low      => Blocks { count: 1, data_size: 19, parity_size: 7, capacity: 2 }
+  1 | :medium   => Blocks { count: 1, data_size: 16, parity_size: 10, capacity: 4 }
+  1 | :quartile => Blocks { count: 1, data_size: 13, parity_size: 13, capacity: 6 }
+  1 | :high     => Blocks { count: 1, data_size: 9, parity_size: 17, capacity: 8 }
+  2 | :low      => Blocks { count: 1, data_size: 34, parity_size: 10, capacity: 4 }
+  2 | :medium   => Blocks { count: 1, data_size: 28, parity_size: 16, capacity: 8 }
+  2 | :quartile => Blocks { count: 1, data_size: 22, parity_size: 22, capacity: 11 }
+  2 | :high     => Blocks { count: 1, data_size: 16, parity_size: 28, capacity: 14 }
+  3 | :low      => Blocks { count: 1, data_size: 55, parity_size: 15, capacity: 7 }
+  3 | :medium   => Blocks { count: 1, data_size: 44, parity_size: 26, capacity: 13 }
+  3 | :quartile => Blocks { count: 2, data_size: 17, parity_size: 18, capacity: 9 }
+  3 | :high     => Blocks { count: 2, data_size: 13, parity_size: 22, capacity: 11 }
+  4 | :low      => Blocks { count: 1, data_size: 80, parity_size: 20, capacity: 10 }
+  4 | :medium   => Blocks { count: 2, data_size: 32, parity_size: 18, capacity: 9 }
+  4 | :quartile => Blocks { count: 2, data_size: 24, parity_size: 26, capacity: 13 }
+  4 | :high     => Blocks { count: 4, data_size: 9, parity_size: 16, capacity: 8 }
+}
+
+pub fn Layout.blocks(self) -> Blocks { blocks_of(@version, @level) }
+
+// Returns how many data codewords the whole symbol has.
+pub fn Layout.data_size(self) -> Size { @blocks().count * @blocks().data_size }
+
+pub spec fn fits(layout: Layout, bit_count: Int, permitted_side: Int) -> Bool {
+  bit_count <= 8 * layout.data_size() and 17 + 4 * layout.version <= permitted_side
+}
+
+// Returns the strongest level that fits the permitted size, in the smallest version that holds the
+// bits at that level.
+pub fn choose(bit_count: Int, permitted_side: Int) -> Layout? {
+  claim if result is some(chosen) { fits(chosen, bit_count, permitted_side) }
+  claim every other: Layout {
+    if fits(other, bit_count, permitted_side) {
+      result is some(chosen)
+        and Int(chosen.level) >= Int(other.level)
+        and (chosen.level != other.level or chosen.version <= other.version)
+    }
+  }
+
+  for level in reverse Level.all {
+    for version in 1..=4 {
+      layout = Layout { version, level }
+      if side_of(version) <= permitted_side and bit_count <= 8 * layout.data_size() {
+        return layout
+      }
+    }
+  }
+
+  none
+}
+
+// A stronger level is never a worse one: what `choose` prefers can repair more codewords in all
+// than any weaker level of the same size.
+pub proof fn stronger_repairs_more(version: Version, weaker: Level, stronger: Level) {
+  require Int(weaker) < Int(stronger)
+  claim blocks_of(version, weaker).count * blocks_of(version, weaker).capacity
+    < blocks_of(version, stronger).count * blocks_of(version, stronger).capacity
+}

@@ -1,0 +1,42 @@
+test "every level fills its version's codewords" {
+  for version in 1..=4 {
+    for level in Level.all {
+      blocks = blocks_of(version, level)
+      expect blocks.count * (blocks.data_size + blocks.parity_size)
+        == [26, 44, 70, 100][version - 1]
+    }
+  }
+}
+
+// The standard's table of byte-mode capacities is apart from its table of blocks. A segment's
+// header takes two codewords.
+test "each layout holds as many bytes as the standard says" {
+  byte_capacities = [[17, 14, 11, 7], [32, 26, 20, 14], [53, 42, 32, 24], [78, 62, 46, 34]]
+  for version in 1..=4 {
+    for level in Level.all {
+      expect Layout { version, level }.data_size() - 2 == byte_capacities[version - 1][Int(level)]
+    }
+  }
+}
+
+test choose {
+  72, 21   => Layout { version: 1, level: :high }
+  73, 21   => Layout { version: 1, level: :quartile }
+  152, 21  => Layout { version: 1, level: :low }
+  153, 21  => none
+  72, 33   => Layout { version: 1, level: :high }
+  73, 24   => Layout { version: 1, level: :quartile }
+  73, 25   => Layout { version: 2, level: :high }
+  289, 33  => Layout { version: 4, level: :quartile }
+  640, 177 => Layout { version: 4, level: :low }
+  641, 177 => none
+  0, 20    => none
+}
+
+test version_with_side {
+  17 => none
+  21 => 1
+  22 => none
+  33 => 4
+  37 => none
+}
