@@ -1,0 +1,60 @@
+// A square grid of black and white squares, of one of our sizes.
+
+import ./layout { Side, Version, max_side }
+
+pub type Coordinate = Int where 0 <= it < max_side
+
+// Columns count from the left, and rows from the top.
+pub data Position { row: Coordinate, column: Coordinate }
+
+// Every grid has room for the largest version. A smaller one is in the top left corner.
+pub type Grid { pub readonly version: Version, rows: [[Bool; max_side]; max_side] }
+
+pub fn Grid.white(version: Version) -> Grid {
+  Grid { version, rows: [[false; max_side]; max_side] }
+}
+
+// Takes the squares row by row, with true for black.
+pub fn Grid.of(version: Version, squares: [Bool]) -> Grid {
+  require squares.size == layout.side_of(version) * layout.side_of(version)
+  claim result.version == version
+
+  var grid = Grid.white(version)
+  for at, position in positions(version) { grid.set(position, squares[at]) }
+  grid
+}
+
+// Lists a version's positions row by row.
+pub fn positions(version: Version) -> List<Position> {
+  claim result.size == layout.side_of(version) * layout.side_of(version)
+
+  side = layout.side_of(version)
+  List.filled_by(side * side, at => Position { row: at / side, column: at % side })
+}
+
+pub fn Grid.side(self) -> Side { layout.side_of(@version) }
+
+pub fn Grid.is_black(self, at: Position) -> Bool { @rows[at.row][at.column] }
+
+pub fn Grid.set(edit self, at: Position, is_black: Bool) { @rows[at.row][at.column] = is_black }
+
+// Lists the squares row by row, with true for black.
+pub fn Grid.squares(self) -> List<Bool> { positions(@version).map(at => @is_black(at)) }
+
+// Returns the grid after a quarter turn anticlockwise.
+pub fn Grid.turned_back(self) -> Grid {
+  claim result.version == @version
+
+  var turned = Grid.white(@version)
+  for row in 0..@side() {
+    for column in 0..@side() { turned.rows[row][column] = @rows[column][@side() - 1 - row] }
+  }
+
+  turned
+}
+
+pub fn Grid.count_differences(self, other: Grid) -> Size {
+  require other.version == @version
+
+  positions(@version).count(at => @is_black(at) != other.is_black(at))
+}

@@ -1,0 +1,19 @@
+fn with_one_black(version: Version, row: Coordinate, column: Coordinate) -> Grid {
+  var grid = Grid.white(version)
+  grid.set(Position { row, column }, true)
+  grid
+}
+
+test "squares are listed row by row" {
+  grid = with_one_black(2, 1, 3)
+  expect grid.squares().find(true) == 28
+  expect Grid.of(2, grid.squares()) == grid
+}
+
+test "turning back takes the top edge to the left edge" {
+  expect with_one_black(1, 0, 19).turned_back() == with_one_black(1, 1, 0)
+  expect with_one_black(4, 0, 31).turned_back() == with_one_black(4, 1, 0)
+}
+
+expect with_one_black(1, 20, 20).count_differences(with_one_black(1, 0, 0)) == 2
+expect with_one_black(1, 20, 20).count_differences(with_one_black(1, 20, 20)) == 0

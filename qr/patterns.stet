@@ -1,0 +1,74 @@
+// Says what each square of a symbol is for.
+
+import ./grid { Position }
+import ./layout { Side, Version }
+
+pub const format_width = 15
+
+// The finder, timing and alignment patterns are the same in every symbol of a size.
+pub type Role = fixed(is_black: Bool) | format | data
+
+pub fn role_of(version: Version, at: Position) -> Role {
+  side = layout.side_of(version)
+
+  // A finder is rings around a center, and the outermost one separates it from the data.
+  for (row, column) in [(3, 3), (3, side - 4), (side - 4, 3)] {
+    ring = distance(at, row, column)
+    if ring <= 4 { return :fixed(ring != 2 and ring != 4) }
+  }
+
+  alignment_ring = distance(at, side - 7, side - 7)
+  if version >= 2 and alignment_ring <= 2 { return :fixed(alignment_ring != 1) }
+  if at.row == 6 or at.column == 6 { return :fixed((at.row + at.column) % 2 == 0) }
+  if at.row == side - 8 and at.column == 8 { return :fixed(true) }
+
+  is_beside_finder = (at.row == 8 and is_near_edge(at.column, side))
+    or (at.column == 8 and is_near_edge(at.row, side))
+  if is_beside_finder { :format } else { :data }
+}
+
+// Returns where the two copies of the format marks are, each with its highest bit first. One goes
+// around the top left finder, and the other is split between the other two finders.
+pub fn format_positions(version: Version) -> [[Position; format_width]; 2] {
+  side = layout.side_of(version)
+  var around = [Position { row: 8, column: 8 }; format_width], split = around
+  for bit in 0..8 {
+    // The first copy steps over the timing patterns, and has its middle bit in the corner.
+    offset = if bit < 6 { bit } else { bit + 1 }
+    around[bit].column = offset
+    around[14 - bit].row = offset
+    split[14 - bit].column = side - 1 - bit
+    if bit < 7 { split[bit].row = side - 1 - bit }
+  }
+
+  [around, split]
+}
+
+// Returns the data squares in the order of their bits. That zigzags up and down strips two columns
+// wide, starting at the bottom right.
+pub fn data_positions(version: Version) -> List<Position> {
+  side = layout.side_of(version)
+  var positions = List<Position>(), is_upward = true
+  for strip in reverse 0..side / 2 {
+    // The strips step over the timing pattern in column 6.
+    left = if strip < 3 { 2 * strip } else { 2 * strip + 1 }
+    for step in 0..side {
+      row = if is_upward { side - 1 - step } else { step }
+      for column in [left + 1, left] {
+        at = Position { row, column }
+        if role_of(version, at) is :data { positions.push(at) }
+      }
+    }
+
+    is_upward = not is_upward
+  }
+
+  positions
+}
+
+// Returns which of the square rings around a center a position is in.
+fn distance(at: Position, row: grid.Coordinate, column: grid.Coordinate) -> Int {
+  max((at.row - row).abs(), (at.column - column).abs())
+}
+
+fn is_near_edge(coordinate: Int, side: Side) -> Bool { coordinate <= 8 or coordinate >= side - 8 }
