@@ -1,0 +1,11 @@
+test "blocks take turns, with all the data before any parity" {
+  data = List.filled_by(26, at => u8(at))
+  codewords = with_parity(data, Layout { version: 3, level: :high })
+  first_parity = reed_solomon.parity_of(data[..13], 22)
+  second_parity = reed_solomon.parity_of(data[13..], 22)
+
+  expect codewords.size == 70
+  expect codewords[..4] == [0, 13, 1, 14]
+  expect codewords[24..28] == [12, 25, first_parity[0], second_parity[0]]
+  expect codewords[68..] == [first_parity[21], second_parity[21]]
+}
