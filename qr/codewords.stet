@@ -4,6 +4,14 @@
 import ./layout { Layout }
 import ./reed_solomon
 
+// A symbol's blocks after repair. There's no way to make one whose parity is wrong.
+pub type Repaired { pub readonly layout: Layout, blocks: List<List<u8>> }
+  claim @blocks.size == @layout.blocks().count
+  claim every block in @blocks {
+    block.size == @layout.blocks().block_size()
+      and reed_solomon.passes_parity(block, @layout.blocks().parity_size)
+  }
+
 // Returns all of a symbol's codewords, in the order in which they're drawn.
 pub fn with_parity(data: [u8], layout: Layout) -> List<u8> {
   require data.size == layout.data_size()
@@ -14,8 +22,31 @@ pub fn with_parity(data: [u8], layout: Layout) -> List<u8> {
     share + reed_solomon.parity_of(share, shape.parity_size)
   })
 
-  interleave(blocks, shape.data_size + shape.parity_size)
+  interleave(blocks, shape.block_size())
 }
+
+// Takes the codewords in the order in which they're drawn. Returns none if any block is beyond
+// repair.
+pub fn repair(codewords: [u8], layout: Layout) -> Repaired? {
+  require codewords.size == layout.blocks().count * layout.blocks().block_size()
+  claim if result is some(repaired) { repaired.layout == layout }
+
+  shape = layout.blocks()
+  var blocks = List<List<u8>>()
+  for index in 0..shape.count {
+    block = List.filled_by(shape.block_size(), at => codewords[at * shape.count + index])
+    blocks.push(try reed_solomon.repair(block, shape.parity_size, shape.capacity))
+  }
+
+  Repaired { layout, blocks }
+}
+
+pub fn Repaired.data(self) -> List<u8> {
+  @blocks.flat_map(block => copy block[..@layout.blocks().data_size])
+}
+
+// Returns all of the codewords, in the order in which they're drawn.
+pub fn Repaired.codewords(self) -> List<u8> { interleave(@blocks, @layout.blocks().block_size()) }
 
 fn interleave(blocks: [List<u8>], block_size: Size) -> List<u8> {
   require blocks.all(block => block.size == block_size)

@@ -9,3 +9,18 @@ test "blocks take turns, with all the data before any parity" {
   expect codewords[24..28] == [12, 25, first_parity[0], second_parity[0]]
   expect codewords[68..] == [first_parity[21], second_parity[21]]
 }
+
+test "each block has its own capacity" {
+  shape = Layout { version: 4, level: :high }
+  data = List.filled_by(36, at => u8(at))
+  written = with_parity(data, shape)
+
+  var received = copy written
+  for at in 0..32 { received[at] ^= 0x55 }
+  repaired = repair(received, shape) else panic("each block has eight wrong codewords")
+  expect repaired.data() == data and repaired.codewords() == written
+
+  received = copy written
+  for at in 0..9 { received[4 * at + 3] ^= 0x55 }
+  expect repair(received, shape) is none
+}

@@ -58,6 +58,8 @@ pub table blocks_of(version: Version, level: Level) -> Blocks {
   4 | :high     => Blocks { count: 4, data_size: 9, parity_size: 16, capacity: 8 }
 }
 
+pub fn Blocks.block_size(self) -> Size { @data_size + @parity_size }
+
 pub fn Layout.blocks(self) -> Blocks { blocks_of(@version, @level) }
 
 // Returns how many data codewords the whole symbol has.

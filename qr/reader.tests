@@ -1,0 +1,76 @@
+import random
+import ./scuffs
+
+fn drawn(text: [u8], shape: Layout, mask: Mask) -> Grid {
+  data = segments.to_codewords(segments.encode(text), shape.data_size())
+  writer.draw(codewords.with_parity(data, shape), shape, mask)
+}
+
+// Returns as many bytes as the symbol holds.
+fn random_text(edit rng: random.Rng, shape: Layout) -> List<u8> {
+  List.filled_by(shape.data_size() - 2, _ => u8(rng.below(256)))
+}
+
+fn every_layout() -> List<Layout> {
+  List.filled_by(16, at => Layout { version: 1 + at / 4, level: layout.Level.all[at % 4] })
+}
+
+test "a clean symbol needs no repair, in every layout, mask and turn" {
+  for shape in every_layout() {
+    for mask in 0..8 {
+      for quarter_turns in 0..4 {
+        readings = read(scuffs.turned_clockwise(drawn("Navel", shape, mask), quarter_turns))
+        expect readings.size == 1
+        expect readings[0].text == "Navel".bytes and readings[0].blocks.layout == shape
+        expect readings[0].quarter_turns == quarter_turns
+        expect readings[0].repaired_squares == 0 and readings[0].repaired_codewords == 0
+      }
+    }
+  }
+}
+
+test "the worst damage within the capacity is repaired, and counted" (
+  mask: Mask,
+  quarter_turns: QuarterTurns,
+  seed: u64,
+) {
+  var rng = random.new(seed)
+  for shape in every_layout() {
+    text = random_text(edit rng, shape)
+    var symbol = drawn(text, shape, mask)
+    flipped = scuffs.spoil_codewords(edit symbol, edit rng, shape, shape.blocks().capacity)
+      + scuffs.spoil_patterns(edit symbol, edit rng)
+      + scuffs.spoil_format(edit symbol, edit rng)
+
+    readings = read(scuffs.turned_clockwise(symbol, quarter_turns))
+    found = readings.filter(reading => reading.blocks.layout == shape)
+    expect found.size == 1
+    expect found[0].text == text and found[0].quarter_turns == quarter_turns
+    expect found[0].repaired_squares == flipped
+    expect found[0].repaired_codewords == shape.blocks().count * shape.blocks().capacity
+  }
+}
+
+test "one codeword beyond the capacity is refused" (mask: Mask, seed: u64) {
+  var rng = random.new(seed)
+  for shape in every_layout() {
+    var symbol = drawn(random_text(edit rng, shape), shape, mask)
+    _ = scuffs.spoil_codewords(edit symbol, edit rng, shape, shape.blocks().capacity + 1)
+    expect read(symbol).is_empty()
+  }
+}
+
+test "a symbol with both copies of its format marks unreadable is refused" {
+  var symbol = drawn("Navel", Layout { version: 1, level: :high }, 3)
+  for positions in patterns.format_positions(1) {
+    _ = scuffs.flip_bits(edit symbol, positions, 0b1111)
+  }
+
+  expect read(symbol).is_empty()
+}
+
+test "a blank grid has nothing to read" {
+  version = each(1..5)
+  is_black = each(false, true)
+  expect read(Grid.of(version, grid.positions(version).map(_ => is_black))).is_empty()
+}

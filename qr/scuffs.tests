@@ -1,0 +1,63 @@
+// Ways for tests to damage and turn a symbol.
+
+import random
+import ./grid { Grid, Position }
+import ./layout { Layout }
+import ./patterns
+
+pub fn flip(edit symbol: Grid, at: Position) { symbol.set(at, not symbol.is_black(at)) }
+
+pub fn turned_clockwise(symbol: Grid, quarter_turns: Size) -> Grid {
+  if quarter_turns == 0 { return symbol }
+
+  var turned = Grid.white(symbol.version)
+  for at in grid.positions(symbol.version) {
+    turned.set(Position { row: at.column, column: symbol.side() - 1 - at.row }, symbol.is_black(at))
+  }
+
+  turned_clockwise(turned, quarter_turns - 1)
+}
+
+// Spoils exactly `count` codewords in each block, and returns how many squares that flipped.
+pub fn spoil_codewords(edit symbol: Grid, edit rng: random.Rng, shape: Layout, count: Size) -> Int {
+  positions = patterns.data_positions(shape.version)
+  var flipped = 0
+  for block in 0..shape.blocks().count {
+    var starts =
+      List.filled_by(shape.blocks().block_size(), at => 8 * (at * shape.blocks().count + block))
+    rng.shuffle(edit starts)
+    for start in starts[..count] {
+      flipped += flip_bits(edit symbol, positions[start..start + 8], 1 + rng.below(255))
+    }
+  }
+
+  flipped
+}
+
+// Turns the finder, timing and alignment patterns to noise, and returns how many squares that
+// flipped.
+pub fn spoil_patterns(edit symbol: Grid, edit rng: random.Rng) -> Int {
+  fixed =
+    grid.positions(symbol.version).filter(at => patterns.role_of(symbol.version, at) is :fixed(_))
+  var flipped = 0
+  for at in fixed { flipped += flip_bits(edit symbol, [at], rng.below(2)) }
+  flipped
+}
+
+// Flips three squares in one copy of the format marks, and turns the other copy to noise. Returns
+// how many squares that flipped.
+pub fn spoil_format(edit symbol: Grid, edit rng: random.Rng) -> Int {
+  var copies = patterns.format_positions(symbol.version)
+  rng.shuffle(edit copies)
+  rng.shuffle(edit copies[0])
+  flip_bits(edit symbol, copies[0], 0b111) + flip_bits(edit symbol, copies[1], rng.below(1 << 15))
+}
+
+// Flips the squares whose bits are set, with the highest bit first, and returns how many there are.
+pub fn flip_bits(edit symbol: Grid, positions: [Position], error: Int) -> Int {
+  for index, at in positions {
+    if (error >> (positions.size - 1 - index)) & 1 == 1 { flip(edit symbol, at) }
+  }
+
+  u64(error).count_ones()
+}
