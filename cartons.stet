@@ -1,1 +1,136 @@
 // Writes citrus carton records as small QR symbols, and reads them back from sampled grids.
+//
+// A grid is `side * side` bytes, row by row from the top left, with 1 for black and 0 for white. It
+// doesn't include the white margin around the symbol.
+
+import ./qr/grid { Grid }
+import ./qr/layout { Layout, Level }
+import ./qr/reader { Reading }
+import ./qr/segments
+import ./qr/writer
+import ./record { Record }
+
+// Symbols are 21, 25, 29 or 33 squares a side.
+export const min_side = layout.min_side
+export const max_side = layout.max_side
+
+pub data Symbol { side: Int, level: Level, squares: List<u8> }
+
+// This is what was read from a grid.
+pub data Scan {
+  record: Record,
+  // This is the symbol's text, exactly as it was written.
+  text: List<u8>,
+  level: Level,
+  // This is how far clockwise from upright the symbol lay, from 0 to 3.
+  quarter_turns: Int,
+  // This is the repair count: how many of the grid's squares were the wrong color.
+  repaired_squares: Int,
+  // This is how many codewords, of eight squares each, those spoiled. Capacity is counted in these.
+  repaired_codewords: Int,
+}
+
+pub table EncodeError | words: Str {
+  no_orchard          | "the orchard is empty"
+  no_grade            | "the grade is empty"
+  colon_in_grade      | "the grade has a colon in it"
+  bad_date            | "the packing date doesn't exist"
+  side_too_small      | "no symbol is as small as the permitted size"
+  too_long            | "the record doesn't fit the permitted size"
+}
+
+pub table DecodeError | words: Str {
+  bad_size            | "the grid isn't 21, 25, 29 or 33 squares a side"
+  bad_square          | "a square is neither 0 nor 1"
+  unreadable          | "the symbol is too damaged to read"
+  not_a_record        | "the symbol doesn't hold a carton record"
+  ambiguous           | "the grid can be read as two different records"
+}
+
+export fn EncodeError.message(self) -> Str { @words }
+export fn DecodeError.message(self) -> Str { @words }
+
+// Writes a record at the strongest correction level that fits in `permitted_side` squares a side,
+// and in the smallest symbol that holds it at that level.
+export fn encode(carton: Record, permitted_side: Int) -> Symbol fails EncodeError {
+  claim if succeeds { result.side <= permitted_side }
+  claim if carton.flaw() is none and carton.text().size <= segments.max_text_size {
+    every other: Layout {
+      if layout.fits(other, segments.encode(carton.text()).size, permitted_side) {
+        succeeds and Int(result.level) >= Int(other.level)
+      }
+    }
+  }
+
+  if carton.flaw() is some(flaw) { fail error_for(flaw) }
+  if permitted_side < min_side { fail :side_too_small }
+
+  written = writer.write(carton.text(), permitted_side) else fail :too_long
+  squares = written.grid.squares().map(is_black => if is_black { u8(1) } else { 0 })
+  Symbol { side: written.grid.side(), level: written.level, squares }
+}
+
+// Reads a sampled grid that lies in any quarter turn, and repairs its damage.
+export fn decode(squares: [u8], side: Int) -> Scan fails DecodeError {
+  claim if succeeds {
+    result.record.flaw() is none and result.record.text() == result.text
+  }
+
+  // The text comes from a Reading, and so from blocks that have passed the parity check.
+  claim if succeeds {
+    any reading in reader.read(to_grid(squares, side)) { reading.text == result.text }
+  }
+
+  choose_scan(reader.read(to_grid(squares, side)))
+}
+
+fn to_grid(squares: [u8], side: Int) -> Grid fails DecodeError {
+  version = layout.version_with_side(side) else fail :bad_size
+  if squares.size != side * side { fail :bad_size }
+  if squares.any(square => square > 1) { fail :bad_square }
+  Grid.of(version, squares.map(square => square == 1))
+}
+
+fn choose_scan(readings: [Reading]) -> Scan fails DecodeError {
+  claim if succeeds {
+    result.record.flaw() is none and result.record.text() == result.text
+  }
+
+  claim if succeeds {
+    any reading in readings { reading.text == result.text }
+  }
+
+  // We never guess between two records.
+  claim if succeeds {
+    every reading in readings {
+      if record.parse(reading.text) is not none { reading.text == result.text }
+    }
+  }
+
+  if readings.is_empty() { fail :unreadable }
+
+  // A block that passes a strong level's parity check passes the weaker ones too. So if damaged
+  // format marks suggest a second level for the same text, the stronger one is right.
+  scans = readings.filter_map(to_scan)
+  strongest = scans.max_by(scan => Int(scan.level)) else fail :not_a_record
+  if scans.any(scan => scan.text != strongest.text) { fail :ambiguous }
+  strongest
+}
+
+fn to_scan(reading: Reading) -> Scan? {
+  Scan {
+    record: try record.parse(reading.text),
+    text: reading.text,
+    level: reading.blocks.layout.level,
+    quarter_turns: reading.quarter_turns,
+    repaired_squares: reading.repaired_squares,
+    repaired_codewords: reading.repaired_codewords,
+  }
+}
+
+table error_for(flaw: record.Flaw) -> EncodeError {
+  :no_orchard     => :no_orchard
+  :no_grade       => :no_grade
+  :colon_in_grade => :colon_in_grade
+  :bad_date       => :bad_date
+}

@@ -1,0 +1,128 @@
+import random
+import ./qr/format_marks { Format }
+import ./qr/patterns
+import ./qr/scuffs
+
+type Orchard = List<u8> where 1 <= it.size <= 60
+type Turns = Int where 0 <= it <= 3
+
+const packing_day = record.Date { year: 2027, month: 1, day: 8 }
+
+fn carton_from(orchard: [u8], grade: [u8] = "1") -> Record {
+  Record { orchard, grade, packed: packing_day }
+}
+
+fn Symbol.grid(self) -> Grid { to_grid(@squares, @side) }
+
+fn scan_of(sampled: Grid) -> Scan {
+  decode(sampled.squares().map(is_black => if is_black { u8(1) } else { 0 }), sampled.side())
+}
+
+test "a clean label gives back its record" {
+  carton = carton_from("D1234-07")
+  symbol = encode(carton, 25)
+  expect decode(symbol.squares, symbol.side) == Scan {
+    record: carton,
+    text: "D1234-07:1:20270108".bytes,
+    level: :high,
+    quarter_turns: 0,
+    repaired_squares: 0,
+    repaired_codewords: 0,
+  }
+}
+
+fn side_and_level(orchard: Str, permitted_side: Int) -> (Int, Level) {
+  symbol = encode(carton_from(orchard), permitted_side)
+  (symbol.side, symbol.level)
+}
+
+test side_and_level {
+  "D1234", 21                 => (21, :quartile)
+  "D1234-07", 21              => (21, :medium)
+  "D1234-07", 24              => (21, :medium)
+  "D1234-07", 25              => (25, :high)
+  "D1234-07", Int.max_value() => (25, :high)
+  "Môreson blok 7", 25        => (25, :medium)
+  "Môreson blok 7", 29        => (29, :high)
+}
+
+test "a label that's damaged to its capacity gives back its record" (
+  orchard: Orchard,
+  quarter_turns: Turns,
+  seed: u64,
+) {
+  var rng = random.new(seed)
+  carton = carton_from(orchard)
+  for permitted_side in [21, 25, 29, 33] {
+    symbol = encode(carton, permitted_side) catch e {
+      expect e == :too_long and permitted_side < 33
+      continue
+    }
+
+    var sampled = symbol.grid()
+    shape = Layout { version: sampled.version, level: symbol.level }
+    flipped = scuffs.spoil_codewords(edit sampled, edit rng, shape, shape.blocks().capacity)
+      + scuffs.spoil_patterns(edit sampled, edit rng)
+      + scuffs.spoil_format(edit sampled, edit rng)
+
+    expect scan_of(scuffs.turned_clockwise(sampled, quarter_turns)) == Scan {
+      record: carton,
+      text: concat([orchard, ":1:20270108"]),
+      level: symbol.level,
+      quarter_turns,
+      repaired_squares: flipped,
+      repaired_codewords: shape.blocks().count * shape.blocks().capacity,
+    }
+  }
+}
+
+test "a copy of the format marks that's damaged into another format misleads nobody" {
+  // The second record leaves no room for a terminator, so a weaker level reads on into its parity.
+  carton = carton_from(each("D1234-07", "KIRKWOOD 7"))
+  symbol = encode(carton, 25)
+  expect symbol.level == :high
+  for positions in patterns.format_positions(2) {
+    for level in Level.all {
+      for mask in 0..8 {
+        var sampled = symbol.grid()
+        marks = format_marks.encode(Format { level, mask })
+        for index, at in positions { sampled.set(at, (marks >> (14 - index)) & 1 == 1) }
+
+        scan = scan_of(sampled)
+        expect scan.record == carton and scan.level == :high
+        expect scan.repaired_squares == sampled.count_differences(symbol.grid())
+      }
+    }
+  }
+}
+
+test "a record that can't be written is refused" {
+  expect encode(carton_from(""), 33) fails :no_orchard
+  expect encode(carton_from("A", ""), 33) fails :no_grade
+  expect encode(carton_from("A", "1:2"), 33) fails :colon_in_grade
+  expect encode(
+    Record { ..carton_from("A"), packed: record.Date { ..packing_day, day: 32 } },
+    33,
+  ) fails :bad_date
+  expect encode(carton_from("A"), 20) fails :side_too_small
+  expect encode(carton_from("Sondagsriviervallei"), 21) fails :too_long
+  expect encode(carton_from("7".repeat(1_000_000)), 33) fails :too_long
+}
+
+test "a grid that isn't one of ours is refused" {
+  expect decode([], 0) fails :bad_size
+  expect decode(List.filled(441, u8(0)), -21) fails :bad_size
+  expect decode(List.filled(441, u8(0)), 25) fails :bad_size
+  expect decode(List.filled(37 * 37, u8(0)), 37) fails :bad_size
+  expect decode(List.filled(441, u8(255)), 21) fails :bad_square
+  expect decode(List.filled(441, u8(0)), 21) fails :unreadable
+
+  advert = writer.write("EAT MORE ORANGES", 21) else panic("it fits")
+  expect scan_of(advert.grid) fails :not_a_record
+}
+
+test "noise is refused" (version: layout.Version, seed: u64) {
+  var rng = random.new(seed)
+  side = layout.side_of(version)
+  expect decode(List.filled_by(side * side, _ => u8(rng.below(2))), side) fails :unreadable
+}
