@@ -1,0 +1,124 @@
+// A small caller of the library. Text stands in for the printer and the camera: a grid is a line for
+// each row, with # for black and . for white.
+//
+//   label write ORCHARD GRADE YYYY-MM-DD [PERMITTED_SIDE]
+//   label read < GRID
+#include <ctype.h>
+#include <errno.h>
+#include <inttypes.h>
+#include <stdio.h>
+#include <stdlib.h>
+#include <string.h>
+
+#include "cartons.h"
+
+enum { REFUSED = 1, BAD_USAGE = 2 };
+
+static const char *const level_names[] = {
+    [cartons_Level_low] = "L",
+    [cartons_Level_medium] = "M",
+    [cartons_Level_quartile] = "Q",
+    [cartons_Level_high] = "H",
+};
+
+static int usage(void) {
+  fputs("usage: label write ORCHARD GRADE YYYY-MM-DD [PERMITTED_SIDE]\n"
+        "       label read < GRID\n",
+        stderr);
+  return BAD_USAGE;
+}
+
+static int refuse(cartons_Str why) {
+  fprintf(stderr, "label: %.*s\n", (int)why.size, why.data);
+  return REFUSED;
+}
+
+// A capacity of 0 tells the library that the bytes are ours, and only lent.
+static cartons_U8List lend(char *text) {
+  return (cartons_U8List){.data = (uint8_t *)text, .size = strlen(text), .capacity = 0};
+}
+
+static bool parse_date(const char *text, cartons_Date *date) {
+  int end = 0;
+  sscanf(text, "%4" SCNd64 "-%2" SCNd64 "-%2" SCNd64 "%n", &date->year, &date->month, &date->day, &end);
+  return end == 10 && text[end] == '\0';
+}
+
+static bool parse_number(const char *text, int64_t *number) {
+  char *end;
+  errno = 0;
+  *number = strtoll(text, &end, 10);
+  return errno == 0 && end != text && *end == '\0';
+}
+
+static int write_label(const cartons_Record *carton, int64_t permitted_side) {
+  cartons_SymbolOrEncodeError result = cartons_encode(carton, permitted_side);
+  if (result.kind == cartons_SymbolOrEncodeError_failed) {
+    return refuse(cartons_EncodeError_message(result.failed));
+  }
+
+  cartons_Symbol *symbol = &result.ok;
+  for (int64_t row = 0; row < symbol->side; row++) {
+    for (int64_t column = 0; column < symbol->side; column++) {
+      putchar(symbol->squares.data[row * symbol->side + column] ? '#' : '.');
+    }
+    putchar('\n');
+  }
+
+  cartons_drop_Symbol(symbol);
+  return 0;
+}
+
+// Anyone can print a label, so its control characters mustn't reach the terminal.
+static void print_field(const char *name, cartons_U8List value) {
+  printf("%-9s", name);
+  for (size_t at = 0; at < value.size; at++) {
+    printf(iscntrl(value.data[at]) ? "\\x%02X" : "%c", value.data[at]);
+  }
+  putchar('\n');
+}
+
+static int read_label(void) {
+  uint8_t squares[cartons_max_side * cartons_max_side];
+  size_t count = 0;
+  int64_t side = 0;
+  char line[cartons_max_side + sizeof "\r\n"];
+  while (fgets(line, sizeof line, stdin)) {
+    size_t width = strcspn(line, "\r\n");
+    if (width == 0) continue;
+    if (side == 0) side = (int64_t)width;
+    if (width != (size_t)side || strspn(line, "#.") != width || count + width > sizeof squares) {
+      fputs("label: a grid is up to 33 equal rows of # and .\n", stderr);
+      return REFUSED;
+    }
+    for (size_t at = 0; at < width; at++) squares[count++] = line[at] == '#';
+  }
+
+  cartons_ScanOrDecodeError result = cartons_decode((cartons_Bytes){squares, count}, side);
+  if (result.kind == cartons_ScanOrDecodeError_failed) {
+    return refuse(cartons_DecodeError_message(result.failed));
+  }
+
+  cartons_Scan *scan = &result.ok;
+  cartons_Date packed = scan->record.packed;
+  print_field("orchard", scan->record.orchard);
+  print_field("grade", scan->record.grade);
+  printf("packed   %04" PRId64 "-%02" PRId64 "-%02" PRId64 "\n", packed.year, packed.month, packed.day);
+  printf("level    %s\n", level_names[scan->level]);
+  printf("turned   %" PRId64 " degrees\n", 90 * scan->quarter_turns);
+  printf("repaired %" PRId64 " squares, %" PRId64 " codewords\n", scan->repaired_squares,
+         scan->repaired_codewords);
+  cartons_drop_Scan(scan);
+  return 0;
+}
+
+int main(int argc, char **argv) {
+  if (argc == 2 && strcmp(argv[1], "read") == 0) return read_label();
+  if ((argc != 5 && argc != 6) || strcmp(argv[1], "write") != 0) return usage();
+
+  cartons_Record carton = {.orchard = lend(argv[2]), .grade = lend(argv[3])};
+  int64_t permitted_side = cartons_max_side;
+  if (!parse_date(argv[4], &carton.packed)) return usage();
+  if (argc == 6 && !parse_number(argv[5], &permitted_side)) return usage();
+  return write_label(&carton, permitted_side);
+}

@@ -1,0 +1,41 @@
+#!/bin/sh
+# Tests the small caller, whose path is the first argument.
+set -eu
+label=$1
+
+expect() {
+  [ "$1" = "$2" ] || { printf 'Expected:\n%s\nGot:\n%s\n' "$2" "$1"; exit 1; }
+}
+
+# Prints what the caller says, and then its exit code.
+outcome() {
+  "$label" "$@" 2>&1 && echo "exit 0" || echo "exit $?"
+}
+
+grid=$("$label" write D1234-07 1A 2027-01-08)
+
+expect "$(echo "$grid" | outcome read)" "orchard  D1234-07
+grade    1A
+packed   2027-01-08
+level    H
+turned   0 degrees
+repaired 0 squares, 0 codewords
+exit 0"
+
+# Three rows wash out. Every black square in them is then a wrong one.
+lost=$(echo "$grid" | sed -n 11,13p | tr -cd '#' | wc -c)
+expect "$(echo "$grid" | sed '11,13s/#/./g' | "$label" read | sed -n '1p;$s/,.*//p')" "orchard  D1234-07
+repaired $((lost)) squares"
+
+expect "$(echo "$grid" | sed '10,25s/#/./g' | outcome read)" "label: the symbol is too damaged to read
+exit 1"
+expect "$(echo "$grid" | sed '$d' | outcome read)" "label: the grid isn't 21, 25, 29 or 33 squares a side
+exit 1"
+expect "$(yes '#####' | outcome read)" "label: a grid is up to 33 equal rows of # and .
+exit 1"
+expect "$(outcome write D1234-07 1A 2027-02-29)" "label: the packing date doesn't exist
+exit 1"
+expect "$(outcome write Sondagsriviervallei 1A 2027-01-08 21)" "label: the record doesn't fit the permitted size
+exit 1"
+expect "$(outcome write D1234-07 1A tomorrow | tail -n 1)" "exit 2"
+expect "$("$label" write "$(printf 'A\033B')" 1 2027-01-08 | "$label" read | sed -n 1p)" 'orchard  A\x1BB'
