@@ -12,3 +12,6 @@ compile() {
 
 compile label
 sh hosts/c/test_label.sh dist/label
+
+compile test_cartons
+dist/test_cartons

@@ -1,0 +1,234 @@
+// Tests the built library from C. A round trip would still pass if the writer and the reader shared
+// a mistake, so this has its own plain account of the QR standard, and judges both by that.
+#include <stdio.h>
+#include <stdlib.h>
+#include <string.h>
+
+#include "cartons.h"
+
+#define EXPECT(condition) \
+  ((condition) ? (void)0 : (printf("FAILED at line %d: %s\n", __LINE__, #condition), exit(1)))
+
+enum { MAX_SIDE = cartons_max_side, MAX_CODEWORDS = 100, MAX_BLOCKS = 4 };
+
+typedef struct {
+  int side;
+  uint8_t squares[MAX_SIDE * MAX_SIDE];
+} Grid;
+
+#define AT(grid, x, y) ((grid).squares[(y) * (grid).side + (x)])
+
+// ---- The standard ----
+
+// These are by version, and then by level.
+static const int codeword_counts[4] = {26, 44, 70, 100};
+static const int block_counts[4][4] = {{1, 1, 1, 1}, {1, 1, 1, 1}, {1, 1, 2, 2}, {1, 2, 2, 4}};
+static const int parity_counts[4][4] = {{7, 10, 13, 17}, {10, 16, 22, 28}, {15, 26, 36, 44}, {20, 36, 52, 64}};
+static const int capacities[4][4] = {{2, 4, 6, 8}, {4, 8, 11, 14}, {7, 13, 9, 11}, {10, 9, 13, 8}};
+static const int alignment_centers[4] = {-99, 18, 22, 26};
+
+// These are by level, and then by mask.
+static const int format_words[4][8] = {
+    {0x77C4, 0x72F3, 0x7DAA, 0x789D, 0x662F, 0x6318, 0x6C41, 0x6976},
+    {0x5412, 0x5125, 0x5E7C, 0x5B4B, 0x45F9, 0x40CE, 0x4F97, 0x4AA0},
+    {0x355F, 0x3068, 0x3F31, 0x3A06, 0x24B4, 0x2183, 0x2EDA, 0x2BED},
+    {0x1689, 0x13BE, 0x1CE7, 0x19D0, 0x0762, 0x0255, 0x0D0C, 0x083B},
+};
+
+static int version_index(const Grid *grid) { return (grid->side - 21) / 4; }
+
+static bool is_data(const Grid *grid, int x, int y) {
+  int far = grid->side - 8, center = alignment_centers[version_index(grid)];
+  if ((x < 9 && y < 9) || (x >= far && y < 9) || (x < 9 && y >= far)) return false;
+  return x != 6 && y != 6 && (abs(x - center) > 2 || abs(y - center) > 2);
+}
+
+static bool is_masked(int mask, int j, int i) {
+  int values[8] = {(i + j) % 2, i % 2, j % 3, (i + j) % 3, (i / 2 + j / 3) % 2, i * j % 2 + i * j % 3,
+                   (i * j % 2 + i * j % 3) % 2, (i * j % 3 + (i + j) % 2) % 2};
+  return values[mask] == 0;
+}
+
+static int format_word(const Grid *grid, int copy) {
+  static const int around[15] = {0, 1, 2, 3, 4, 5, 7, 8, 8, 8, 8, 8, 8, 8, 8};
+  int word = 0;
+  for (int bit = 0; bit < 15; bit++) {
+    if (copy == 0) word |= AT(*grid, around[14 - bit], around[bit]) << bit;
+    else if (bit < 8) word |= AT(*grid, grid->side - 1 - bit, 8) << bit;
+    else word |= AT(*grid, 8, grid->side - 15 + bit) << bit;
+  }
+  return word;
+}
+
+// Reads one codeword more than the symbol has, which holds any squares that are left over.
+static void read_codewords(const Grid *grid, int mask, uint8_t codewords[MAX_CODEWORDS + 1]) {
+  memset(codewords, 0, MAX_CODEWORDS + 1);
+  int bit = 0;
+  for (int right = grid->side - 1; right > 0; right -= right == 8 ? 3 : 2) {
+    for (int step = 0; step < 2 * grid->side; step++) {
+      int x = right - step % 2, y = (right + 1) & 2 ? step / 2 : grid->side - 1 - step / 2;
+      if (!is_data(grid, x, y)) continue;
+      codewords[bit / 8] |= (AT(*grid, x, y) ^ is_masked(mask, x, y)) << (7 - bit % 8);
+      bit++;
+    }
+  }
+}
+
+static int times_two_to_the(int power, int value) {
+  while (power-- > 0) value = value & 0x80 ? (value << 1) ^ 0x11D : value << 1;
+  return value;
+}
+
+// Checks a symbol's format marks and parity.
+static void expect_standard(const Grid *grid, cartons_Level level) {
+  int mask = 0, version = version_index(grid), blocks = block_counts[version][level];
+  while (mask < 8 && format_words[level][mask] != format_word(grid, 0)) mask++;
+  EXPECT(mask < 8 && format_word(grid, 1) == format_word(grid, 0));
+
+  uint8_t codewords[MAX_CODEWORDS + 1];
+  read_codewords(grid, mask, codewords);
+  EXPECT(codewords[codeword_counts[version]] == 0);
+  for (int block = 0; block < blocks; block++) {
+    for (int root = 0; root < parity_counts[version][level] / blocks; root++) {
+      int value = 0;
+      for (int at = block; at < codeword_counts[version]; at += blocks) {
+        value = times_two_to_the(root, value) ^ codewords[at];
+      }
+      EXPECT(value == 0);
+    }
+  }
+}
+
+typedef struct {
+  int squares, codewords;
+  bool is_within_capacity;
+} Damage;
+
+static Damage measure_damage(const Grid *clean, const Grid *scuffed, cartons_Level level) {
+  Damage damage = {0};
+  for (int at = 0; at < clean->side * clean->side; at++) {
+    damage.squares += clean->squares[at] != scuffed->squares[at];
+  }
+  for (int copy = 0; copy < 2; copy++) {
+    damage.is_within_capacity |= __builtin_popcount(format_word(clean, copy) ^ format_word(scuffed, copy)) <= 3;
+  }
+
+  uint8_t written[MAX_CODEWORDS + 1], received[MAX_CODEWORDS + 1];
+  read_codewords(clean, 0, written);
+  read_codewords(scuffed, 0, received);
+  int version = version_index(clean), wrong[MAX_BLOCKS] = {0};
+  for (int at = 0; at < codeword_counts[version]; at++) {
+    if (written[at] == received[at]) continue;
+    damage.codewords++;
+    if (++wrong[at % block_counts[version][level]] > capacities[version][level]) damage.is_within_capacity = false;
+  }
+  return damage;
+}
+
+// ---- The packhouse ----
+
+static int below(int limit) {
+  static uint64_t state = 2027;
+  state = state * 6364136223846793005u + 1442695040888963407u;
+  return (int)((state >> 33) % (uint64_t)limit);
+}
+
+// A patch of the label is washed white, smeared black or speckled.
+static void scuff(Grid *grid) {
+  int left = below(grid->side), top = below(grid->side), kind = below(3);
+  int right = left + below(12), bottom = top + below(12);
+  for (int y = top; y <= bottom && y < grid->side; y++) {
+    for (int x = left; x <= right && x < grid->side; x++) AT(*grid, x, y) = kind == 2 ? below(2) : kind;
+  }
+}
+
+static void turn_clockwise(Grid *grid) {
+  Grid before = *grid;
+  for (int y = 0; y < grid->side; y++) {
+    for (int x = 0; x < grid->side; x++) AT(*grid, grid->side - 1 - y, x) = AT(before, x, y);
+  }
+}
+
+static bool same_bytes(cartons_U8List a, cartons_U8List b) {
+  return a.size == b.size && memcmp(a.data, b.data, a.size) == 0;
+}
+
+static int repaired_counts[4][4], refused_counts[4][4];
+
+static void try_label(const cartons_Record *carton, const cartons_Symbol *symbol) {
+  Grid clean = {.side = (int)symbol->side};
+  EXPECT(symbol->squares.size == (size_t)(clean.side * clean.side));
+  memcpy(clean.squares, symbol->squares.data, symbol->squares.size);
+  expect_standard(&clean, symbol->level);
+
+  Grid sampled = clean;
+  for (int count = below(6); count > 0; count--) scuff(&sampled);
+  Damage damage = measure_damage(&clean, &sampled, symbol->level);
+  int quarter_turns = below(4);
+  for (int turn = 0; turn < quarter_turns; turn++) turn_clockwise(&sampled);
+
+  cartons_ScanOrDecodeError result = cartons_decode((cartons_Bytes){sampled.squares, symbol->squares.size}, sampled.side);
+  if (result.kind == cartons_ScanOrDecodeError_failed) {
+    EXPECT(!damage.is_within_capacity && result.failed == cartons_DecodeError_unreadable);
+    refused_counts[version_index(&clean)][symbol->level]++;
+    return;
+  }
+
+  cartons_Scan *scan = &result.ok;
+  EXPECT(damage.is_within_capacity);
+  EXPECT(same_bytes(scan->record.orchard, carton->orchard) && same_bytes(scan->record.grade, carton->grade));
+  EXPECT(memcmp(&scan->record.packed, &carton->packed, sizeof carton->packed) == 0);
+  EXPECT(scan->level == symbol->level && scan->quarter_turns == quarter_turns);
+  EXPECT(scan->repaired_squares == damage.squares && scan->repaired_codewords == damage.codewords);
+  repaired_counts[version_index(&clean)][symbol->level]++;
+  cartons_drop_Scan(scan);
+}
+
+static void test_scuffed_labels(int count) {
+  static const char *const alphabets[] = {"0123456789", "ABCDEFGH 0123-:", "abcdefgh \xC3\xB4\xFF"};
+  while (count > 0) {
+    uint8_t orchard[180], grade[] = {'1' + below(3), 'A'};
+    size_t size = 1 + below(1 + below(sizeof orchard));
+    const char *alphabet = alphabets[below(3)];
+    for (size_t at = 0; at < size; at++) orchard[at] = alphabet[below(strlen(alphabet))];
+    cartons_Record carton = {{orchard, size, 0}, {grade, 1 + below(2), 0}, {below(10000), 1 + below(12), 1 + below(28)}};
+
+    int permitted_side = 21 + below(16);
+    cartons_SymbolOrEncodeError result = cartons_encode(&carton, permitted_side);
+    if (result.kind == cartons_SymbolOrEncodeError_failed) {
+      EXPECT(result.failed == cartons_EncodeError_too_long);
+      continue;
+    }
+    EXPECT(result.ok.side <= permitted_side);
+    try_label(&carton, &result.ok);
+    cartons_drop_Symbol(&result.ok);
+    count--;
+  }
+
+  // Even the shortest record is too long for the smallest size at the highest level.
+  for (int version = 0; version < 4; version++) {
+    for (int level = 0; level < (version == 0 ? 3 : 4); level++) {
+      EXPECT(repaired_counts[version][level] > 0 && refused_counts[version][level] > 0);
+    }
+  }
+}
+
+static void test_bad_arguments_fail_without_aborting(void) {
+  cartons_Record carton = {0};
+  cartons_SymbolOrEncodeError written = cartons_encode(&carton, 33);
+  EXPECT(written.kind == cartons_SymbolOrEncodeError_failed && written.failed == cartons_EncodeError_no_orchard);
+
+  carton.orchard = carton.grade = (cartons_U8List){(uint8_t[]){'1'}, 1, 0};
+  carton.packed = (cartons_Date){INT64_MAX, INT64_MIN, INT64_MAX};
+  written = cartons_encode(&carton, 33);
+  EXPECT(written.kind == cartons_SymbolOrEncodeError_failed && written.failed == cartons_EncodeError_bad_date);
+
+  cartons_ScanOrDecodeError read = cartons_decode((cartons_Bytes){NULL, 0}, INT64_MIN);
+  EXPECT(read.kind == cartons_ScanOrDecodeError_failed && read.failed == cartons_DecodeError_bad_size);
+}
+
+int main(void) {
+  test_scuffed_labels(4000);
+  test_bad_arguments_fail_without_aborting();
+  return 0;
+}
