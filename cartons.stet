@@ -3,6 +3,9 @@
 // A grid is `side * side` bytes, row by row from the top left, with 1 for black and 0 for white. It
 // doesn't include the white margin around the symbol.
 
+// A panic would abort the line program.
+must not panic
+
 import ./qr/grid { Grid }
 import ./qr/layout { Layout, Level }
 import ./qr/reader { Reading }
@@ -53,6 +56,7 @@ export fn DecodeError.message(self) -> Str { @words }
 // Writes a record at the strongest correction level that fits in `permitted_side` squares a side,
 // and in the smallest symbol that holds it at that level.
 export fn encode(carton: Record, permitted_side: Int) -> Symbol fails EncodeError {
+  claim terminates
   claim if succeeds { result.side <= permitted_side }
   claim if carton.flaw() is none and carton.text().size <= segments.max_text_size {
     every other: Layout {
@@ -72,6 +76,7 @@ export fn encode(carton: Record, permitted_side: Int) -> Symbol fails EncodeErro
 
 // Reads a sampled grid that lies in any quarter turn, and repairs its damage.
 export fn decode(squares: [u8], side: Int) -> Scan fails DecodeError {
+  claim terminates
   claim if succeeds {
     result.record.flaw() is none and result.record.text() == result.text
   }

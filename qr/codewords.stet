@@ -50,6 +50,7 @@ pub fn Repaired.codewords(self) -> List<u8> { interleave(@blocks, @layout.blocks
 
 fn interleave(blocks: [List<u8>], block_size: Size) -> List<u8> {
   require blocks.all(block => block.size == block_size)
+  claim result.size == blocks.size * block_size
 
   var codewords = List<u8>()
   for at in 0..block_size {

@@ -28,6 +28,13 @@ pub data Layout { version: Version, level: Level }
 
 pub fn side_of(version: Version) -> Side { 17 + 4 * version }
 
+pub table codeword_count(version: Version) -> Size {
+  1 => 26
+  2 => 44
+  3 => 70
+  4 => 100
+}
+
 pub fn version_with_side(side: Int) -> Version? {
   claim if result is some(version) { side_of(version) == side }
   claim (result is not none) == (side is 21 | 25 | 29 | 33)
@@ -60,7 +67,11 @@ pub table blocks_of(version: Version, level: Level) -> Blocks {
 
 pub fn Blocks.block_size(self) -> Size { @data_size + @parity_size }
 
-pub fn Layout.blocks(self) -> Blocks { blocks_of(@version, @level) }
+pub fn Layout.blocks(self) -> Blocks {
+  claim result.count * result.block_size() == codeword_count(@version)
+
+  blocks_of(@version, @level)
+}
 
 // Returns how many data codewords the whole symbol has.
 pub fn Layout.data_size(self) -> Size { @blocks().count * @blocks().data_size }

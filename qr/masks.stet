@@ -44,6 +44,8 @@ pub fn penalty(symbol: Grid) -> Int {
 
 // A run of five squares of one color costs 3, and each further square costs 1.
 fn run_penalty(line: [Bool]) -> Int {
+  claim 0 <= result <= 3 * line.size
+
   var total = 0, run = 0
   for at, is_black in line {
     run = if at > 0 and line[at - 1] == is_black { run + 1 } else { 1 }
@@ -72,6 +74,8 @@ fn is_corner_of_blot(symbol: Grid, at: Position) -> Bool {
 
 // Each look-alike of a finder costs 40, if it has four white squares before it or after it.
 fn finder_penalty(line: [Bool]) -> Int {
+  claim 0 <= result <= 40 * line.size
+
   padded = quiet_zone[..] + line + quiet_zone[..]
   var total = 0
   for start in 0..line.size - 6 {

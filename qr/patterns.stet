@@ -5,6 +5,13 @@ import ./layout { Side, Version }
 
 pub const format_width = 15
 
+const data_positions_by_version = [
+  list_data_positions(1),
+  list_data_positions(2),
+  list_data_positions(3),
+  list_data_positions(4),
+]
+
 // The finder, timing and alignment patterns are the same in every symbol of a size.
 pub type Role = fixed(is_black: Bool) | format | data
 
@@ -46,7 +53,13 @@ pub fn format_positions(version: Version) -> [[Position; format_width]; 2] {
 
 // Returns the data squares in the order of their bits. That zigzags up and down strips two columns
 // wide, starting at the bottom right.
-pub fn data_positions(version: Version) -> List<Position> {
+pub fn data_positions(version: Version) -> [Position] {
+  claim result.size / 8 == layout.codeword_count(version)
+
+  data_positions_by_version[version - 1]
+}
+
+fn list_data_positions(version: Version) -> List<Position> {
   side = layout.side_of(version)
   var positions = List<Position>(), is_upward = true
   for strip in reverse 0..side / 2 {

@@ -65,6 +65,8 @@ fn read_as(upright: Grid, format: Format, quarter_turns: QuarterTurns) -> Readin
 }
 
 fn read_codewords(upright: Grid, mask: Mask) -> List<u8> {
+  claim result.size == layout.codeword_count(upright.version)
+
   positions = patterns.data_positions(upright.version)
   bits.to_bytes(positions.map(at => upright.is_black(at) != masks.flips(mask, at)))
 }

@@ -76,13 +76,15 @@ pub fn decode(codewords: [u8]) -> List<u8>? {
 }
 
 fn encode_segment(mode: Mode, characters: [u8]) -> List<Bool> {
+  require characters.all(character => mode.value_of(character) is not none)
+
   var stream = List<Bool>()
   bits.append(edit stream, mode.indicator, indicator_width)
   bits.append(edit stream, characters.size, mode.count_width)
   for group in characters.chunks(mode.group_size) {
     var number = 0
     for character in group {
-      number = number * mode.radix + (mode.value_of(character) else panic("not in this mode"))
+      number = number * mode.radix + (mode.value_of(character) else never)
     }
 
     bits.append(edit stream, number, mode.packed_width(group.size))
