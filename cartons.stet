@@ -57,7 +57,10 @@ export fn DecodeError.message(self) -> Str { @words }
 // and in the smallest symbol that holds it at that level.
 export fn encode(carton: Record, permitted_side: Int) -> Symbol fails EncodeError {
   claim terminates
-  claim if succeeds { result.side <= permitted_side }
+  claim if succeeds {
+    result.side <= permitted_side and result.squares.size == result.side * result.side
+  }
+
   claim if carton.flaw() is none and carton.text().size <= segments.max_text_size {
     every other: Layout {
       if layout.fits(other, segments.encode(carton.text()).size, permitted_side) {
@@ -96,6 +99,7 @@ fn to_grid(squares: [u8], side: Int) -> Grid fails DecodeError {
   Grid.of(version, squares.map(square => square == 1))
 }
 
+// Returns the one record among a grid's readings. It never guesses between two.
 fn choose_scan(readings: [Reading]) -> Scan fails DecodeError {
   claim if succeeds {
     result.record.flaw() is none and result.record.text() == result.text
@@ -105,10 +109,13 @@ fn choose_scan(readings: [Reading]) -> Scan fails DecodeError {
     any reading in readings { reading.text == result.text }
   }
 
-  // We never guess between two records.
-  claim if succeeds {
-    every reading in readings {
-      if record.parse(reading.text) is not none { reading.text == result.text }
+  claim every reading in readings {
+    if is_record(reading) {
+      if is_only_record(reading, readings) {
+        succeeds and result.text == reading.text
+      } else {
+        fails
+      }
     }
   }
 
@@ -120,6 +127,14 @@ fn choose_scan(readings: [Reading]) -> Scan fails DecodeError {
   strongest = scans.max_by(scan => Int(scan.level)) else fail :not_a_record
   if scans.any(scan => scan.text != strongest.text) { fail :ambiguous }
   strongest
+}
+
+spec fn is_record(reading: Reading) -> Bool { record.parse(reading.text) is not none }
+
+spec fn is_only_record(reading: Reading, readings: [Reading]) -> Bool {
+  every other in readings {
+    if is_record(other) { other.text == reading.text }
+  }
 }
 
 fn to_scan(reading: Reading) -> Scan? {

@@ -126,3 +126,39 @@ test "noise is refused" (version: layout.Version, seed: u64) {
   side = layout.side_of(version)
   expect decode(List.filled_by(side * side, _ => u8(rng.below(2))), side) fails :unreadable
 }
+
+// This grid was solved for, so that it's within the capacity of one label upright and of another
+// after a quarter turn.
+test "a grid that's within the capacity of two records is refused" {
+  picture = """
+    #######.#.##.###..#######
+    #.....#..#..#####.#.....#
+    #.###.#..#..#..#..#.###.#
+    #.###.#..#.###..#.#.###.#
+    #.###.#.####......#.###.#
+    #.....#....##..##.#.....#
+    #######.#.#.#.#.#.#######
+    ........##..#...#........
+    ..#..##.#...###..#...#..#
+    ..#..##....##.##...#.#.##
+    .#.##.....######..#..####
+    ..#.##..#.#....#.#.##..#.
+    .######....#..#.#.##.####
+    #..##.#.####..##.###..#.#
+    ##.#####.....#..#.#####..
+    #..####.######.###.#.#.##
+    .#.##.#.#.##..#.###.#....
+    #.##....#.#.#.###...#.#.#
+    .######...###.#...#.#...#
+    #.##..#.#.....#.#...#.#..
+    .####.#.#.#.##..#####.#..
+    ...####...#.#.#.#.#.#..#.
+    ...####.#####.#.#.#.##..#
+    ..#.###...###.########.#.
+    #.#...#...#.#.#......#.##
+    """
+  sampled = Grid.of(2, picture.replace("\n", "").bytes.map(square => square == '#'))
+
+  expect reader.read(sampled).map(reading => reading.quarter_turns) == [0, 1]
+  expect scan_of(scuffs.turned_clockwise(sampled, each(0..4))) fails :ambiguous
+}
