@@ -18,3 +18,15 @@
 4. The repair count is the true number of squares that were wrong.
 5. No record and no grid, however bad, crashes or hangs the line program.
 6. What we print is a standard QR symbol.
+
+## Other rules
+- The orchard and the grade may be any bytes, but not empty, and a grade may not have a colon. Their
+  bytes are kept as they are, and the symbol doesn't say what encoding they're in.
+- A packing date has to exist, in the years 0 to 9999. It isn't compared with today's.
+- Once the level is chosen, the symbol is the smallest that holds the record at that level.
+- A permitted size between two of ours allows the smaller one, and one above 33 allows all four.
+- The repair count includes wrong squares in the finders, the other patterns and the format marks.
+  Those don't use up any capacity.
+- A mirror image is refused as unreadable, and so is a symbol with a kanji, ECI or other special segment.
+- A readable QR symbol whose text isn't a carton record is refused as `not_a_record`.
+- A square that's neither 0 nor 1 is refused, so that gray levels aren't taken for a grid.
