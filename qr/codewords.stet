@@ -49,7 +49,7 @@ pub fn Repaired.data(self) -> List<u8> {
 pub fn Repaired.codewords(self) -> List<u8> { interleave(@blocks, @layout.blocks().block_size()) }
 
 fn interleave(blocks: [List<u8>], block_size: Size) -> List<u8> {
-  require blocks.all(block => block.size == block_size)
+  proved require blocks.all(block => block.size == block_size)
   claim result.size == blocks.size * block_size
 
   var codewords = List<u8>()

@@ -76,7 +76,7 @@ pub fn decode(codewords: [u8]) -> List<u8>? {
 }
 
 fn encode_segment(mode: Mode, characters: [u8]) -> List<Bool> {
-  require characters.all(character => mode.value_of(character) is not none)
+  proved require characters.all(character => mode.value_of(character) is not none)
 
   var stream = List<Bool>()
   bits.append(edit stream, mode.indicator, indicator_width)
