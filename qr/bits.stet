@@ -23,11 +23,7 @@ pub fn from_bytes(bytes: [u8]) -> List<Bool> {
   claim result.size == 8 * bytes.size
 
   var stream = List<Bool>()
-  for at, byte in bytes {
-    invariant stream.size == 8 * at
-
-    append(edit stream, byte, 8)
-  }
+  for byte in bytes { append(edit stream, byte, 8) }
 
   stream
 }

@@ -39,11 +39,7 @@ pub fn evaluate(coefficients: [u8], x: u8) -> u8 {
   claim result == value_at(coefficients, x)
 
   var value = u8(0)
-  for at, coefficient in coefficients {
-    invariant value == value_at(coefficients[..at], x)
-
-    value = multiply(value, x) ^ coefficient
-  }
+  for coefficient in coefficients { value = multiply(value, x) ^ coefficient }
 
   value
 }

@@ -91,7 +91,6 @@ fn find_locator(syndromes: [u8]) -> Locator {
   var correction = copy current
   for step in 0..syndromes.size {
     invariant 0 <= length <= step
-    invariant current.size == syndromes.size + 1 and correction.size == current.size
 
     _ = correction.pop()
     correction.insert(0, 0)

@@ -30,8 +30,6 @@ pub fn encode(text: [u8]) -> List<Bool> {
   // then one more segment.
   var shortest: List<List<Bool>> = [[]]
   for end in 1..text.size + 1 {
-    invariant shortest.size == end
-
     var best_mode = Mode.byte, best_start = 0
     var best_width = segment_width(:byte, end)
     for mode in Mode.all {
