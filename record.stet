@@ -1,7 +1,6 @@
 // A carton's record, and its text: ORCHARD:GRADE:YYYYMMDD. The colon and the digits are in QR's
 // compact alphanumeric set. The text is read from the right, so an orchard may have colons too.
 
-import arrays
 import time
 
 const separator: u8 = ':'
@@ -27,7 +26,7 @@ pub fn Record.flaw(self) -> Flaw? {
 pub fn Record.text(self) -> List<u8> {
   require @flaw() is none
 
-  @orchard + [separator] + @grade + [separator] + @packed.digits()[..]
+  @orchard + [separator] + @grade + [separator] + @packed.digits()
 }
 
 // Returns none unless the text is exactly what some record without a flaw would write.
@@ -57,13 +56,14 @@ pub proof fn text_reads_back(record: Record) {
 
 fn Date.exists(self) -> Bool { time.Date.of(@year, @month, @day) is not none }
 
-fn Date.digits(self) -> [u8; date_size] {
+fn Date.digits(self) -> List<u8> {
   require 0 <= @year <= 9999, 0 <= @month <= 99, 0 <= @day <= 99
+  claim result.size == date_size
   claim every digit in result { digit.is_digit() }
   claim date_of(result) == self
 
   numbers = [@year / 1000, @year / 100, @year / 10, @year, @month / 10, @month, @day / 10, @day]
-  arrays.map(numbers, number => '0' + u8(number % 10))
+  numbers.map(number => '0' + u8(number % 10))
 }
 
 fn date_of(digits: [u8]) -> Date {
