@@ -1,6 +1,8 @@
 // Arithmetic in GF(256), the field of bytes that QR's error correction works in. Adding and
 // subtracting are both `^`.
 
+part proofs/field
+
 // The field's polynomial is x^8 + x^4 + x^3 + x^2 + 1, so a carry into x^8 stands for these bits.
 const carried_bits: u8 = 0b0001_1101
 

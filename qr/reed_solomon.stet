@@ -1,6 +1,8 @@
 // Reed-Solomon error correction. A block is its data codewords followed by its parity codewords,
 // and is read as a polynomial whose highest coefficient comes first.
 
+part proofs/reed_solomon
+
 import ./field
 
 // The field has only 255 powers of two with which to tell positions apart.
@@ -16,13 +18,30 @@ pub spec fn passes_parity(block: [u8], parity_count: ParityCount) -> Bool {
 // Returns the parity codewords for some data: the remainder of its division by the generator.
 pub fn parity_of(data: [u8], parity_count: ParityCount) -> List<u8> {
   claim result.size == parity_count
+  claim passes_parity(data + result, parity_count)
 
   divisor = generator(parity_count)
   var remainder = List.filled(parity_count, u8(0))
-  for codeword in data {
+  proof {
+    prove every r in 0..parity_count { field.value_at(remainder, field.power_of_two(r)) == 0 } by {
+      field.leading_zeros_are_ignored(remainder, parity_count, field.power_of_two(r))
+    }
+  }
+
+  for at, codeword in data {
+    invariant remainder.size == parity_count
+    invariant passes_parity(data[..at] + remainder, parity_count)
+
+    spec before = remainder
     factor = codeword ^ remainder.remove(0)
     remainder.push(0)
     for i in 0..parity_count { remainder[i] ^= field.multiply(divisor[i + 1], factor) }
+
+    prove every r in 0..parity_count {
+      field.value_at(data[..at] + [codeword] + remainder, field.power_of_two(r)) == 0
+    } by {
+      division_keeps_root(data[..at], codeword, before, remainder, divisor, field.power_of_two(r))
+    }
   }
 
   remainder
@@ -30,13 +49,42 @@ pub fn parity_of(data: [u8], parity_count: ParityCount) -> List<u8> {
 
 // Returns (x - 2^0)(x - 2^1)..., with `degree` factors.
 fn generator(degree: ParityCount) -> List<u8> {
-  claim result.size == degree + 1
+  claim result.size == degree + 1 and result[0] == 1
+  claim passes_parity(result, degree)
 
   var product = List.filled(degree + 1, u8(0))
   product[0] = 1
   for factor in 0..degree {
+    invariant product.size == degree + 1 and product[0] == 1
+    invariant every i in factor + 1..product.size { product[i] == 0 }
+    invariant every r in 0..factor {
+      field.value_at(product[..factor + 1], field.power_of_two(r)) == 0
+    }
+
+    spec before = product
     root = field.power_of_two(factor)
-    for i in reverse 0..=factor { product[i + 1] ^= field.multiply(product[i], root) }
+    for i in reverse 0..factor + 1 {
+      invariant product.size == degree + 1
+      invariant every j in 0..product.size {
+        product[j]
+          == if i < j <= factor + 1 {
+            before[j] ^ field.multiply(before[j - 1], root)
+          } else {
+            before[j]
+          }
+      }
+
+      product[i + 1] ^= field.multiply(product[i], root)
+    }
+
+    prove every r in 0..factor + 1 {
+      field.value_at(product[..factor + 2], field.power_of_two(r)) == 0
+    } by {
+      field.zero_and_one(root)
+      field.zero_and_one(root ^ field.power_of_two(r))
+      field.zero_and_one(field.value_at(before[..factor + 1], root))
+      field.times_factor(product[..factor + 2], before[..factor + 1], root, field.power_of_two(r))
+    }
   }
 
   product
