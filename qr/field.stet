@@ -23,6 +23,7 @@ pub fn multiply(a: u8, b: u8) -> u8 {
 // Multiplies a by the inverse of b, which is b^254 = b^2 * b^4 * ... * b^128.
 pub fn divide(a: u8, b: u8) -> u8 {
   require b != 0
+  claim multiply(result, b) == a by bits
 
   var quotient = a, square = b
   for _ in 0..7 {

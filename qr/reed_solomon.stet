@@ -1,7 +1,7 @@
 // Reed-Solomon error correction. A block is its data codewords followed by its parity codewords,
 // and is read as a polynomial whose highest coefficient comes first.
 
-part proofs/reed_solomon
+part proofs/reed_solomon, proofs/errors
 
 import ./field
 
@@ -13,6 +13,13 @@ pub type ParityCount = Int where 1 <= it < max_block_size
 // A block passes the parity check if the first `parity_count` powers of two are all roots of it.
 pub spec fn passes_parity(block: [u8], parity_count: ParityCount) -> Bool {
   every i in 0..parity_count { field.value_at(block, field.power_of_two(i)) == 0 }
+}
+
+// Counts the codewords in which two blocks differ.
+pub spec fn distance(a: [u8], b: [u8]) -> Int {
+  require a.size == b.size
+
+  range_list(0, a.size).count(at => a[at] != b[at])
 }
 
 // Returns the parity codewords for some data: the remainder of its division by the generator.
@@ -95,18 +102,29 @@ fn generator(degree: ParityCount) -> List<u8> {
 pub fn repair(block: [u8], parity_count: ParityCount, capacity: Size) -> List<u8>? {
   require block.size <= max_block_size, capacity <= parity_count / 2
   claim if result is some(repaired) {
-    repaired.size == block.size and passes_parity(repaired, parity_count)
+    repaired.size == block.size
+      and passes_parity(repaired, parity_count)
+      and distance(block, repaired) <= capacity
   }
 
   syndromes = syndromes_of(block, parity_count)
   locator = find_locator(syndromes)
   if locator.error_count > capacity { return none }
 
+  spec polynomial = locator.coefficients[..locator.error_count + 1]
   var repaired = copy block
   for at in 0..block.size {
+    invariant repaired.size == block.size
+    invariant every i in 0..block.size {
+      repaired[i] == block[i] or field.value_at(polynomial, position_of(block.size, i)) == 0
+    }
+
     position = field.power_of_two(block.size - 1 - at)
     repaired[at] ^= try error_at(position, locator, syndromes)
   }
+
+  proof distance_is_weight(block, repaired)
+  proof degree_limits_weight(polynomial, errors_in(block, repaired))
 
   // This is the final parity check. Damage beyond the capacity can get this far.
   if syndromes_of(repaired, parity_count).any(syndrome => syndrome != 0) { return none }
@@ -129,7 +147,7 @@ type Locator { coefficients: List<u8>, error_count: Size } where error_count < c
 // Finds the shortest linear recurrence that the syndromes follow, by Berlekamp and Massey's method.
 fn find_locator(syndromes: [u8]) -> Locator {
   require syndromes.size < max_block_size
-  claim result.error_count <= syndromes.size
+  claim result.error_count <= syndromes.size and result.coefficients[0] == 1
 
   var current = List.filled(syndromes.size + 1, u8(0)), length = 0
   current[0] = 1
@@ -138,7 +156,7 @@ fn find_locator(syndromes: [u8]) -> Locator {
   // shifted along at each step, so that adding a multiple of it cancels a later miss.
   var correction = copy current
   for step in 0..syndromes.size {
-    invariant 0 <= length <= step
+    invariant 0 <= length <= step and current[0] == 1
 
     _ = correction.pop()
     correction.insert(0, 0)
@@ -146,6 +164,7 @@ fn find_locator(syndromes: [u8]) -> Locator {
     miss = convolve(current, syndromes, step)
     if miss == 0 { continue }
 
+    proof field.zero_and_one(miss)
     next = List.filled_by(current.size, i => current[i] ^ field.multiply(miss, correction[i]))
     if 2 * length <= step {
       correction = current.map(coefficient => field.divide(coefficient, miss))
@@ -162,6 +181,9 @@ fn find_locator(syndromes: [u8]) -> Locator {
 // if the locator has a repeated root there, which no damage within the capacity can cause.
 fn error_at(position: u8, locator: Locator, syndromes: [u8]) -> u8? {
   require locator.error_count <= syndromes.size
+  claim if field.value_at(locator.coefficients[..locator.error_count + 1], position) != 0 {
+    result == 0
+  }
 
   coefficients = locator.coefficients[..locator.error_count + 1]
   if field.evaluate(coefficients, position) != 0 { return 0 }

@@ -18,6 +18,27 @@ pub proof fn distributes(a: u8, b: u8, c: u8) {
   claim multiply(c, a ^ b) == multiply(c, a) ^ multiply(c, b) by bits
 }
 
+pub proof fn only_zero_makes_zero(a: u8, b: u8) {
+  claim (multiply(a, b) == 0) == (a == 0 or b == 0) by bits
+}
+
+pub proof fn powers_double(exponent: Exponent) {
+  claim power_of_two(exponent)
+    == if exponent == 0 { 1 } else { multiply(power_of_two(exponent - 1), 2) }
+}
+
+pub proof fn powers_differ(a: Exponent, b: Exponent) {
+  require a != b
+  claim power_of_two(a) != power_of_two(b)
+
+  prove logarithm(power_of_two(a)) == a by { cases a }
+  prove logarithm(power_of_two(b)) == b by { cases b }
+}
+
+const logarithms: List<Int> = List.filled_by(256, byte => powers_of_two.find(u8(byte)) else -1)
+
+spec fn logarithm(byte: u8) -> Int { logarithms[byte] }
+
 pub proof fn factors_swap(a: u8, b: u8, c: u8) {
   claim multiply(multiply(a, b), c) == multiply(multiply(a, c), b)
 
@@ -65,4 +86,40 @@ pub proof fn times_factor(product: [u8], before: [u8], root: u8, x: u8) {
   values_add(product, before + [0], [0] + before, root, x)
   leading_zeros_are_ignored([0] + before, 1, x)
   distributes(x, root, value_at(before, x))
+}
+
+// Returns a polynomial's quotient by (x - root), by synthetic division.
+pub spec fn quotient(coefficients: [u8], root: u8) -> [u8] {
+  require coefficients.size > 0
+  claim result.size == coefficients.size - 1
+  claim every i in 0..result.size { result[i] == value_at(coefficients[..i + 1], root) }
+
+  if coefficients.size == 1 { return [] }
+  front = coefficients[..coefficients.size - 1]
+  quotient(front, root) + [value_at(front, root)]
+}
+
+pub proof fn quotient_and_remainder(coefficients: [u8], root: u8, x: u8) {
+  require coefficients.size > 0
+  claim value_at(coefficients, x)
+    == multiply(value_at(quotient(coefficients, root), x), x ^ root) ^ value_at(coefficients, root)
+
+  zero_and_one(x)
+  zero_and_one(root)
+  zero_and_one(x ^ root)
+  if coefficients.size > 1 {
+    front = coefficients[..coefficients.size - 1]
+    quotient_and_remainder(front, root, x)
+    division_step(value_at(quotient(front, root), x), value_at(front, root), root, x)
+  }
+}
+
+proof fn division_step(divided: u8, remainder: u8, root: u8, x: u8) {
+  claim multiply(multiply(divided, x ^ root) ^ remainder, x)
+    == multiply(multiply(divided, x) ^ remainder, x ^ root) ^ multiply(remainder, root)
+
+  distributes(multiply(divided, x ^ root), remainder, x)
+  distributes(multiply(divided, x), remainder, x ^ root)
+  distributes(x, root, remainder)
+  factors_swap(divided, x, x ^ root)
 }
