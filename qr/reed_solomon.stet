@@ -1,7 +1,7 @@
 // Reed-Solomon error correction. A block is its data codewords followed by its parity codewords,
 // and is read as a polynomial whose highest coefficient comes first.
 
-part proofs/reed_solomon, proofs/errors
+part proofs/reed_solomon, proofs/errors, proofs/repair
 
 import ./field
 
@@ -20,6 +20,10 @@ pub spec fn distance(a: [u8], b: [u8]) -> Int {
   require a.size == b.size
 
   range_list(0, a.size).count(at => a[at] != b[at])
+}
+
+pub spec fn is_within(capacity: Int, block: [u8], written: [u8]) -> Bool {
+  written.size == block.size and distance(block, written) <= capacity
 }
 
 // Returns the parity codewords for some data: the remainder of its division by the generator.
@@ -100,18 +104,30 @@ fn generator(degree: ParityCount) -> List<u8> {
 // Returns the block as it was written, if no more than `capacity` of its codewords are wrong.
 // With more damage than that, it almost always returns none.
 pub fn repair(block: [u8], parity_count: ParityCount, capacity: Size) -> List<u8>? {
-  require block.size <= max_block_size, capacity <= parity_count / 2
+  require 1 <= block.size <= max_block_size, capacity <= parity_count / 2
   claim if result is some(repaired) {
-    repaired.size == block.size
-      and passes_parity(repaired, parity_count)
-      and distance(block, repaired) <= capacity
+    passes_parity(repaired, parity_count) and is_within(capacity, block, repaired)
+  }
+
+  claim every written: List<u8> {
+    if passes_parity(written, parity_count) and is_within(capacity, block, written) {
+      result == written
+    }
   }
 
   syndromes = syndromes_of(block, parity_count)
   locator = find_locator(syndromes)
+  spec polynomial = locator.coefficients[..locator.error_count + 1]
+  prove every written: List<u8> {
+    if passes_parity(written, parity_count) and is_within(capacity, block, written) {
+      locator.error_count <= capacity and leads_to(written, block, polynomial, syndromes)
+    }
+  } by {
+    locator_leads_to_original(written, block, syndromes, locator, capacity)
+  }
+
   if locator.error_count > capacity { return none }
 
-  spec polynomial = locator.coefficients[..locator.error_count + 1]
   var repaired = copy block
   for at in 0..block.size {
     invariant repaired.size == block.size
@@ -119,8 +135,20 @@ pub fn repair(block: [u8], parity_count: ParityCount, capacity: Size) -> List<u8
       repaired[i] == block[i] or field.value_at(polynomial, position_of(block.size, i)) == 0
     }
 
+    invariant every i in at..block.size { repaired[i] == block[i] }
+    invariant every i in 0..at {
+      forney(position_of(block.size, i), polynomial, syndromes) == block[i] ^ repaired[i]
+    }
+
     position = field.power_of_two(block.size - 1 - at)
+    prove position == position_of(block.size, at)
     repaired[at] ^= try error_at(position, locator, syndromes)
+  }
+
+  prove every written: List<u8> {
+    if leads_to(written, block, polynomial, syndromes) { repaired == written }
+  } by {
+    prove every i in 0..block.size { repaired[i] == written[i] }
   }
 
   proof distance_is_weight(block, repaired)
@@ -147,7 +175,9 @@ type Locator { coefficients: List<u8>, error_count: Size } where error_count < c
 // Finds the shortest linear recurrence that the syndromes follow, by Berlekamp and Massey's method.
 fn find_locator(syndromes: [u8]) -> Locator {
   require syndromes.size < max_block_size
-  claim result.error_count <= syndromes.size and result.coefficients[0] == 1
+  claim result.error_count <= syndromes.size and result.coefficients.size == syndromes.size + 1
+  claim follows(syndromes, result.coefficients, result.error_count, syndromes.size)
+  claim needs_errors(syndromes, result.error_count)
 
   var current = List.filled(syndromes.size + 1, u8(0)), length = 0
   current[0] = 1
@@ -156,18 +186,25 @@ fn find_locator(syndromes: [u8]) -> Locator {
   // shifted along at each step, so that adding a multiple of it cancels a later miss.
   var correction = copy current
   for step in 0..syndromes.size {
-    invariant 0 <= length <= step and current[0] == 1
+    invariant 0 <= length <= step
+    invariant current.size == syndromes.size + 1 and correction.size == current.size
+    invariant follows(syndromes, current, length, step) and needs_errors(syndromes, length)
+    invariant corrects(syndromes, correction, step - length, step - 1)
 
+    spec unshifted = correction
     _ = correction.pop()
     correction.insert(0, 0)
+    proof shift_corrects_next_step(syndromes, correction, unshifted, step - length, step)
 
     miss = convolve(current, syndromes, step)
     if miss == 0 { continue }
 
-    proof field.zero_and_one(miss)
     next = List.filled_by(current.size, i => current[i] ^ field.multiply(miss, correction[i]))
+    proof correction_cancels_miss(syndromes, next, current, correction, length, step)
     if 2 * length <= step {
       correction = current.map(coefficient => field.divide(coefficient, miss))
+      proof scaled_miss_corrects(syndromes, correction, current, miss, length, step)
+      proof miss_needs_errors(syndromes, current, length, step)
       length = step + 1 - length
     }
 
@@ -181,6 +218,7 @@ fn find_locator(syndromes: [u8]) -> Locator {
 // if the locator has a repeated root there, which no damage within the capacity can cause.
 fn error_at(position: u8, locator: Locator, syndromes: [u8]) -> u8? {
   require locator.error_count <= syndromes.size
+  claim result == forney(position, locator.coefficients[..locator.error_count + 1], syndromes)
   claim if field.value_at(locator.coefficients[..locator.error_count + 1], position) != 0 {
     result == 0
   }
@@ -192,6 +230,7 @@ fn error_at(position: u8, locator: Locator, syndromes: [u8]) -> u8? {
   // syndromes cancels those errors, and leaves this one times the quotient's value here.
   others = List.filled_by(locator.error_count, i => field.evaluate(coefficients[..i + 1], position))
   scale = field.evaluate(others, position)
+  prove others == field.quotient(coefficients, position)
   if others.is_empty() or scale == 0 { return none }
   field.divide(convolve(others, syndromes, others.size - 1), scale)
 }
@@ -199,8 +238,14 @@ fn error_at(position: u8, locator: Locator, syndromes: [u8]) -> u8? {
 // Returns the coefficient at index `at` in the product of two polynomials.
 fn convolve(a: [u8], b: [u8], at: Size) -> u8 {
   require at < a.size, at < b.size
+  claim result == convolution(a, b, at, at + 1)
 
   var sum = u8(0)
-  for i in 0..=at { sum ^= field.multiply(a[i], b[at - i]) }
+  for i in 0..at + 1 {
+    invariant sum == convolution(a, b, at, i)
+
+    sum ^= field.multiply(a[i], b[at - i])
+  }
+
   sum
 }

@@ -22,6 +22,19 @@ pub proof fn only_zero_makes_zero(a: u8, b: u8) {
   claim (multiply(a, b) == 0) == (a == 0 or b == 0) by bits
 }
 
+pub proof fn only_one_changes_nothing(a: u8, b: u8) {
+  claim (multiply(a, b) == b) == (a == 1 or b == 0) by bits
+}
+
+pub proof fn division_undoes(a: u8, b: u8) {
+  require b != 0
+  claim divide(multiply(a, b), b) == a
+
+  found = divide(multiply(a, b), b)
+  distributes(found, a, b)
+  only_zero_makes_zero(found ^ a, b)
+}
+
 pub proof fn powers_double(exponent: Exponent) {
   claim power_of_two(exponent)
     == if exponent == 0 { 1 } else { multiply(power_of_two(exponent - 1), 2) }
