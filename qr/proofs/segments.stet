@@ -1,0 +1,132 @@
+// Why the segments that we write read back as their text.
+
+part of segments
+
+spec fn can_hold(mode: Mode, characters: [u8]) -> Bool {
+  every character in characters { mode.value_of(character) is not none }
+}
+
+spec fn number_for(mode: Mode, group: [u8]) -> Int {
+  claim result >= 0
+
+  last = group.last() else return 0
+  number_for(mode, group[..group.size - 1]) * mode.radix + (mode.value_of(last) else 0)
+}
+
+spec fn packed(mode: Mode, characters: [u8]) -> [Bool] {
+  decreases characters.size
+  claim result.size == width_for(mode, characters.size) by { cases mode }
+
+  if characters.size == 0 { return [] }
+  size = min(characters.size, Int(mode.group_size))
+  bits.spelling(number_for(mode, characters[..size]), width_for(mode, size))
+    + packed(mode, characters[size..])
+}
+
+spec fn segment_for(mode: Mode, characters: [u8]) -> [Bool] {
+  bits.spelling(mode.indicator, indicator_width)
+    + bits.spelling(characters.size, mode.count_width)
+    + packed(mode, characters)
+}
+
+proof fn group_reads_back(mode: Mode, group: [u8]) {
+  require can_hold(mode, group)
+  claim group_in(mode, number_for(mode, group), group.size) == group
+
+  if group.last() is some(last) {
+    front = group[..group.size - 1]
+    value = mode.value_of(last) else 0
+    group_reads_back(mode, front)
+    prove 0 <= value < mode.radix and mode.character_of(u16(value)) == last by { cases mode }
+    prove number_for(mode, group) % mode.radix == value
+        and number_for(mode, group) / mode.radix == number_for(mode, front) by {
+      cases mode
+    }
+  }
+}
+
+proof fn group_fits(mode: Mode, group: [u8]) {
+  require group.size <= mode.group_size
+  claim number_for(mode, group) < 1 << width_for(mode, group.size) by {
+    unfold number_for(mode, group) 4
+    cases mode, group.size
+  }
+}
+
+proof fn characters_read_back(mode: Mode, characters: [u8], rest: [Bool]) {
+  require can_hold(mode, characters)
+  decreases characters.size
+  claim characters_in(mode, packed(mode, characters) + rest, characters.size) == characters
+
+  if characters.size > 0 {
+    size = min(characters.size, Int(mode.group_size))
+    width = width_for(mode, size)
+    number = number_for(mode, characters[..size])
+    stream = packed(mode, characters) + rest
+    prove stream[..width] == bits.spelling(number, width)
+    prove stream[width..] == packed(mode, characters[size..]) + rest
+    group_fits(mode, characters[..size])
+    bits.number_reads_back(number, width)
+    group_reads_back(mode, characters[..size])
+    characters_read_back(mode, characters[size..], rest)
+  }
+}
+
+proof fn segment_reads_back(mode: Mode, characters: [u8], rest: [Bool]) {
+  require can_hold(mode, characters), characters.size <= max_text_size
+  claim text_in(segment_for(mode, characters) + rest) == joined(characters, text_in(rest))
+
+  stream = segment_for(mode, characters) + rest
+  body = stream[indicator_width..]
+  prove stream[..indicator_width] == bits.spelling(mode.indicator, indicator_width)
+  prove body[..mode.count_width] == bits.spelling(characters.size, mode.count_width)
+  prove body[mode.count_width..] == packed(mode, characters) + rest
+  prove body[mode.count_width + width_for(mode, characters.size)..] == rest
+  prove characters.size < 1 << mode.count_width and mode_with(mode.indicator) == mode by {
+    cases mode
+  }
+
+  bits.number_reads_back(mode.indicator, indicator_width)
+  bits.number_reads_back(characters.size, mode.count_width)
+  characters_read_back(mode, characters, rest)
+}
+
+proof fn one_more_segment(stream: [Bool], text: [u8], mode: Mode, characters: [u8]) {
+  require spells(stream, text), can_hold(mode, characters), characters.size <= max_text_size
+  claim spells(stream + segment_for(mode, characters), text + characters)
+
+  segment = segment_for(mode, characters)
+  prove every rest: Rest {
+    text_in(stream + segment + rest.stream) == joined(text + characters, text_in(rest.stream))
+  } by {
+    reads_on(stream, text, Rest { stream: segment + rest.stream })
+    segment_reads_back(mode, characters, rest.stream)
+    prove stream + segment + rest.stream == stream + (segment + rest.stream)
+  }
+
+  unfold spells(stream + segment, text + characters)
+}
+
+proof fn reads_on(stream: [Bool], text: [u8], rest: Rest) {
+  require spells(stream, text)
+  claim text_in(stream + rest.stream) == joined(text, text_in(rest.stream))
+
+  unfold spells(stream, text)
+}
+
+// A terminator ends the text, and so does the end of the stream.
+pub proof fn text_reads_back(stream: [Bool], text: [u8], codewords: [u8]) {
+  require spells(stream, text), is_ended(bits.stream_of(codewords), stream)
+  claim text_in(bits.stream_of(codewords)) == text
+
+  rest = bits.stream_of(codewords)[stream.size..]
+  prove bits.stream_of(codewords) == stream + rest
+  reads_on(stream, text, Rest { stream: rest })
+  if rest.size >= indicator_width {
+    prove bits.value_of(rest[..indicator_width]) == 0 by {
+      unfold bits.value_of(rest[..indicator_width]) 5
+    }
+  }
+}
+
+spec fn joined_after(front: [u8]?, back: [u8]) -> [u8]? { (try front) + back }
