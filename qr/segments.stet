@@ -1,7 +1,7 @@
 // Turns text into a symbol's data codewords, and back. The text is cut into segments, each of which
 // is a mode, a count of characters, and then the characters packed in that mode.
 
-part proofs/segments
+part proofs/segments, proofs/shortest
 
 import ./bits
 
@@ -118,18 +118,33 @@ pub spec fn is_ended(padded: [Bool], stream: [Bool]) -> Bool {
 pub fn encode(text: [u8]) -> List<Bool> {
   require text.size <= max_text_size
   claim spells(result, text)
+  claim every other: List<u8> {
+    if text_in(bits.stream_of(other)) == text { result.size <= 8 * other.size }
+  }
 
   // Item n is the shortest stream for the first n characters. It's one of the earlier items and
   // then one more segment.
   var shortest: List<List<Bool>> = [[]]
   for end in 1..text.size + 1 {
-    invariant shortest.size == end
+    invariant shortest.size == end and shortest[0].size == 0
+    invariant every n in 1..end { has_no_shortcut(text, shortest, n, shortest[n].size) }
     invariant every n in 0..end { spells(shortest[n], text[..n]) }
 
     var best_mode = Mode.byte, best_start = 0
     var best_width = segment_width(:byte, end)
-    for mode in Mode.all {
+    for tried, mode in Mode.all {
+      invariant best_width == shortest[best_start].size + segment_width(best_mode, end - best_start)
+      invariant every other: Mode {
+        if Int(other) < tried { is_least_from(text, shortest, other, 0, end, best_width) }
+      }
+
+      spec earlier_best = best_width
       for start in reverse 0..end {
+        invariant best_width
+          == shortest[best_start].size + segment_width(best_mode, end - best_start)
+        invariant best_width <= earlier_best
+          and is_least_from(text, shortest, mode, start, end, best_width)
+
         if mode.value_of(text[start]) is none { break }
         width = shortest[start].size + segment_width(mode, end - start)
         if width < best_width { (best_mode, best_start, best_width) = (mode, start, width) }
@@ -143,6 +158,12 @@ pub fn encode(text: [u8]) -> List<Bool> {
       text[best_start..end],
     )
     shortest.push(shortest[best_start] + encode_segment(best_mode, text[best_start..end]))
+  }
+
+  prove every other: List<u8> {
+    if text_in(bits.stream_of(other)) == text { shortest[text.size].size <= 8 * other.size }
+  } by {
+    no_ending_is_shorter(text, shortest, 0, bits.stream_of(other))
   }
 
   shortest[text.size]
