@@ -1,6 +1,8 @@
 // Shares a symbol's data among its blocks, and interleaves their codewords so that a scuff is
 // spread over all of them.
 
+part proofs/codewords
+
 import ./layout { Layout }
 import ./reed_solomon
 
@@ -12,9 +14,72 @@ pub type Repaired { pub readonly layout: Layout, blocks: List<List<u8>> }
       and reed_solomon.passes_parity(block, @layout.blocks().parity_size)
   }
 
+// This is one of the blocks among a symbol's codewords, which take turns.
+pub spec fn block_in(content: [u8], layout: Layout, index: Int) -> [u8] {
+  opaque
+
+  require content.size == layout.content_size(), 0 <= index < layout.blocks().count
+  claim result.size == layout.blocks().block_size()
+  claim every at in 0..result.size {
+    result[at] == content.get(at * layout.blocks().count + index)
+  }
+
+  range_list(0, layout.blocks().block_size()).map(at => content[at * layout.blocks().count + index])
+}
+
+// This is the data of the first `count` blocks.
+pub spec fn data_in(content: [u8], layout: Layout, count: Int) -> [u8] {
+  require content.size == layout.content_size(), 0 <= count <= layout.blocks().count
+  decreases count
+  claim result.size == count * layout.blocks().data_size
+
+  if count == 0 { return [] }
+  data_in(content, layout, count - 1)
+    + block_in(content, layout, count - 1)[..layout.blocks().data_size]
+}
+
+// Says that every block passes the parity check.
+pub spec fn has_parity(content: [u8], layout: Layout) -> Bool {
+  content.size == layout.content_size() and every index in 0..layout.blocks().count {
+    reed_solomon.passes_parity(block_in(content, layout, index), layout.blocks().parity_size)
+  }
+}
+
+// Says that no block has more wrong codewords than its capacity.
+pub spec fn is_repairable(received: [u8], content: [u8], layout: Layout) -> Bool {
+  received.size == layout.content_size()
+    and content.size == received.size
+    and every index in 0..layout.blocks().count {
+      reed_solomon.is_within(
+        layout.blocks().capacity,
+        block_in(received, layout, index),
+        block_in(content, layout, index),
+      )
+    }
+}
+
+// These are all of the codewords, in the order in which they're drawn.
+pub spec fn Repaired.content(self) -> [u8] {
+  opaque
+
+  claim result.size == @layout.content_size()
+  claim interleaves(result, @blocks, @layout.blocks().block_size()) by { cases @blocks.size }
+
+  range_list(0, @layout.content_size()).map(at => @blocks[at % @blocks.size][at / @blocks.size])
+}
+
+spec fn interleaves(content: [u8], blocks: [List<u8>], block_size: Int) -> Bool {
+  every index in 0..blocks.size {
+    every at in 0..block_size {
+      content.get(at * blocks.size + index) == blocks[index].get(at)
+    }
+  }
+}
+
 // Returns all of a symbol's codewords, in the order in which they're drawn.
 pub fn with_parity(data: [u8], layout: Layout) -> List<u8> {
   require data.size == layout.data_size()
+  claim has_parity(result, layout) and data_in(result, layout, layout.blocks().count) == data
 
   shape = layout.blocks()
   blocks = List.filled_by(shape.count, index => {
@@ -22,39 +87,101 @@ pub fn with_parity(data: [u8], layout: Layout) -> List<u8> {
     share + reed_solomon.parity_of(share, shape.parity_size)
   })
 
-  interleave(blocks, shape.block_size())
+  content = interleave(blocks, shape.block_size())
+  proof blocks_come_apart(content, blocks, layout)
+  prove every count in 0..shape.count + 1 {
+    data_in(content, layout, count) == data[..count * shape.data_size]
+  }
+
+  content
 }
 
 // Takes the codewords in the order in which they're drawn. Returns none if any block is beyond
 // repair.
 pub fn repair(codewords: [u8], layout: Layout) -> Repaired? {
   require codewords.size == layout.blocks().count * layout.blocks().block_size()
-  claim if result is some(repaired) { repaired.layout == layout }
+  claim if result is some(repaired) {
+    repaired.layout == layout
+      and has_parity(repaired.content(), layout)
+      and is_repairable(codewords, repaired.content(), layout)
+  }
+
+  claim every content: List<u8> {
+    if has_parity(content, layout) and is_repairable(codewords, content, layout) {
+      result is some(repaired) and repaired.content() == content
+    }
+  }
 
   shape = layout.blocks()
   var blocks = List<List<u8>>()
   for index in 0..shape.count {
+    invariant blocks.size == index
+    invariant every i in 0..index {
+      reed_solomon.is_within(shape.capacity, block_in(codewords, layout, i), blocks[i])
+    }
+
+    invariant every content: List<u8> {
+      if has_parity(content, layout) and is_repairable(codewords, content, layout) {
+        every i in 0..index { blocks[i] == block_in(content, layout, i) }
+      }
+    }
+
     block = List.filled_by(shape.block_size(), at => codewords[at * shape.count + index])
+    prove block == block_in(codewords, layout, index)
     blocks.push(try reed_solomon.repair(block, shape.parity_size, shape.capacity))
   }
 
-  Repaired { layout, blocks }
+  repaired = Repaired { layout, blocks }
+  proof blocks_come_apart(repaired.content(), repaired.blocks, layout)
+  prove every content: List<u8> {
+    if has_parity(content, layout) and is_repairable(codewords, content, layout) {
+      repaired.content() == content
+    }
+  } by {
+    blocks_cover_all(repaired.content(), content, layout)
+  }
+
+  repaired
 }
 
 pub fn Repaired.data(self) -> List<u8> {
+  claim result == data_in(@content(), @layout, @layout.blocks().count)
+
+  proof blocks_come_apart(@content(), @blocks, @layout)
+  prove every count in 0..@blocks.size + 1 {
+    @blocks[..count].flat_map(block => copy block[..@layout.blocks().data_size])
+      == data_in(@content(), @layout, count)
+  }
+
   @blocks.flat_map(block => copy block[..@layout.blocks().data_size])
 }
 
 // Returns all of the codewords, in the order in which they're drawn.
-pub fn Repaired.codewords(self) -> List<u8> { interleave(@blocks, @layout.blocks().block_size()) }
+pub fn Repaired.codewords(self) -> List<u8> {
+  claim result == @content()
+
+  codewords = interleave(@blocks, @layout.blocks().block_size())
+  proof blocks_come_apart(codewords, @blocks, @layout)
+  proof blocks_come_apart(@content(), @blocks, @layout)
+  proof blocks_cover_all(codewords, @content(), @layout)
+  codewords
+}
 
 fn interleave(blocks: [List<u8>], block_size: Size) -> List<u8> {
   proved require blocks.all(block => block.size == block_size)
-  claim result.size == blocks.size * block_size
+  claim result.size == blocks.size * block_size and interleaves(result, blocks, block_size)
 
   var codewords = List<u8>()
   for at in 0..block_size {
-    for block in blocks { codewords.push(block[at]) }
+    invariant codewords.size == at * blocks.size and interleaves(codewords, blocks, at)
+
+    spec before = codewords
+    for index, block in blocks {
+      invariant codewords.size == before.size + index and codewords[..before.size] == before
+      invariant every i in 0..index { codewords[before.size + i] == blocks[i][at] }
+
+      codewords.push(block[at])
+    }
   }
 
   codewords

@@ -73,6 +73,9 @@ pub fn Layout.blocks(self) -> Blocks {
   blocks_of(@version, @level)
 }
 
+// This is how many codewords the whole symbol has, with its parity.
+pub spec fn Layout.content_size(self) -> Int { codeword_count(@version) }
+
 // Returns how many data codewords the whole symbol has.
 pub fn Layout.data_size(self) -> Size { @blocks().count * @blocks().data_size }
 
