@@ -10,6 +10,10 @@ pub data Position { row: Coordinate, column: Coordinate }
 // Every grid has room for the largest version. A smaller one is in the top left corner.
 pub type Grid { pub readonly version: Version, rows: [[Bool; max_side]; max_side] }
 
+pub fn is_inside(at: Position, version: Version) -> Bool {
+  at.row < layout.side_of(version) and at.column < layout.side_of(version)
+}
+
 pub fn Grid.white(version: Version) -> Grid {
   Grid { version, rows: [[false; max_side]; max_side] }
 }

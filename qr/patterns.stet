@@ -5,11 +5,15 @@ import ./layout { Side, Version }
 
 pub const format_width = 15
 
-const data_positions_by_version = [
-  list_data_positions(1),
-  list_data_positions(2),
-  list_data_positions(3),
-  list_data_positions(4),
+// A proof knows little of a large constant but the claims of its type.
+type DataSquares { version: Version, positions: List<Position> }
+  claim is_list_of(@positions, @version, :data)
+
+const data_squares_by_version = [
+  list_data_squares(1),
+  list_data_squares(2),
+  list_data_squares(3),
+  list_data_squares(4),
 ]
 
 // The finder, timing and alignment patterns are the same in every symbol of a size.
@@ -34,9 +38,27 @@ pub fn role_of(version: Version, at: Position) -> Role {
   if is_beside_finder { :format } else { :data }
 }
 
+// Says that a list has each of the squares with a role, once, and no others.
+pub spec fn is_list_of(positions: [Position], version: Version, role: Role) -> Bool {
+  has_no_repeats(positions)
+    and every at: Position { positions.has(at) == has_role(at, version, role) }
+}
+
+spec fn has_role(at: Position, version: Version, role: Role) -> Bool {
+  grid.is_inside(at, version) and role_of(version, at) == role
+}
+
+spec fn has_no_repeats(positions: [Position]) -> Bool {
+  every i in 0..positions.size {
+    every j in 0..i { positions[j] != positions[i] }
+  }
+}
+
 // Returns where the two copies of the format marks are, each with its highest bit first. One goes
 // around the top left finder, and the other is split between the other two finders.
 pub fn format_positions(version: Version) -> [[Position; format_width]; 2] {
+  claim is_list_of(result[0] + result[1], version, :format)
+
   side = layout.side_of(version)
   var around = [Position { row: 8, column: 8 }; format_width], split = around
   for bit in 0..8 {
@@ -55,19 +77,26 @@ pub fn format_positions(version: Version) -> [[Position; format_width]; 2] {
 // wide, starting at the bottom right.
 pub fn data_positions(version: Version) -> [Position] {
   claim result.size / 8 == layout.codeword_count(version)
+  claim is_list_of(result, version, :data)
 
-  data_positions_by_version[version - 1]
+  data_squares_by_version[version - 1].positions
 }
 
-fn list_data_positions(version: Version) -> List<Position> {
+fn list_data_squares(version: Version) -> DataSquares {
   side = layout.side_of(version)
   var positions = List<Position>(), is_upward = true
   for strip in reverse 0..side / 2 {
+    invariant lists_up_to(positions, version, strip - 1, is_upward, 0)
+
     // The strips step over the timing pattern in column 6.
     left = if strip < 3 { 2 * strip } else { 2 * strip + 1 }
     for step in 0..side {
+      invariant lists_up_to(positions, version, strip, is_upward, 2 * step)
+
       row = if is_upward { side - 1 - step } else { step }
-      for column in [left + 1, left] {
+      for across, column in [left + 1, left] {
+        invariant lists_up_to(positions, version, strip, is_upward, 2 * step + across)
+
         at = Position { row, column }
         if role_of(version, at) is :data { positions.push(at) }
       }
@@ -76,7 +105,23 @@ fn list_data_positions(version: Version) -> List<Position> {
     is_upward = not is_upward
   }
 
-  positions
+  DataSquares { version, positions }
+}
+
+// Says that a list has the data squares to the right of a strip, and those among its first `count`.
+spec fn lists_up_to(
+  positions: [Position],
+  version: Version,
+  strip: Int,
+  is_upward: Bool,
+  count: Int,
+) -> Bool {
+  has_no_repeats(positions) and every at: Position {
+    column = if at.column <= 6 { at.column } else { at.column - 1 }
+    step = if is_upward { layout.side_of(version) - 1 - at.row } else { at.row }
+    is_passed = column / 2 > strip or (column / 2 == strip and 2 * step + 1 - column % 2 < count)
+    positions.has(at) == (has_role(at, version, :data) and is_passed)
+  }
 }
 
 // Returns which of the square rings around a center a position is in.
