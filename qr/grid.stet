@@ -10,8 +10,13 @@ pub data Position { row: Coordinate, column: Coordinate }
 // Every grid has room for the largest version. A smaller one is in the top left corner.
 pub type Grid { pub readonly version: Version, rows: [[Bool; max_side]; max_side] }
 
-pub fn is_inside(at: Position, version: Version) -> Bool {
+pub spec fn is_inside(at: Position, version: Version) -> Bool {
   at.row < layout.side_of(version) and at.column < layout.side_of(version)
+}
+
+// This is where a square comes in a list of them that goes row by row.
+pub spec fn index_of(at: Position, version: Version) -> Int {
+  at.row * layout.side_of(version) + at.column
 }
 
 pub fn Grid.white(version: Version) -> Grid {
@@ -31,6 +36,14 @@ pub fn Grid.of(version: Version, squares: [Bool]) -> Grid {
 // Lists a version's positions row by row.
 pub fn positions(version: Version) -> List<Position> {
   claim result.size == layout.side_of(version) * layout.side_of(version)
+  claim every at in result { is_inside(at, version) } by { cases version }
+  claim every at: Position {
+    if is_inside(at, version) { result.get(index_of(at, version)) == at }
+  } by {
+    cases version
+  }
+
+  claim every index, at in result { index_of(at, version) == index } by { cases version }
 
   side = layout.side_of(version)
   List.filled_by(side * side, at => Position { row: at / side, column: at % side })

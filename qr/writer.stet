@@ -1,15 +1,48 @@
 // Writes text as a QR symbol.
 
+part proofs/writer
+
 import ./bits
 import ./codewords
 import ./format_marks { Format }
-import ./grid { Grid }
+import ./grid { Grid, Position }
 import ./layout { Layout }
 import ./masks { Mask }
 import ./patterns
 import ./segments
 
 pub data Symbol { level: layout.Level, grid: Grid }
+
+// Says that a grid has the patterns of its size, both copies of its format marks, and its codewords
+// under their mask.
+pub spec fn shows(symbol: Grid, content: [u8], shape: Layout, mask: Mask) -> Bool {
+  symbol.version == shape.version
+    and shows_patterns(symbol, shape.version)
+    and shows_marks(symbol, shape.version, Format { level: shape.level, mask })
+    and shows_data(symbol, patterns.data_positions(shape.version), content, mask)
+}
+
+spec fn shows_patterns(symbol: Grid, version: layout.Version) -> Bool {
+  every at: Position {
+    if grid.is_inside(at, version) and patterns.role_of(version, at) is :fixed(is_black) {
+      symbol.is_black(at) == is_black
+    }
+  }
+}
+
+spec fn shows_marks(symbol: Grid, version: layout.Version, format: Format) -> Bool {
+  marks = bits.spelling(format_marks.encode(format), patterns.format_width)
+  every positions in patterns.format_positions(version) {
+    every index, at in positions { symbol.is_black(at) == marks[index] }
+  }
+}
+
+spec fn shows_data(symbol: Grid, positions: [Position], content: [u8], mask: Mask) -> Bool {
+  every index, at in positions {
+    symbol.is_black(at)
+      == ((bits.stream_of(content).get(index) else false) != masks.flips(mask, at))
+  }
+}
 
 // Returns none if the text doesn't fit the permitted size at any level.
 pub fn write(text: [u8], permitted_side: Int) -> Symbol? {
@@ -24,21 +57,55 @@ pub fn write(text: [u8], permitted_side: Int) -> Symbol? {
 // Draws a symbol from its interleaved codewords.
 pub fn draw(content: [u8], shape: Layout, mask: Mask) -> Grid {
   claim result.version == shape.version
+  claim shows(result, content, shape, mask)
 
   var symbol = Grid.white(shape.version)
-  for at in grid.positions(shape.version) {
+  for done, at in grid.positions(shape.version) {
+    invariant symbol.version == shape.version
+    invariant every other: Position {
+      if grid.is_inside(other, shape.version)
+          and grid.index_of(other, shape.version) < done
+          and patterns.role_of(shape.version, other) is :fixed(is_black) {
+        symbol.is_black(other) == is_black
+      }
+    }
+
     if patterns.role_of(shape.version, at) is :fixed(is_black) { symbol.set(at, is_black) }
   }
 
   marks = format_marks.encode(Format { level: shape.level, mask })
-  for positions in patterns.format_positions(shape.version) {
+  spec copies = patterns.format_positions(shape.version)
+  spec both = copies[0] + copies[1]
+  spec spelled = bits.spelling(marks, patterns.format_width)
+  proof marks_are_spelled(marks)
+  for done, positions in patterns.format_positions(shape.version) {
+    invariant symbol.version == shape.version and shows_patterns(symbol, shape.version)
+    invariant every i in 0..15 * done { symbol.is_black(both[i]) == spelled[i % 15] }
+
     for index, at in positions {
+      invariant symbol.version == shape.version and shows_patterns(symbol, shape.version)
+      invariant every i in 0..15 * done + index { symbol.is_black(both[i]) == spelled[i % 15] }
+
+      prove at == both[15 * done + index] and both.has(at)
       symbol.set(at, (marks >> (positions.size - 1 - index)) & 1 == 1)
     }
   }
 
+  prove every i in 0..15 {
+    copies[0][i] == both[i]
+      and copies[1][i] == both[15 + i]
+      and both.has(copies[0][i])
+      and both.has(copies[1][i])
+  }
+
   stream = bits.from_bytes(content)
   for index, at in patterns.data_positions(shape.version) {
+    invariant symbol.version == shape.version and shows_patterns(symbol, shape.version)
+    invariant shows_marks(symbol, shape.version, Format { level: shape.level, mask })
+    invariant shows_data(symbol, patterns.data_positions(shape.version)[..index], content, mask)
+
+    prove patterns.data_positions(shape.version).has(at)
+
     // Versions 2 to 4 have seven squares left over, which hold zeros.
     bit = index < stream.size and stream[index]
     symbol.set(at, bit != masks.flips(mask, at))

@@ -42,3 +42,15 @@ pub proof fn bytes_keep_bits(bytes: [u8], stream: [Bool], count: Int) {
     bits_read_back(stream[8 * (count - 1)..8 * (count - 1) + 8])
   }
 }
+
+pub proof fn each_bit_is_spelled(number: Int, width: Int, at: Int) {
+  require 0 <= at < width <= 16
+  decreases width
+  claim spelling(number, width)[at] == ((number >> (width - 1 - at)) & 1 == 1)
+
+  if at < width - 1 {
+    each_bit_is_spelled(number >> 1, width - 1, at)
+    place = width - 2 - at
+    prove (number >> 1) >> place == number >> (place + 1) by { cases place }
+  }
+}
