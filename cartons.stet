@@ -6,7 +6,7 @@
 // A panic would abort the line program.
 must not panic
 
-import ./qr/grid { Grid }
+import ./qr/grid { Grid, Position }
 import ./qr/layout { Layout, Level }
 import ./qr/reader { Reading }
 import ./qr/segments
@@ -61,6 +61,22 @@ export fn encode(carton: Record, permitted_side: Int) -> Symbol fails EncodeErro
     result.side <= permitted_side and result.squares.size == result.side * result.side
   }
 
+  // The squares are a whole symbol, at the level that's reported, and it holds the record's text.
+  claim if succeeds {
+    writer.is_symbol_for(to_grid(result.squares, result.side), carton.text(), result.level)
+  }
+
+  // No permitted symbol that could hold the text is stronger, or is as strong and smaller.
+  claim if carton.flaw() is none {
+    every other: Layout {
+      if writer.has_room(other, carton.text()) and layout.side_of(other.version) <= permitted_side {
+        succeeds
+          and Int(result.level) >= Int(other.level)
+          and (result.level != other.level or result.side <= layout.side_of(other.version))
+      }
+    }
+  }
+
   claim if carton.flaw() is none and carton.text().size <= segments.max_text_size {
     every other: Layout {
       if layout.fits(other, segments.encode(carton.text()).size, permitted_side) {
@@ -74,6 +90,13 @@ export fn encode(carton: Record, permitted_side: Int) -> Symbol fails EncodeErro
 
   written = writer.write(carton.text(), permitted_side) else fail :too_long
   squares = written.grid.squares().map(is_black => if is_black { u8(1) } else { 0 })
+  prove to_grid(squares, written.grid.side()).looks_like(written.grid)
+  proof writer.copy_is_symbol(
+    to_grid(squares, written.grid.side()),
+    written.grid,
+    carton.text(),
+    written.level,
+  )
   Symbol { side: written.grid.side(), level: written.level, squares }
 }
 
@@ -93,6 +116,19 @@ export fn decode(squares: [u8], side: Int) -> Scan fails DecodeError {
 }
 
 fn to_grid(squares: [u8], side: Int) -> Grid fails DecodeError {
+  claim succeeds
+    == (side is 21 | 25 | 29 | 33
+      and squares.size == side * side
+      and every square in squares { square <= 1 })
+  claim if fails { fails :bad_size or fails :bad_square }
+  claim if succeeds {
+    result.side() == side and every at: Position {
+      if at.row < side and at.column < side {
+        squares.get(at.row * side + at.column) == u8(Int(result.is_black(at)))
+      }
+    }
+  }
+
   version = layout.version_with_side(side) else fail :bad_size
   if squares.size != side * side { fail :bad_size }
   if squares.any(square => square > 1) { fail :bad_square }

@@ -27,9 +27,22 @@ pub fn Grid.white(version: Version) -> Grid {
 pub fn Grid.of(version: Version, squares: [Bool]) -> Grid {
   require squares.size == layout.side_of(version) * layout.side_of(version)
   claim result.version == version
+  claim every at: Position {
+    if is_inside(at, version) { squares.get(index_of(at, version)) == result.is_black(at) }
+  }
 
   var grid = Grid.white(version)
-  for at, position in positions(version) { grid.set(position, squares[at]) }
+  for at, position in positions(version) {
+    invariant grid.version == version
+    invariant every other: Position {
+      if is_inside(other, version) and index_of(other, version) < at {
+        squares.get(index_of(other, version)) == grid.is_black(other)
+      }
+    }
+
+    grid.set(position, squares[at])
+  }
+
   grid
 }
 
@@ -57,6 +70,13 @@ pub fn Grid.set(edit self, at: Position, is_black: Bool) { @rows[at.row][at.colu
 
 // Lists the squares row by row, with true for black.
 pub fn Grid.squares(self) -> List<Bool> { positions(@version).map(at => @is_black(at)) }
+
+// Says that two grids are the same size, and have the same squares.
+pub spec fn Grid.looks_like(self, other: Grid) -> Bool {
+  other.version == @version and every at: Position {
+    if is_inside(at, @version) { @is_black(at) == other.is_black(at) }
+  }
+}
 
 // Returns the grid after a quarter turn anticlockwise.
 pub fn Grid.turned_back(self) -> Grid {

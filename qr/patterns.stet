@@ -82,6 +82,13 @@ pub fn data_positions(version: Version) -> [Position] {
   data_squares_by_version[version - 1].positions
 }
 
+pub proof fn listed_squares_are_inside(version: Version) {
+  claim every at in data_positions(version) { grid.is_inside(at, version) }
+  claim every positions in format_positions(version) {
+    every at in positions { grid.is_inside(at, version) }
+  }
+}
+
 fn list_data_squares(version: Version) -> DataSquares {
   side = layout.side_of(version)
   var positions = List<Position>(), is_upward = true

@@ -13,6 +13,33 @@ import ./segments
 
 pub data Symbol { level: layout.Level, grid: Grid }
 
+// An undamaged symbol, and all that went into it.
+pub spec data Label { symbol: Grid, shape: Layout, mask: Mask, content: [u8], text: [u8] }
+
+// Says that a label's squares show its codewords, which pass the parity check and spell its text.
+pub spec fn Label.is_well_formed(self) -> Bool {
+  shows(@symbol, @content, @shape, @mask)
+    and codewords.has_parity(@content, @shape)
+    and segments.text_in(bits.stream_of(codewords.data_in(@content, @shape, @shape.blocks().count)))
+      == @text
+}
+
+pub spec fn is_symbol_for(symbol: Grid, text: [u8], level: layout.Level) -> Bool {
+  any label: Label {
+    label.is_well_formed()
+      and label.symbol == symbol
+      and label.text == text
+      and label.shape.level == level
+  }
+}
+
+// Says that some segments, however they're cut, fit the text in a layout's data codewords.
+pub spec fn has_room(shape: Layout, text: [u8]) -> Bool {
+  any data: List<u8> {
+    data.size == shape.data_size() and segments.text_in(bits.stream_of(data)) == text
+  }
+}
+
 // Says that a grid has the patterns of its size, both copies of its format marks, and its codewords
 // under their mask.
 pub spec fn shows(symbol: Grid, content: [u8], shape: Layout, mask: Mask) -> Bool {
@@ -46,12 +73,40 @@ spec fn shows_data(symbol: Grid, positions: [Position], content: [u8], mask: Mas
 
 // Returns none if the text doesn't fit the permitted size at any level.
 pub fn write(text: [u8], permitted_side: Int) -> Symbol? {
+  claim if result is some(written) {
+    written.grid.side() <= permitted_side and is_symbol_for(written.grid, text, written.level)
+  }
+
+  claim every other: Layout {
+    if has_room(other, text) and layout.side_of(other.version) <= permitted_side {
+      result is some(written)
+        and Int(written.level) >= Int(other.level)
+        and (written.level != other.level or written.grid.version <= other.version)
+    }
+  }
+
+  prove every other: Layout {
+    if has_room(other, text) { text.size <= segments.max_text_size }
+  } by {
+    room_is_limited(other, text)
+  }
+
   if text.size > segments.max_text_size { return none }
 
   stream = segments.encode(text)
   chosen = try layout.choose(stream.size, permitted_side)
-  content = codewords.with_parity(segments.to_codewords(stream, chosen.data_size()), chosen)
-  Symbol { level: chosen.level, grid: draw_with_best_mask(content, chosen) }
+  spec spelled = stream
+  data = segments.to_codewords(stream, chosen.data_size())
+  content = codewords.with_parity(data, chosen)
+  symbol = draw_with_best_mask(content, chosen)
+  proof segments.text_reads_back(spelled, text, data)
+  prove every mask in 0..masks.mask_count {
+    if shows(symbol, content, chosen, mask) { is_symbol_for(symbol, text, chosen.level) }
+  } by {
+    prove Label { symbol, shape: chosen, mask, content, text }.is_well_formed()
+  }
+
+  Symbol { level: chosen.level, grid: symbol }
 }
 
 // Draws a symbol from its interleaved codewords.
@@ -116,6 +171,7 @@ pub fn draw(content: [u8], shape: Layout, mask: Mask) -> Grid {
 
 fn draw_with_best_mask(content: [u8], shape: Layout) -> Grid {
   claim result.version == shape.version
+  claim any mask in 0..masks.mask_count { shows(result, content, shape, mask) }
 
   candidates = List.filled_by(masks.mask_count, mask => draw(content, shape, mask))
   candidates.min_by(masks.penalty) else never

@@ -76,3 +76,17 @@ proof fn no_ending_is_shorter(text: [u8], shortest: [List<Bool>], start: Int, st
     }
   }
 }
+
+// Even a digit takes more than three bits.
+pub proof fn text_takes_room(stream: [Bool]) {
+  decreases stream.size
+  claim if text_in(stream) is some(text) { 3 * text.size <= stream.size }
+
+  if text_in(stream) is some(text) and text.size > 0 {
+    mode = mode_with(bits.value_of(stream[..indicator_width])) else never
+    body = stream[indicator_width..]
+    count = bits.value_of(body[..mode.count_width])
+    prove 3 * count <= width_for(mode, count) by { cases mode }
+    text_takes_room(body[mode.count_width + width_for(mode, count)..])
+  }
+}

@@ -9,3 +9,40 @@ proof fn marks_are_spelled(marks: u16) {
     bits.each_bit_is_spelled(marks, patterns.format_width, index)
   }
 }
+
+proof fn room_is_limited(shape: Layout, text: [u8]) {
+  require has_room(shape, text)
+  claim text.size <= segments.max_text_size
+
+  prove every data: List<u8> {
+    if data.size == shape.data_size() and segments.text_in(bits.stream_of(data)) == text {
+      text.size <= segments.max_text_size
+    }
+  } by {
+    segments.text_takes_room(bits.stream_of(data))
+  }
+}
+
+pub proof fn copy_is_symbol(printed: Grid, symbol: Grid, text: [u8], level: layout.Level) {
+  require is_symbol_for(symbol, text, level), printed.looks_like(symbol)
+  claim is_symbol_for(printed, text, level)
+
+  prove every label: Label {
+    if label.is_well_formed()
+        and label.symbol == symbol
+        and label.text == text
+        and label.shape.level == level {
+      is_symbol_for(printed, text, level)
+    }
+  } by {
+    copy_shows_same(printed, symbol, label.content, label.shape, label.mask)
+    prove Label { ..label, symbol: printed }.is_well_formed()
+  }
+}
+
+proof fn copy_shows_same(printed: Grid, symbol: Grid, content: [u8], shape: Layout, mask: Mask) {
+  require shows(symbol, content, shape, mask), printed.looks_like(symbol)
+  claim shows(printed, content, shape, mask)
+
+  patterns.listed_squares_are_inside(shape.version)
+}
