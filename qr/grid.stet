@@ -81,6 +81,11 @@ pub spec fn Grid.looks_like(self, other: Grid) -> Bool {
 // Returns the grid after a quarter turn anticlockwise.
 pub fn Grid.turned_back(self) -> Grid {
   claim result.version == @version
+  claim every at: Position {
+    if is_inside(at, @version) {
+      result.is_black(at) == @is_black(Position { row: at.column, column: @side() - 1 - at.row })
+    }
+  }
 
   var turned = Grid.white(@version)
   for row in 0..@side() {
@@ -88,6 +93,13 @@ pub fn Grid.turned_back(self) -> Grid {
   }
 
   turned
+}
+
+pub spec fn Grid.turned_back_by(self, quarter_turns: Int) -> Grid {
+  decreases quarter_turns
+  claim result.version == @version
+
+  if quarter_turns <= 0 { self } else { @turned_back_by(quarter_turns - 1).turned_back() }
 }
 
 pub fn Grid.count_differences(self, other: Grid) -> Size {

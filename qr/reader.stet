@@ -4,15 +4,19 @@
 // And one copy of the format marks may be damaged into another format. So we try every quarter turn
 // with each copy, and leave it to the parity check to rule out the wrong ones.
 
+part proofs/reader
+
 import ./bits
 import ./codewords { Repaired }
+import ./damage
 import ./format_marks { Format }
-import ./grid { Grid }
+import ./grid { Grid, Position }
 import ./layout { Layout }
 import ./masks { Mask }
 import ./patterns
+import ./reed_solomon
 import ./segments
-import ./writer
+import ./writer { Label }
 
 pub type QuarterTurns = Int where 0 <= it < 4
 
@@ -28,11 +32,77 @@ pub type Reading {
   // The text only ever comes from blocks that have passed the parity check.
   claim segments.decode(@blocks.data()) == @text
 
+// Says that a grid is a label that's been damaged within its capacity.
+pub spec fn could_be(upright: Grid, label: Label) -> Bool {
+  label.is_well_formed() and damage.is_within_capacity(upright, label.symbol, label.shape.level)
+}
+
+// Says that a reading's text, level and counts are all those of one label that the grid could be.
+pub spec fn Reading.is_true_of(self, upright: Grid) -> Bool {
+  any label: Label {
+    could_be(upright, label)
+      and @is_of(label)
+      and @repaired_squares == damage.wrong_squares(upright, label.symbol)
+      and @repaired_codewords == damage.spoiled_codewords(upright, label.symbol)
+  }
+}
+
+pub spec fn Reading.is_of(self, label: Label) -> Bool {
+  @text == label.text and @blocks.layout == label.shape
+}
+
+pub spec fn misses_no_label(readings: [Reading], upright: Grid) -> Bool {
+  every label: Label {
+    if could_be(upright, label) {
+      any reading in readings { reading.is_of(label) }
+    }
+  }
+}
+
 // Returns every way in which the grid can be read. There's almost never more than one.
 pub fn read(sampled: Grid) -> List<Reading> {
+  claim every reading in result {
+    reading.is_true_of(sampled.turned_back_by(reading.quarter_turns))
+  }
+
+  claim every quarter_turns in 0..4 {
+    misses_no_label(result, sampled.turned_back_by(quarter_turns))
+  }
+
   var readings = List<Reading>(), upright = sampled
   for quarter_turns in 0..4 {
-    for format in readable_formats(upright) {
+    invariant upright == sampled.turned_back_by(quarter_turns)
+    invariant every reading in readings {
+      reading.is_true_of(sampled.turned_back_by(reading.quarter_turns))
+    }
+
+    invariant every turns in 0..quarter_turns {
+      misses_no_label(readings, sampled.turned_back_by(turns))
+    }
+
+    spec formats = readable_formats(upright)
+    prove every label: Label {
+      if could_be(upright, label) { formats.has(label.format()) }
+    } by {
+      marks_show_damage(upright, label.symbol, label.format())
+    }
+
+    for tried, format in readable_formats(upright) {
+      invariant every reading in readings {
+        reading.is_true_of(sampled.turned_back_by(reading.quarter_turns))
+      }
+
+      invariant every turns in 0..quarter_turns {
+        misses_no_label(readings, sampled.turned_back_by(turns))
+      }
+
+      invariant every label: Label {
+        if could_be(upright, label) and formats[..tried].has(label.format()) {
+          any reading in readings { reading.is_of(label) }
+        }
+      }
+
+      prove formats.has(format)
       if read_as(upright, format, quarter_turns) is some(reading) { readings.push(reading) }
     }
 
@@ -43,6 +113,8 @@ pub fn read(sampled: Grid) -> List<Reading> {
 }
 
 fn readable_formats(upright: Grid) -> List<Format> {
+  claim every format: Format { result.has(format) == offers(upright, format) }
+
   var formats = List<Format>()
   for positions in patterns.format_positions(upright.version) {
     marks = bits.to_number(positions.map(at => upright.is_black(at)))
@@ -53,26 +125,56 @@ fn readable_formats(upright: Grid) -> List<Format> {
 }
 
 fn read_as(upright: Grid, format: Format, quarter_turns: QuarterTurns) -> Reading? {
+  proved require offers(upright, format)
+  claim if result is some(reading) {
+    reading.quarter_turns == quarter_turns and reading.is_true_of(upright)
+  }
+
+  claim every label: Label {
+    if could_be(upright, label) and label.format() == format {
+      result is some(reading) and reading.is_of(label)
+    }
+  }
+
   shape = Layout { version: upright.version, level: format.level }
   received = read_codewords(upright, format.mask)
+  prove every label: Label {
+    if could_be(upright, label) and label.format() == format {
+      label.shape == shape and codewords.is_repairable(received, label.content, shape)
+    }
+  } by {
+    codewords_show_damage(received, upright, label)
+  }
+
   blocks = try codewords.repair(received, shape)
   text = try segments.decode(blocks.data())
 
   written = blocks.codewords()
-  repaired_squares = upright.count_differences(writer.draw(written, shape, format.mask))
+  symbol = writer.draw(written, shape, format.mask)
+  repaired_squares = upright.count_differences(symbol)
   repaired_codewords = count_differences(received, written)
+
+  spec found = Label { symbol, shape, mask: format.mask, content: written, text }
+  proof codewords_show_damage(received, upright, found)
+  proof marks_show_damage(upright, symbol, format)
+  prove could_be(upright, found)
   Reading { text, blocks, quarter_turns, repaired_squares, repaired_codewords }
 }
 
 fn read_codewords(upright: Grid, mask: Mask) -> List<u8> {
   claim result.size == layout.codeword_count(upright.version)
+  claim are_read_from(result, upright, mask)
 
   positions = patterns.data_positions(upright.version)
-  bits.to_bytes(positions.map(at => upright.is_black(at) != masks.flips(mask, at)))
+  stream = positions.map(at => upright.is_black(at) != masks.flips(mask, at))
+  received = bits.to_bytes(stream)
+  proof bits.bytes_keep_bits(received, stream, received.size)
+  received
 }
 
 fn count_differences(received: [u8], written: [u8]) -> Size {
   require received.size == written.size
+  claim result == reed_solomon.distance(received, written)
 
   var count: Size = 0
   for at, codeword in received {

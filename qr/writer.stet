@@ -24,6 +24,8 @@ pub spec fn Label.is_well_formed(self) -> Bool {
       == @text
 }
 
+pub spec fn Label.format(self) -> Format { Format { level: @shape.level, mask: @mask } }
+
 pub spec fn is_symbol_for(symbol: Grid, text: [u8], level: layout.Level) -> Bool {
   any label: Label {
     label.is_well_formed()
@@ -57,7 +59,7 @@ spec fn shows_patterns(symbol: Grid, version: layout.Version) -> Bool {
   }
 }
 
-spec fn shows_marks(symbol: Grid, version: layout.Version, format: Format) -> Bool {
+pub spec fn shows_marks(symbol: Grid, version: layout.Version, format: Format) -> Bool {
   marks = bits.spelling(format_marks.encode(format), patterns.format_width)
   every positions in patterns.format_positions(version) {
     every index, at in positions { symbol.is_black(at) == marks[index] }

@@ -1,0 +1,132 @@
+// The marks and the codewords that are read from a grid are wrong just where its squares are.
+
+part of reader
+
+spec fn marks_at(upright: Grid, positions: [Position]) -> u16 {
+  require positions.size <= 16
+
+  u16(bits.value_of(positions.map(at => upright.is_black(at))))
+}
+
+proof fn one_more_bit(a: u16, b: u16, front_a: u16, front_b: u16, last_a: Bool, last_b: Bool) {
+  require a == 2 * front_a + Int(last_a), b == 2 * front_b + Int(last_b)
+  claim (a ^ b).count_ones() == (front_a ^ front_b).count_ones() + Int(last_a != last_b) by bits
+}
+
+proof fn wrong_bits_are_wrong_squares(upright: Grid, printed: Grid, positions: [Position]) {
+  require positions.size <= 16
+  claim (marks_at(upright, positions) ^ marks_at(printed, positions)).count_ones()
+    == damage.wrong_among(upright, printed, positions)
+
+  if positions.last() is some(last) {
+    front = positions[..positions.size - 1]
+    wrong_bits_are_wrong_squares(upright, printed, front)
+    prove positions.map(at => upright.is_black(at))[..front.size]
+      == front.map(at => upright.is_black(at))
+    prove positions.map(at => printed.is_black(at))[..front.size]
+      == front.map(at => printed.is_black(at))
+    one_more_bit(
+      marks_at(upright, positions),
+      marks_at(printed, positions),
+      marks_at(upright, front),
+      marks_at(printed, front),
+      upright.is_black(last),
+      printed.is_black(last),
+    )
+  }
+}
+
+// Says that one copy of the format marks or the other is readable as this format.
+spec fn offers(upright: Grid, format: Format) -> Bool {
+  any positions in patterns.format_positions(upright.version) {
+    format_marks.are_readable_as(marks_at(upright, positions), format)
+  }
+}
+
+proof fn marks_show_damage(upright: Grid, printed: Grid, format: Format) {
+  require printed.version == upright.version, writer.shows_marks(printed, printed.version, format)
+  claim offers(upright, format) == damage.has_readable_marks(upright, printed)
+
+  marks = format_marks.encode(format)
+  format_marks.marks_are_fifteen_bits(format)
+  prove every positions in patterns.format_positions(upright.version) {
+    format_marks.are_readable_as(marks_at(upright, positions), format)
+      == (damage.wrong_among(upright, printed, positions) <= 3)
+  } by {
+    prove positions.map(at => printed.is_black(at)) == bits.spelling(marks, patterns.format_width)
+    bits.number_reads_back(marks, patterns.format_width)
+    wrong_bits_are_wrong_squares(upright, printed, positions)
+  }
+}
+
+// Says that these are the codewords in a grid's data squares, with the mask taken off.
+spec fn are_read_from(received: [u8], upright: Grid, mask: Mask) -> Bool {
+  positions = patterns.data_positions(upright.version)
+  received.size == layout.codeword_count(upright.version) and every index in 0..8 * received.size {
+    bits.stream_of(received)[index]
+      == (upright.is_black(positions[index]) != masks.flips(mask, positions[index]))
+  }
+}
+
+proof fn codeword_shows_damage(received: [u8], upright: Grid, label: Label, codeword: Int) {
+  require are_read_from(received, upright, label.mask), label.is_well_formed()
+  require label.symbol.version == upright.version, 0 <= codeword < received.size
+  claim damage.is_spoiled(upright, label.symbol, codeword)
+    == (received[codeword] != label.content[codeword])
+
+  positions = patterns.data_positions(upright.version)
+  first = 8 * codeword
+  read_bits = bits.stream_of(received)
+  drawn_bits = bits.stream_of(label.content)
+  prove every index in first..first + 8 {
+    (upright.is_black(positions[index]) == label.symbol.is_black(positions[index]))
+      == (read_bits[index] == drawn_bits[index])
+  }
+
+  bits.each_byte_has_eight(received, codeword)
+  bits.each_byte_has_eight(label.content, codeword)
+  bits.number_reads_back(received[codeword], 8)
+  bits.number_reads_back(label.content[codeword], 8)
+  unfold damage.is_spoiled(upright, label.symbol, codeword)
+  if damage.is_spoiled(upright, label.symbol, codeword) {
+    prove read_bits[first..first + 8] != drawn_bits[first..first + 8]
+  } else {
+    prove every index in first..first + 8 {
+      positions.get(index) == positions[index] and read_bits[index] == drawn_bits[index]
+    }
+
+    prove read_bits[first..first + 8] == drawn_bits[first..first + 8]
+  }
+}
+
+proof fn codewords_show_damage(received: [u8], upright: Grid, label: Label) {
+  require are_read_from(received, upright, label.mask), label.is_well_formed()
+  require label.symbol.version == upright.version
+  claim damage.spoiled_codewords(upright, label.symbol)
+    == reed_solomon.distance(received, label.content)
+  claim damage.has_repairable_blocks(upright, label.symbol, label.shape.level)
+    == codewords.is_repairable(received, label.content, label.shape)
+
+  prove every codeword in 0..received.size {
+    damage.is_spoiled(upright, label.symbol, codeword)
+      == (received[codeword] != label.content[codeword])
+  } by {
+    codeword_shows_damage(received, upright, label, codeword)
+  }
+
+  blocks = label.shape.blocks()
+  prove every block in 0..blocks.count {
+    range_list(0, blocks.block_size())
+        .count(at => damage.is_spoiled(upright, label.symbol, at * blocks.count + block))
+      == reed_solomon.distance(
+        codewords.block_in(received, label.shape, block),
+        codewords.block_in(label.content, label.shape, block),
+      )
+  } by {
+    prove every at in 0..blocks.block_size() {
+      damage.is_spoiled(upright, label.symbol, at * blocks.count + block)
+        == (codewords.block_in(received, label.shape, block)[at]
+          != codewords.block_in(label.content, label.shape, block)[at])
+    }
+  }
+}
