@@ -6,11 +6,14 @@
 // A panic would abort the line program.
 must not panic
 
+part proofs/cartons
+
+import ./qr/damage
 import ./qr/grid { Grid, Position }
 import ./qr/layout { Layout, Level }
 import ./qr/reader { Reading }
 import ./qr/segments
-import ./qr/writer
+import ./qr/writer { Label }
 import ./record { Record }
 
 // Symbols are 21, 25, 29 or 33 squares a side.
@@ -112,8 +115,79 @@ export fn decode(squares: [u8], side: Int) -> Scan fails DecodeError {
     any reading in reader.read(to_grid(squares, side)) { reading.text == result.text }
   }
 
-  choose_scan(reader.read(to_grid(squares, side)))
+  // All of a scan's fields are true of one label, and the grid is within that label's capacity.
+  claim if succeeds { result.is_true_of(to_grid(squares, side)) }
+
+  // Any record's label is read, unless the grid is within the capacity of another record's too.
+  claim if to_grid(squares, side) returns sampled {
+    every label: Label {
+      if could_be_in_some_turn(sampled, label) and is_record(label.text) {
+        if could_be_other_record(sampled, label.text) {
+          fails :ambiguous
+        } else {
+          succeeds and result.text == label.text and Int(result.level) >= Int(label.shape.level)
+        }
+      }
+    }
+  }
+
+  sampled = to_grid(squares, side)
+  readings = reader.read(sampled)
+  proof readings_are_the_labels(sampled, readings)
+  choose_scan(readings)
 }
+
+// This is the spec's promise, from `encode` to `decode`.
+pub proof fn label_reads_back(
+  carton: Record,
+  permitted_side: Int,
+  squares: [u8],
+  quarter_turns: reader.QuarterTurns,
+) {
+  claim if encode(carton, permitted_side) returns symbol
+      and to_grid(symbol.squares, symbol.side) returns printed
+      and to_grid(squares, symbol.side) returns sampled
+      and damage.is_within_capacity(sampled.turned_back_by(quarter_turns), printed, symbol.level) {
+    if could_be_other_record(sampled, carton.text()) {
+      decode(squares, symbol.side) fails :ambiguous
+    } else {
+      scan = decode(squares, symbol.side)
+      scan.record == carton and scan.text == carton.text() and scan.level == symbol.level
+    }
+  }
+
+  if carton.flaw() is none { record.text_reads_back(carton) }
+  prove every label: Label {
+    if label.is_well_formed() { writer.has_room(label.shape, label.text) }
+  } by {
+    writer.label_has_room(label)
+  }
+}
+
+spec fn Scan.is_true_of(self, sampled: Grid) -> Bool {
+  upright = sampled.turned_back_by(@quarter_turns)
+  0 <= @quarter_turns < 4 and any label: Label {
+    reader.could_be(upright, label)
+      and @text == label.text
+      and @level == label.shape.level
+      and @repaired_squares == damage.wrong_squares(upright, label.symbol)
+      and @repaired_codewords == damage.spoiled_codewords(upright, label.symbol)
+  }
+}
+
+spec fn could_be_in_some_turn(sampled: Grid, label: Label) -> Bool {
+  any quarter_turns in 0..4 {
+    reader.could_be(sampled.turned_back_by(quarter_turns), label)
+  }
+}
+
+spec fn could_be_other_record(sampled: Grid, text: [u8]) -> Bool {
+  any other: Label {
+    could_be_in_some_turn(sampled, other) and is_record(other.text) and other.text != text
+  }
+}
+
+spec fn is_record(text: [u8]) -> Bool { record.parse(text) is not none }
 
 fn to_grid(squares: [u8], side: Int) -> Grid fails DecodeError {
   claim succeeds
@@ -142,15 +216,17 @@ fn choose_scan(readings: [Reading]) -> Scan fails DecodeError {
   }
 
   claim if succeeds {
-    any reading in readings { reading.text == result.text }
+    any reading in readings { reading.text == result.text and to_scan(reading) == result }
   }
 
   claim every reading in readings {
-    if is_record(reading) {
+    if is_record(reading.text) {
       if is_only_record(reading, readings) {
-        succeeds and result.text == reading.text
+        succeeds
+          and result.text == reading.text
+          and Int(result.level) >= Int(reading.blocks.layout.level)
       } else {
-        fails
+        fails :ambiguous
       }
     }
   }
@@ -165,11 +241,9 @@ fn choose_scan(readings: [Reading]) -> Scan fails DecodeError {
   strongest
 }
 
-spec fn is_record(reading: Reading) -> Bool { record.parse(reading.text) is not none }
-
 spec fn is_only_record(reading: Reading, readings: [Reading]) -> Bool {
   every other in readings {
-    if is_record(other) { other.text == reading.text }
+    if is_record(other.text) { other.text == reading.text }
   }
 }
 

@@ -13,8 +13,8 @@ import ./segments
 
 pub data Symbol { level: layout.Level, grid: Grid }
 
-// An undamaged symbol, and all that went into it.
-pub spec data Label { symbol: Grid, shape: Layout, mask: Mask, content: [u8], text: [u8] }
+// An undamaged symbol, and all that went into it. Only claims use this.
+pub data Label { symbol: Grid, shape: Layout, mask: Mask, content: List<u8>, text: List<u8> }
 
 // Says that a label's squares show its codewords, which pass the parity check and spell its text.
 pub spec fn Label.is_well_formed(self) -> Bool {

@@ -46,3 +46,11 @@ proof fn copy_shows_same(printed: Grid, symbol: Grid, content: [u8], shape: Layo
 
   patterns.listed_squares_are_inside(shape.version)
 }
+
+pub proof fn label_has_room(label: Label) {
+  require label.is_well_formed()
+  claim has_room(label.shape, label.text)
+
+  data = codewords.data_in(label.content, label.shape, label.shape.blocks().count)
+  prove data.size == label.shape.data_size()
+}
