@@ -6,7 +6,7 @@
 // A panic would abort the line program.
 must not panic
 
-part proofs/cartons
+part promise, proofs/cartons
 
 import ./qr/damage
 import ./qr/grid { Grid, Position }
@@ -136,58 +136,6 @@ export fn decode(squares: [u8], side: Int) -> Scan fails DecodeError {
   proof readings_are_the_labels(sampled, readings)
   choose_scan(readings)
 }
-
-// This is the spec's promise, from `encode` to `decode`.
-pub proof fn label_reads_back(
-  carton: Record,
-  permitted_side: Int,
-  squares: [u8],
-  quarter_turns: reader.QuarterTurns,
-) {
-  claim if encode(carton, permitted_side) returns symbol
-      and to_grid(symbol.squares, symbol.side) returns printed
-      and to_grid(squares, symbol.side) returns sampled
-      and damage.is_within_capacity(sampled.turned_back_by(quarter_turns), printed, symbol.level) {
-    if could_be_other_record(sampled, carton.text()) {
-      decode(squares, symbol.side) fails :ambiguous
-    } else {
-      scan = decode(squares, symbol.side)
-      scan.record == carton and scan.text == carton.text() and scan.level == symbol.level
-    }
-  }
-
-  if carton.flaw() is none { record.text_reads_back(carton) }
-  prove every label: Label {
-    if label.is_well_formed() { writer.has_room(label.shape, label.text) }
-  } by {
-    writer.label_has_room(label)
-  }
-}
-
-spec fn Scan.is_true_of(self, sampled: Grid) -> Bool {
-  upright = sampled.turned_back_by(@quarter_turns)
-  0 <= @quarter_turns < 4 and any label: Label {
-    reader.could_be(upright, label)
-      and @text == label.text
-      and @level == label.shape.level
-      and @repaired_squares == damage.wrong_squares(upright, label.symbol)
-      and @repaired_codewords == damage.spoiled_codewords(upright, label.symbol)
-  }
-}
-
-spec fn could_be_in_some_turn(sampled: Grid, label: Label) -> Bool {
-  any quarter_turns in 0..4 {
-    reader.could_be(sampled.turned_back_by(quarter_turns), label)
-  }
-}
-
-spec fn could_be_other_record(sampled: Grid, text: [u8]) -> Bool {
-  any other: Label {
-    could_be_in_some_turn(sampled, other) and is_record(other.text) and other.text != text
-  }
-}
-
-spec fn is_record(text: [u8]) -> Bool { record.parse(text) is not none }
 
 fn to_grid(squares: [u8], side: Int) -> Grid fails DecodeError {
   claim succeeds

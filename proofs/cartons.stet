@@ -1,4 +1,4 @@
-// Steps for the claims on `decode`.
+// Steps for the claims on `decode`, and for those in promise.stet.
 
 part of cartons
 
@@ -19,5 +19,20 @@ proof fn readings_are_the_labels(sampled: Grid, readings: [Reading]) {
 
   claim every reading in readings {
     is_only_record(reading, readings) == not could_be_other_record(sampled, reading.text)
+  }
+}
+
+proof fn same_format_counts_alike(upright: Grid, label: Label) {
+  claim every other: Label {
+    if reader.could_be(upright, label)
+        and reader.could_be(upright, other)
+        and other.format() == label.format() {
+      damage.wrong_squares(upright, other.symbol) == damage.wrong_squares(upright, label.symbol)
+        and damage.spoiled_codewords(upright, other.symbol)
+          == damage.spoiled_codewords(upright, label.symbol)
+    }
+  } by {
+    reader.one_label_per_format(upright, other, label)
+    damage.copies_count_alike(upright, other.symbol, label.symbol)
   }
 }

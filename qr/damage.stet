@@ -50,3 +50,17 @@ pub spec fn is_spoiled(upright: Grid, printed: Grid, codeword: Int) -> Bool {
 pub spec fn wrong_among(upright: Grid, printed: Grid, positions: [Position]) -> Int {
   positions.count(at => upright.is_black(at) != printed.is_black(at))
 }
+
+pub proof fn copies_count_alike(upright: Grid, printed: Grid, other: Grid) {
+  require printed.looks_like(other)
+  claim wrong_squares(upright, printed) == wrong_squares(upright, other)
+  claim spoiled_codewords(upright, printed) == spoiled_codewords(upright, other)
+
+  patterns.listed_squares_are_inside(printed.version)
+  prove every codeword in 0..layout.codeword_count(printed.version) {
+    is_spoiled(upright, printed, codeword) == is_spoiled(upright, other, codeword)
+  } by {
+    unfold is_spoiled(upright, printed, codeword)
+    unfold is_spoiled(upright, other, codeword)
+  }
+}

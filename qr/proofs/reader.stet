@@ -130,3 +130,17 @@ proof fn codewords_show_damage(received: [u8], upright: Grid, label: Label) {
     }
   }
 }
+
+// In one turn and one format, a grid is never within the capacity of two labels.
+pub proof fn one_label_per_format(upright: Grid, a: Label, b: Label) {
+  require could_be(upright, a), could_be(upright, b), a.format() == b.format()
+  claim a.content == b.content and a.symbol.looks_like(b.symbol)
+
+  received = read_codewords(upright, a.mask)
+  codewords_show_damage(received, upright, a)
+  codewords_show_damage(received, upright, b)
+  prove codewords.repair(received, a.shape) is some(repaired)
+    and repaired.content() == a.content
+    and repaired.content() == b.content
+  writer.drawings_look_alike(a.symbol, b.symbol, a.content, a.shape, a.mask)
+}

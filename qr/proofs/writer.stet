@@ -54,3 +54,19 @@ pub proof fn label_has_room(label: Label) {
   data = codewords.data_in(label.content, label.shape, label.shape.blocks().count)
   prove data.size == label.shape.data_size()
 }
+
+// `shows` leaves no square open.
+pub proof fn drawings_look_alike(a: Grid, b: Grid, content: [u8], shape: Layout, mask: Mask) {
+  require shows(a, content, shape, mask), shows(b, content, shape, mask)
+  claim a.looks_like(b)
+
+  copies = patterns.format_positions(shape.version)
+  prove every at in copies[0] + copies[1] { a.is_black(at) == b.is_black(at) }
+  prove every at: Position {
+    if grid.is_inside(at, shape.version) { a.is_black(at) == b.is_black(at) }
+  } by {
+    prove (copies[0] + copies[1]).has(at)
+      or patterns.data_positions(shape.version).has(at)
+      or patterns.role_of(shape.version, at) is :fixed(_)
+  }
+}

@@ -1,0 +1,90 @@
+// The spec's promise about a damaged label, and the words that `decode`'s claims use.
+
+part of cartons
+
+// A label from `encode` that's damaged within its capacity gives back its record, in any turn. The
+// one exception is a grid that's within the capacity of another record's label too.
+pub proof fn label_reads_back(
+  carton: Record,
+  permitted_side: Int,
+  squares: [u8],
+  quarter_turns: reader.QuarterTurns,
+) {
+  claim if encode(carton, permitted_side) returns symbol
+      and to_grid(symbol.squares, symbol.side) returns printed
+      and to_grid(squares, symbol.side) returns sampled
+      and damage.is_within_capacity(sampled.turned_back_by(quarter_turns), printed, symbol.level) {
+    if could_be_other_record(sampled, carton.text()) {
+      decode(squares, symbol.side) fails :ambiguous
+    } else {
+      scan = decode(squares, symbol.side)
+      scan.record == carton and scan.text == carton.text() and scan.level == symbol.level
+    }
+  }
+
+  if carton.flaw() is none { record.text_reads_back(carton) }
+  prove every label: Label {
+    if label.is_well_formed() { writer.has_room(label.shape, label.text) }
+  } by {
+    writer.label_has_room(label)
+  }
+}
+
+// The turn and the counts are those of the label that was printed, unless the grid is also within
+// the capacity of a label for the same text in another turn, or under another mask.
+pub proof fn counts_are_exact(
+  squares: [u8],
+  side: Int,
+  label: Label,
+  quarter_turns: reader.QuarterTurns,
+) {
+  claim if to_grid(squares, side) returns sampled
+      and reader.could_be(sampled.turned_back_by(quarter_turns), label)
+      and not could_be_other_drawing(sampled, label, quarter_turns)
+      and decode(squares, side) returns scan
+      and scan.text == label.text
+      and scan.level == label.shape.level {
+    upright = sampled.turned_back_by(quarter_turns)
+    scan.quarter_turns == quarter_turns
+      and scan.repaired_squares == damage.wrong_squares(upright, label.symbol)
+      and scan.repaired_codewords == damage.spoiled_codewords(upright, label.symbol)
+  }
+
+  if to_grid(squares, side) returns sampled {
+    same_format_counts_alike(sampled.turned_back_by(quarter_turns), label)
+  }
+}
+
+spec fn Scan.is_true_of(self, sampled: Grid) -> Bool {
+  upright = sampled.turned_back_by(@quarter_turns)
+  0 <= @quarter_turns < 4 and any label: Label {
+    reader.could_be(upright, label)
+      and @text == label.text
+      and @level == label.shape.level
+      and @repaired_squares == damage.wrong_squares(upright, label.symbol)
+      and @repaired_codewords == damage.spoiled_codewords(upright, label.symbol)
+  }
+}
+
+spec fn could_be_in_some_turn(sampled: Grid, label: Label) -> Bool {
+  any quarter_turns in 0..4 {
+    reader.could_be(sampled.turned_back_by(quarter_turns), label)
+  }
+}
+
+spec fn could_be_other_record(sampled: Grid, text: [u8]) -> Bool {
+  any other: Label {
+    could_be_in_some_turn(sampled, other) and is_record(other.text) and other.text != text
+  }
+}
+
+spec fn could_be_other_drawing(sampled: Grid, label: Label, quarter_turns: Int) -> Bool {
+  any other: Label {
+    other.text == label.text and other.shape == label.shape and any turns in 0..4 {
+      reader.could_be(sampled.turned_back_by(turns), other)
+        and (turns != quarter_turns or other.mask != label.mask)
+    }
+  }
+}
+
+spec fn is_record(text: [u8]) -> Bool { record.parse(text) is not none }
