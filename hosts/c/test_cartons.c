@@ -1,5 +1,6 @@
 // Tests the built library from C. A round trip would still pass if the writer and the reader shared
 // a mistake, so this has its own plain account of the QR standard, and judges both by that.
+#include <limits.h>
 #include <stdio.h>
 #include <stdlib.h>
 #include <string.h>
@@ -9,7 +10,7 @@
 #define EXPECT(condition) \
   ((condition) ? (void)0 : (printf("FAILED at line %d: %s\n", __LINE__, #condition), exit(1)))
 
-enum { MAX_SIDE = cartons_max_side, MAX_CODEWORDS = 100, MAX_BLOCKS = 4 };
+enum { MAX_SIDE = cartons_max_side, MAX_CODEWORDS = 100, MAX_BLOCKS = 4, MAX_TEXT = 255 };
 
 typedef struct {
   int side;
@@ -34,6 +35,10 @@ static const int format_words[4][8] = {
     {0x355F, 0x3068, 0x3F31, 0x3A06, 0x24B4, 0x2183, 0x2EDA, 0x2BED},
     {0x1689, 0x13BE, 0x1CE7, 0x19D0, 0x0762, 0x0255, 0x0D0C, 0x083B},
 };
+
+static const char *const finder[7] = {"#######", "#.....#", "#.###.#", "#.###.#", "#.###.#", "#.....#", "#######"};
+static const char *const alignment[5] = {"#####", "#...#", "#.#.#", "#...#", "#####"};
+static const char alphanumerics[] = "0123456789ABCDEFGHIJKLMNOPQRSTUVWXYZ $%*+-./:";
 
 static int version_index(const Grid *grid) { return (grid->side - 21) / 4; }
 
@@ -79,8 +84,97 @@ static int times_two_to_the(int power, int value) {
   return value;
 }
 
-// Checks a symbol's format marks and parity.
-static void expect_standard(const Grid *grid, cartons_Level level) {
+// Checks a picture, and a white border of some width around it, as far as that's in the grid.
+static void expect_picture(const Grid *grid, int left, int top, const char *const rows[], int size, int border) {
+  for (int y = -border; y < size + border; y++) {
+    for (int x = -border; x < size + border; x++) {
+      if (left + x < 0 || left + x >= grid->side || top + y < 0 || top + y >= grid->side) continue;
+      bool is_black = 0 <= x && x < size && 0 <= y && y < size && rows[y][x] == '#';
+      EXPECT(AT(*grid, left + x, top + y) == is_black);
+    }
+  }
+}
+
+static void expect_patterns(const Grid *grid) {
+  expect_picture(grid, 0, 0, finder, 7, 1);
+  expect_picture(grid, grid->side - 7, 0, finder, 7, 1);
+  expect_picture(grid, 0, grid->side - 7, finder, 7, 1);
+
+  int center = alignment_centers[version_index(grid)];
+  if (center > 0) expect_picture(grid, center - 2, center - 2, alignment, 5, 0);
+
+  // The timing patterns start and end with black, and one square beside the format marks is black.
+  for (int at = 8; at < grid->side - 8; at++) {
+    EXPECT(AT(*grid, at, 6) == (at % 2 == 0) && AT(*grid, 6, at) == (at % 2 == 0));
+  }
+  EXPECT(AT(*grid, 8, grid->side - 8) == 1);
+}
+
+typedef struct {
+  uint8_t bytes[MAX_TEXT + 1];
+  int size;
+} Text;
+
+typedef struct {
+  uint8_t codewords[MAX_CODEWORDS];
+  int bit_count, next_bit;
+} Stream;
+
+static int data_bit_count(int version, int level) {
+  return 8 * (codeword_counts[version] - parity_counts[version][level]);
+}
+
+static int take_bits(Stream *stream, int width) {
+  EXPECT(stream->next_bit + width <= stream->bit_count);
+  int number = 0;
+  for (; width > 0; width--, stream->next_bit++) {
+    number = 2 * number + (stream->codewords[stream->next_bit / 8] >> (7 - stream->next_bit % 8) & 1);
+  }
+  return number;
+}
+
+static void append(Text *text, int byte) {
+  EXPECT(text->size < MAX_TEXT);
+  text->bytes[text->size++] = (uint8_t)byte;
+}
+
+// Reads a group of characters that's packed as one number.
+static void read_group(Stream *stream, Text *text, int width, int size, int radix) {
+  int number = take_bits(stream, width), unit = 1;
+  for (int at = 0; at < size; at++) unit *= radix;
+  EXPECT(number < unit);
+  for (unit /= radix; unit > 0; unit /= radix) append(text, alphanumerics[number / unit % radix]);
+}
+
+// Returns the text in a symbol's data, and checks the terminator and the padding after it.
+static Text read_text(Stream *stream) {
+  Text text = {0};
+  for (int mode; stream->bit_count - stream->next_bit >= 4 && (mode = take_bits(stream, 4)) != 0;) {
+    if (mode == 1) {
+      for (int left = take_bits(stream, 10); left > 0; left -= 3) {
+        read_group(stream, &text, left == 1 ? 4 : left == 2 ? 7 : 10, left < 3 ? left : 3, 10);
+      }
+    } else if (mode == 2) {
+      for (int left = take_bits(stream, 9); left > 0; left -= 2) {
+        read_group(stream, &text, left == 1 ? 6 : 11, left < 2 ? left : 2, 45);
+      }
+    } else {
+      EXPECT(mode == 4);
+      for (int left = take_bits(stream, 8); left > 0; left--) append(&text, take_bits(stream, 8));
+    }
+  }
+
+  EXPECT(take_bits(stream, (stream->bit_count - stream->next_bit) % 8) == 0);
+  for (int pad = 0; stream->next_bit < stream->bit_count; pad++) {
+    EXPECT(take_bits(stream, 8) == (pad % 2 == 0 ? 0xEC : 0x11));
+  }
+  return text;
+}
+
+// Checks every square of a symbol: its patterns, format marks, parity and text. Returns its mask.
+static int expect_standard(const Grid *grid, cartons_Level level, const Text *text) {
+  expect_patterns(grid);
+
   int mask = 0, version = version_index(grid), blocks = block_counts[version][level];
   while (mask < 8 && format_words[level][mask] != format_word(grid, 0)) mask++;
   EXPECT(mask < 8 && format_word(grid, 1) == format_word(grid, 0));
@@ -97,6 +191,49 @@ static void expect_standard(const Grid *grid, cartons_Level level) {
       EXPECT(value == 0);
     }
   }
+
+  // The blocks take turns in the symbol, and follow one another in the data.
+  Stream stream = {.bit_count = data_bit_count(version, level)};
+  int data_size = stream.bit_count / 8;
+  for (int at = 0; at < data_size; at++) {
+    stream.codewords[at % blocks * (data_size / blocks) + at / blocks] = codewords[at];
+  }
+  Text found = read_text(&stream);
+  EXPECT(found.size == text->size && memcmp(found.bytes, text->bytes, text->size) == 0);
+  return mask;
+}
+
+// Returns the fewest bits that hold a text, by trying every first segment of each of its endings.
+static int fewest_bits(const Text *text) {
+  int fewest[MAX_TEXT + 1] = {0};
+  for (int start = text->size - 1; start >= 0; start--) {
+    bool are_digits = true, are_alphanumeric = true;
+    fewest[start] = INT_MAX;
+    for (int count = 1; start + count <= text->size; count++) {
+      are_digits &= memchr(alphanumerics, text->bytes[start + count - 1], 10) != NULL;
+      are_alphanumeric &= memchr(alphanumerics, text->bytes[start + count - 1], 45) != NULL;
+      int width = are_digits         ? 14 + 10 * (count / 3) + (int[]){0, 4, 7}[count % 3]
+                  : are_alphanumeric ? 13 + 11 * (count / 2) + 6 * (count % 2)
+                                     : 12 + 8 * count;
+      if (width + fewest[start + count] < fewest[start]) fewest[start] = width + fewest[start + count];
+    }
+  }
+  return fewest[0];
+}
+
+typedef struct {
+  int side, level;
+} Choice;
+
+// Returns the strongest level that fits and its smallest size, or a side of 0 if none fits.
+static Choice best_choice(const Text *text, int permitted_side) {
+  int bit_count = fewest_bits(text);
+  for (int level = 3; level >= 0; level--) {
+    for (int version = 0; version < 4 && 21 + 4 * version <= permitted_side; version++) {
+      if (bit_count <= data_bit_count(version, level)) return (Choice){21 + 4 * version, level};
+    }
+  }
+  return (Choice){0};
 }
 
 typedef struct {
@@ -153,13 +290,29 @@ static bool same_bytes(cartons_U8List a, cartons_U8List b) {
   return a.size == b.size && memcmp(a.data, b.data, a.size) == 0;
 }
 
+static Text text_of(const cartons_Record *carton) {
+  Text text = {0};
+  for (size_t at = 0; at < carton->orchard.size; at++) append(&text, carton->orchard.data[at]);
+  append(&text, ':');
+  for (size_t at = 0; at < carton->grade.size; at++) append(&text, carton->grade.data[at]);
+
+  char date[40];
+  cartons_Date packed = carton->packed;
+  snprintf(date, sizeof date, ":%04d%02d%02d", (int)packed.year, (int)packed.month, (int)packed.day);
+  for (const char *digit = date; *digit != 0; digit++) append(&text, *digit);
+  return text;
+}
+
 static int repaired_counts[4][4], refused_counts[4][4];
 
-static void try_label(const cartons_Record *carton, const cartons_Symbol *symbol) {
+// This is by version, and then by mask.
+static int mask_counts[4][8];
+
+static void try_label(const cartons_Record *carton, const Text *text, const cartons_Symbol *symbol) {
   Grid clean = {.side = (int)symbol->side};
   EXPECT(symbol->squares.size == (size_t)(clean.side * clean.side));
   memcpy(clean.squares, symbol->squares.data, symbol->squares.size);
-  expect_standard(&clean, symbol->level);
+  mask_counts[version_index(&clean)][expect_standard(&clean, symbol->level, text)]++;
 
   Grid sampled = clean;
   for (int count = below(6); count > 0; count--) scuff(&sampled);
@@ -178,6 +331,7 @@ static void try_label(const cartons_Record *carton, const cartons_Symbol *symbol
   EXPECT(damage.is_within_capacity);
   EXPECT(same_bytes(scan->record.orchard, carton->orchard) && same_bytes(scan->record.grade, carton->grade));
   EXPECT(memcmp(&scan->record.packed, &carton->packed, sizeof carton->packed) == 0);
+  EXPECT(scan->text.size == (size_t)text->size && memcmp(scan->text.data, text->bytes, text->size) == 0);
   EXPECT(scan->level == symbol->level && scan->quarter_turns == quarter_turns);
   EXPECT(scan->repaired_squares == damage.squares && scan->repaired_codewords == damage.codewords);
   repaired_counts[version_index(&clean)][symbol->level]++;
@@ -185,22 +339,26 @@ static void try_label(const cartons_Record *carton, const cartons_Symbol *symbol
 }
 
 static void test_scuffed_labels(int count) {
-  static const char *const alphabets[] = {"0123456789", "ABCDEFGH 0123-:", "abcdefgh \xC3\xB4\xFF"};
+  static const char *const alphabets[] = {"0123456789", "ABCDEFGH 0123-:", "abcdefgh \xC3\xB4\xFF",
+                                          "0123456789ABCDEFGHIJKLMNOPQRSTUVWXYZ $%*+-./:", "01234567890123456789Aa"};
   while (count > 0) {
     uint8_t orchard[180], grade[] = {'1' + below(3), 'A'};
     size_t size = 1 + below(1 + below(sizeof orchard));
-    const char *alphabet = alphabets[below(3)];
+    const char *alphabet = alphabets[below(5)];
     for (size_t at = 0; at < size; at++) orchard[at] = alphabet[below(strlen(alphabet))];
     cartons_Record carton = {{orchard, size, 0}, {grade, 1 + below(2), 0}, {below(10000), 1 + below(12), 1 + below(28)}};
 
     int permitted_side = 21 + below(16);
+    Text text = text_of(&carton);
+    Choice best = best_choice(&text, permitted_side);
     cartons_SymbolOrEncodeError result = cartons_encode(&carton, permitted_side);
     if (result.kind == cartons_SymbolOrEncodeError_failed) {
-      EXPECT(result.failed == cartons_EncodeError_too_long);
+      EXPECT(best.side == 0 && result.failed == cartons_EncodeError_too_long);
       continue;
     }
     EXPECT(result.ok.side <= permitted_side);
-    try_label(&carton, &result.ok);
+    EXPECT(result.ok.side == best.side && (int)result.ok.level == best.level);
+    try_label(&carton, &text, &result.ok);
     cartons_drop_Symbol(&result.ok);
     count--;
   }
@@ -210,6 +368,7 @@ static void test_scuffed_labels(int count) {
     for (int level = 0; level < (version == 0 ? 3 : 4); level++) {
       EXPECT(repaired_counts[version][level] > 0 && refused_counts[version][level] > 0);
     }
+    for (int mask = 0; mask < 8; mask++) EXPECT(mask_counts[version][mask] > 0);
   }
 }
 
