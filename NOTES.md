@@ -9,10 +9,14 @@
   another system has to read these labels, check that before any are printed.
 - **What if a grid is within the capacity of two different records?** A grid can be built that way,
   with one record upright and the other turned. Neither is then "the original", so we refuse it.
+  That can even be a clean label, if its orchard is bytes that were worked out for the purpose (there's
+  one in cartons.tests). We could let a perfect label win, but that would answer with the wrong record
+  for the other label, so we still refuse it. If outsiders can choose an orchard, say which you want.
 
 ## Rules that must always hold
 1. A label whose format marks are readable, and whose damage is within its correction capacity,
-   gives back exactly what was written on it, whichever quarter turn it is in.
+   gives back exactly what was written on it, whichever quarter turn it is in. The one exception is a
+   grid that's within the capacity of another record too, which is refused.
 2. A result that fails the final parity check is never returned.
 3. A label gets the strongest correction level that fits, and is never larger than permitted.
 4. The repair count is the true number of squares that were wrong.
@@ -27,6 +31,8 @@
 - A permitted size between two of ours allows the smaller one, and one above 33 allows all four.
 - The repair count includes wrong squares in the finders, the other patterns and the format marks.
   Those don't use up any capacity.
+- If a grid is within the capacity of two labels for the same record, the stronger level is reported.
+  At one level, the turn and the counts may be those of either label.
 - A mirror image is refused as unreadable, and so is a symbol with a kanji, ECI or other special segment.
 - A readable QR symbol whose text isn't a carton record is refused as `not_a_record`.
 - A square that's neither 0 nor 1 is refused, so that gray levels aren't taken for a grid.

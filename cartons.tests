@@ -1,3 +1,4 @@
+import codec
 import random
 import ./qr/format_marks { Format }
 import ./qr/patterns
@@ -121,6 +122,17 @@ test "a grid that isn't one of ours is refused" {
   expect scan_of(advert.grid) fails :not_a_record
 }
 
+test "a mirror image is refused" {
+  version = each(1..5)
+  symbol = encode(carton_from("D1234-07".repeat(version)), layout.side_of(version))
+  expect symbol.side == layout.side_of(version)
+
+  mirrored = symbol.squares.chunks(symbol.side).map(row => row.reversed()).flat_map(row => copy row)
+  expect scan_of(
+    scuffs.turned_clockwise(to_grid(mirrored, symbol.side), each(0..4))
+  ) fails :unreadable
+}
+
 test "noise is refused" (version: layout.Version, seed: u64) {
   var rng = random.new(seed)
   side = layout.side_of(version)
@@ -161,4 +173,20 @@ test "a grid that's within the capacity of two records is refused" {
 
   expect reader.read(sampled).map(reading => reading.quarter_turns) == [0, 1]
   expect scan_of(scuffs.turned_clockwise(sampled, each(0..4))) fails :ambiguous
+}
+
+// The exception in `label_reads_back` needs no damage. This orchard was solved for, so that its own
+// label is within the capacity of another record's after a half turn. See NOTES.md.
+test "a clean label that's within the capacity of another record is refused" {
+  halves = [
+    "6c3395891fb7c85f4b4f9f474db2739614332b884eab68755c0b2da90c8d21dc0ae4",
+    "67c6b0373b292a8b024e4c06d6143327ab69dca1be642d39d1c4c3b1b615e16d76cb",
+  ]
+  carton = carton_from(codec.from_hex(halves.join("")) else panic("it's hex"))
+  symbol = encode(carton, 33)
+
+  [own, other] = reader.read(symbol.grid()) else panic("there are two readings")
+  expect own.text == carton.text() and own.repaired_squares == 0
+  expect other.quarter_turns == 2 and other.text != own.text
+  expect decode(symbol.squares, symbol.side) fails :ambiguous
 }
