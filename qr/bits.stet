@@ -37,7 +37,6 @@ pub fn append(edit stream: List<Bool>, number: Int, width: Width) {
     invariant stream == before + spelling(number >> bit, width - bit)
 
     stream.push((number >> bit) & 1 == 1)
-    prove (number >> bit) >> 1 == number >> (bit + 1)
   }
 }
 
@@ -47,6 +46,7 @@ pub fn to_number(stream: [Bool]) -> u16 {
 
   var number = u16(0)
   for at, bit in stream {
+    // The bits so far are in place, and the rest are still clear.
     invariant number == value_of(stream[..at]) << (stream.size - at)
 
     proof next_bit_is_clear(number, value_of(stream[..at]), stream.size - 1 - at)

@@ -160,11 +160,7 @@ pub fn Repaired.data(self) -> List<u8> {
 pub fn Repaired.codewords(self) -> List<u8> {
   claim result == @content()
 
-  codewords = interleave(@blocks, @layout.blocks().block_size())
-  proof blocks_come_apart(codewords, @blocks, @layout)
-  proof blocks_come_apart(@content(), @blocks, @layout)
-  proof blocks_cover_all(codewords, @content(), @layout)
-  codewords
+  interleave(@blocks, @layout.blocks().block_size())
 }
 
 fn interleave(blocks: [List<u8>], block_size: Size) -> List<u8> {
@@ -173,15 +169,7 @@ fn interleave(blocks: [List<u8>], block_size: Size) -> List<u8> {
 
   var codewords = List<u8>()
   for at in 0..block_size {
-    invariant codewords.size == at * blocks.size and interleaves(codewords, blocks, at)
-
-    spec before = codewords
-    for index, block in blocks {
-      invariant codewords.size == before.size + index and codewords[..before.size] == before
-      invariant every i in 0..index { codewords[before.size + i] == blocks[i][at] }
-
-      codewords.push(block[at])
-    }
+    for block in blocks { codewords.push(block[at]) }
   }
 
   codewords

@@ -56,11 +56,7 @@ pub proof fn copies_count_alike(upright: Grid, printed: Grid, other: Grid) {
   claim wrong_squares(upright, printed) == wrong_squares(upright, other)
   claim spoiled_codewords(upright, printed) == spoiled_codewords(upright, other)
 
-  patterns.listed_squares_are_inside(printed.version)
   prove every codeword in 0..layout.codeword_count(printed.version) {
     is_spoiled(upright, printed, codeword) == is_spoiled(upright, other, codeword)
-  } by {
-    unfold is_spoiled(upright, printed, codeword)
-    unfold is_spoiled(upright, other, codeword)
   }
 }

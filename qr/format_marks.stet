@@ -53,8 +53,6 @@ pub spec fn are_readable_as(marks: u16, format: Format) -> Bool {
   (marks ^ encode(format)).count_ones() <= 3
 }
 
-pub proof fn marks_are_fifteen_bits(format: Format) { claim encode(format) < 1 << 15 by bits }
-
 proof fn only_one_is_near(marks: u16, a: Format, b: Format) {
   claim if are_readable_as(marks, a) and are_readable_as(marks, b) { a == b } by bits
 }

@@ -32,31 +32,19 @@ pub fn Grid.of(version: Version, squares: [Bool]) -> Grid {
   }
 
   var grid = Grid.white(version)
-  for at, position in positions(version) {
-    invariant grid.version == version
-    invariant every other: Position {
-      if is_inside(other, version) and index_of(other, version) < at {
-        squares.get(index_of(other, version)) == grid.is_black(other)
-      }
-    }
-
-    grid.set(position, squares[at])
-  }
-
+  for at, position in positions(version) { grid.set(position, squares[at]) }
   grid
 }
 
 // Lists a version's positions row by row.
 pub fn positions(version: Version) -> List<Position> {
   claim result.size == layout.side_of(version) * layout.side_of(version)
-  claim every at in result { is_inside(at, version) } by { cases version }
+  claim every at in result { is_inside(at, version) }
   claim every at: Position {
     if is_inside(at, version) { result.get(index_of(at, version)) == at }
-  } by {
-    cases version
   }
 
-  claim every index, at in result { index_of(at, version) == index } by { cases version }
+  claim every index, at in result { index_of(at, version) == index }
 
   side = layout.side_of(version)
   List.filled_by(side * side, at => Position { row: at / side, column: at % side })

@@ -93,13 +93,9 @@ fn list_data_squares(version: Version) -> DataSquares {
   side = layout.side_of(version)
   var positions = List<Position>(), is_upward = true
   for strip in reverse 0..side / 2 {
-    invariant lists_up_to(positions, version, strip - 1, is_upward, 0)
-
     // The strips step over the timing pattern in column 6.
     left = if strip < 3 { 2 * strip } else { 2 * strip + 1 }
     for step in 0..side {
-      invariant lists_up_to(positions, version, strip, is_upward, 2 * step)
-
       row = if is_upward { side - 1 - step } else { step }
       for across, column in [left + 1, left] {
         invariant lists_up_to(positions, version, strip, is_upward, 2 * step + across)

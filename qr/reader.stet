@@ -76,10 +76,6 @@ pub fn read(sampled: Grid) -> List<Reading> {
       reading.is_true_of(sampled.turned_back_by(reading.quarter_turns))
     }
 
-    invariant every turns in 0..quarter_turns {
-      misses_no_label(readings, sampled.turned_back_by(turns))
-    }
-
     spec formats = readable_formats(upright)
     prove every label: Label {
       if could_be(upright, label) { formats.has(label.format()) }
@@ -88,10 +84,6 @@ pub fn read(sampled: Grid) -> List<Reading> {
     }
 
     for tried, format in readable_formats(upright) {
-      invariant every reading in readings {
-        reading.is_true_of(sampled.turned_back_by(reading.quarter_turns))
-      }
-
       invariant every turns in 0..quarter_turns {
         misses_no_label(readings, sampled.turned_back_by(turns))
       }

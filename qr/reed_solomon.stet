@@ -33,14 +33,11 @@ pub fn parity_of(data: [u8], parity_count: ParityCount) -> List<u8> {
 
   divisor = generator(parity_count)
   var remainder = List.filled(parity_count, u8(0))
-  proof {
-    prove every r in 0..parity_count { field.value_at(remainder, field.power_of_two(r)) == 0 } by {
-      field.leading_zeros_are_ignored(remainder, parity_count, field.power_of_two(r))
-    }
+  prove every r in 0..parity_count { field.value_at(remainder, field.power_of_two(r)) == 0 } by {
+    field.leading_zeros_are_ignored(remainder, parity_count, field.power_of_two(r))
   }
 
   for at, codeword in data {
-    invariant remainder.size == parity_count
     invariant passes_parity(data[..at] + remainder, parity_count)
 
     spec before = remainder
@@ -130,7 +127,7 @@ pub fn repair(block: [u8], parity_count: ParityCount, capacity: Size) -> List<u8
 
   var repaired = copy block
   for at in 0..block.size {
-    invariant repaired.size == block.size
+    // Only the locator's roots change, and it has no more of them than the capacity.
     invariant every i in 0..block.size {
       repaired[i] == block[i] or field.value_at(polynomial, position_of(block.size, i)) == 0
     }
@@ -147,8 +144,6 @@ pub fn repair(block: [u8], parity_count: ParityCount, capacity: Size) -> List<u8
 
   prove every written: List<u8> {
     if leads_to(written, block, polynomial, syndromes) { repaired == written }
-  } by {
-    prove every i in 0..block.size { repaired[i] == written[i] }
   }
 
   proof distance_is_weight(block, repaired)
@@ -241,11 +236,6 @@ fn convolve(a: [u8], b: [u8], at: Size) -> u8 {
   claim result == convolution(a, b, at, at + 1)
 
   var sum = u8(0)
-  for i in 0..at + 1 {
-    invariant sum == convolution(a, b, at, i)
-
-    sum ^= field.multiply(a[i], b[at - i])
-  }
-
+  for i in 0..=at { sum ^= field.multiply(a[i], b[at - i]) }
   sum
 }

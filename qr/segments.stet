@@ -127,8 +127,10 @@ pub fn encode(text: [u8]) -> List<Bool> {
   var shortest: List<List<Bool>> = [[]]
   for end in 1..text.size + 1 {
     invariant shortest.size == end and shortest[0].size == 0
-    invariant every n in 1..end { has_no_shortcut(text, shortest, n, shortest[n].size) }
     invariant every n in 0..end { spells(shortest[n], text[..n]) }
+
+    // Each item was weighed against every last segment, which is why the last item is the shortest.
+    invariant every n in 1..end { has_no_shortcut(text, shortest, n, shortest[n].size) }
 
     var best_mode = Mode.byte, best_start = 0
     var best_width = segment_width(:byte, end)
@@ -279,7 +281,7 @@ fn segment_width(mode: Mode, character_count: Size) -> Int {
 
 // A last group that isn't full takes only the bits that it needs.
 fn Mode.packed_width(self, character_count: Size) -> Int {
-  claim result == width_for(self, character_count) by { cases self }
+  claim result == width_for(self, character_count)
 
   (character_count * @group_width).ceil_div(@group_size)
 }

@@ -143,7 +143,6 @@ pub fn draw(content: [u8], shape: Layout, mask: Mask) -> Grid {
       invariant symbol.version == shape.version and shows_patterns(symbol, shape.version)
       invariant every i in 0..15 * done + index { symbol.is_black(both[i]) == spelled[i % 15] }
 
-      prove at == both[15 * done + index] and both.has(at)
       symbol.set(at, (marks >> (positions.size - 1 - index)) & 1 == 1)
     }
   }

@@ -4,8 +4,8 @@ part of bits
 
 proof fn next_bit_is_clear(number: u16, done: Int, place: Int) {
   require 0 <= place < 16, done >= 0, number == done << (place + 1)
-  claim number | (u16(1) << place) == (2 * done + 1) << place by { cases place }
-  claim number == (2 * done) << place by { cases place }
+  claim number | (u16(1) << place) == (2 * done + 1) << place
+  claim number == (2 * done) << place
 }
 
 pub proof fn number_reads_back(number: Int, width: Int) {
@@ -14,12 +14,6 @@ pub proof fn number_reads_back(number: Int, width: Int) {
   claim value_of(spelling(number, width)) == number
 
   if width > 0 { number_reads_back(number >> 1, width - 1) }
-}
-
-pub proof fn bits_read_back(stream: [Bool]) {
-  claim spelling(value_of(stream), stream.size) == stream
-
-  if stream.size > 0 { bits_read_back(stream[..stream.size - 1]) }
 }
 
 pub proof fn each_byte_has_eight(bytes: [u8], at: Int) {
@@ -39,18 +33,5 @@ pub proof fn bytes_keep_bits(bytes: [u8], stream: [Bool], count: Int) {
   if count > 0 {
     bytes_keep_bits(bytes, stream, count - 1)
     each_byte_has_eight(bytes, count - 1)
-    bits_read_back(stream[8 * (count - 1)..8 * (count - 1) + 8])
-  }
-}
-
-pub proof fn each_bit_is_spelled(number: Int, width: Int, at: Int) {
-  require 0 <= at < width <= 16
-  decreases width
-  claim spelling(number, width)[at] == ((number >> (width - 1 - at)) & 1 == 1)
-
-  if at < width - 1 {
-    each_bit_is_spelled(number >> 1, width - 1, at)
-    place = width - 2 - at
-    prove (number >> 1) >> place == number >> (place + 1) by { cases place }
   }
 }

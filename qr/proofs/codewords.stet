@@ -6,11 +6,7 @@ proof fn blocks_come_apart(content: [u8], blocks: [List<u8>], layout: Layout) {
   require content.size == layout.content_size(), blocks.size == layout.blocks().count
   require every block in blocks { block.size == layout.blocks().block_size() }
   require interleaves(content, blocks, layout.blocks().block_size())
-  claim every index in 0..blocks.size { block_in(content, layout, index) == blocks[index] } by {
-    prove every at in 0..blocks[index].size {
-      block_in(content, layout, index)[at] == blocks[index][at]
-    }
-  }
+  claim every index in 0..blocks.size { block_in(content, layout, index) == blocks[index] }
 }
 
 // Codewords are the same if each of their blocks is.
@@ -24,8 +20,6 @@ pub proof fn blocks_cover_all(a: [u8], b: [u8], layout: Layout) {
 
   count = layout.blocks().count
   prove every at in 0..a.size { a[at] == b[at] } by {
-    prove 0 <= at / count < layout.blocks().block_size() by { cases count }
-    prove block_in(a, layout, at % count)[at / count] == a[at] by { cases count }
-    prove block_in(b, layout, at % count)[at / count] == b[at] by { cases count }
+    prove block_in(a, layout, at % count)[at / count] == a[at]
   }
 }

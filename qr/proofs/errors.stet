@@ -71,8 +71,6 @@ proof fn positions_double_x(moved: [u8], errors: [u8], count: Int, x: u8) {
     prove position_of(errors.size, count - 2) == field.multiply(position, 2)
     field.associates(front, field.multiply(position, 2), x)
     field.associates(front, field.multiply(x, 2), position)
-    field.factors_swap(position, 2, x)
-    field.factors_swap(x, 2, position)
     field.commutes(x, position)
   }
 }
@@ -104,7 +102,6 @@ proof fn syndromes_step(errors: [u8], polynomial: [u8], index: Int) {
   field.values_add(scaled(errors, polynomial), moved, errors, constant, field.power_of_two(index))
   positions_double_x(moved, before, errors.size, field.power_of_two(index))
   field.powers_double(index + 1)
-  field.powers_double(0)
   field.zero_and_one(syndrome(before, index + 1))
 }
 
@@ -178,11 +175,7 @@ proof fn lone_error_is_first_syndrome(errors: [u8], place: Int) {
 
   front = errors[..errors.size - 1]
   field.zero_and_one(field.value_at(front, 1))
-  if place == front.size {
-    field.leading_zeros_are_ignored(front, front.size, 1)
-  } else {
-    lone_error_is_first_syndrome(front, place)
-  }
+  if place < front.size { lone_error_is_first_syndrome(front, place) }
 }
 
 // This is the BCH bound: it takes more than `count` errors to leave `count` syndromes at zero.
@@ -253,8 +246,6 @@ proof fn degree_limits_weight(polynomial: [u8], errors: [u8]) {
 
   if errors.find_where(error => error != 0) is some(place) {
     root = position_of(errors.size, place)
-    field.zero_and_one(root)
-    prove field.value_at(polynomial[..1], root) == 1
     quotient_locates_others(polynomial, errors, place)
     degree_limits_weight(field.quotient(polynomial, root), errors.with_item_at(place, 0))
   }
@@ -286,9 +277,7 @@ proof fn syndromes_are_of_errors(block: [u8], written: [u8], parity_count: Parit
   claim every i in 0..parity_count {
     syndrome(errors_in(block, written), i) == syndrome(block, i)
   } by {
-    prove every at in 0..block.size { field.multiply(written[at], 1) == written[at] } by {
-      field.zero_and_one(written[at])
-    }
+    prove every at in 0..block.size { field.multiply(written[at], 1) == written[at] }
 
     field.values_add(errors_in(block, written), block, written, 1, field.power_of_two(i))
     field.zero_and_one(1)
@@ -305,6 +294,5 @@ pub proof fn light_damage_fails_parity(block: [u8], written: [u8], parity_count:
     distance_is_weight(block, written)
     syndromes_are_of_errors(block, written, parity_count)
     few_errors_show(errors_in(block, written), parity_count)
-    prove every at in 0..block.size { block[at] == written[at] }
   }
 }

@@ -44,8 +44,8 @@ pub proof fn powers_differ(a: Exponent, b: Exponent) {
   require a != b
   claim power_of_two(a) != power_of_two(b)
 
-  prove logarithm(power_of_two(a)) == a by { cases a }
-  prove logarithm(power_of_two(b)) == b by { cases b }
+  prove logarithm(power_of_two(a)) == a
+  prove logarithm(power_of_two(b)) == b
 }
 
 const logarithms: List<Int> = List.filled_by(256, byte => powers_of_two.find(u8(byte)) else -1)
@@ -56,7 +56,6 @@ pub proof fn factors_swap(a: u8, b: u8, c: u8) {
   claim multiply(multiply(a, b), c) == multiply(multiply(a, c), b)
 
   associates(a, b, c)
-  associates(a, c, b)
   commutes(b, c)
 }
 

@@ -21,10 +21,6 @@ proof fn wrong_bits_are_wrong_squares(upright: Grid, printed: Grid, positions: [
   if positions.last() is some(last) {
     front = positions[..positions.size - 1]
     wrong_bits_are_wrong_squares(upright, printed, front)
-    prove positions.map(at => upright.is_black(at))[..front.size]
-      == front.map(at => upright.is_black(at))
-    prove positions.map(at => printed.is_black(at))[..front.size]
-      == front.map(at => printed.is_black(at))
     one_more_bit(
       marks_at(upright, positions),
       marks_at(printed, positions),
@@ -48,7 +44,6 @@ proof fn marks_show_damage(upright: Grid, printed: Grid, format: Format) {
   claim offers(upright, format) == damage.has_readable_marks(upright, printed)
 
   marks = format_marks.encode(format)
-  format_marks.marks_are_fifteen_bits(format)
   prove every positions in patterns.format_positions(upright.version) {
     format_marks.are_readable_as(marks_at(upright, positions), format)
       == (damage.wrong_among(upright, printed, positions) <= 3)
@@ -87,15 +82,10 @@ proof fn codeword_shows_damage(received: [u8], upright: Grid, label: Label, code
   bits.each_byte_has_eight(label.content, codeword)
   bits.number_reads_back(received[codeword], 8)
   bits.number_reads_back(label.content[codeword], 8)
-  unfold damage.is_spoiled(upright, label.symbol, codeword)
-  if damage.is_spoiled(upright, label.symbol, codeword) {
-    prove read_bits[first..first + 8] != drawn_bits[first..first + 8]
-  } else {
+  if not damage.is_spoiled(upright, label.symbol, codeword) {
     prove every index in first..first + 8 {
       positions.get(index) == positions[index] and read_bits[index] == drawn_bits[index]
     }
-
-    prove read_bits[first..first + 8] == drawn_bits[first..first + 8]
   }
 }
 
@@ -122,12 +112,6 @@ proof fn codewords_show_damage(received: [u8], upright: Grid, label: Label) {
         codewords.block_in(received, label.shape, block),
         codewords.block_in(label.content, label.shape, block),
       )
-  } by {
-    prove every at in 0..blocks.block_size() {
-      damage.is_spoiled(upright, label.symbol, at * blocks.count + block)
-        == (codewords.block_in(received, label.shape, block)[at]
-          != codewords.block_in(label.content, label.shape, block)[at])
-    }
   }
 }
 

@@ -1,3 +1,5 @@
+// Why the parity that we write passes the check.
+
 part of reed_solomon
 
 // One step of the long division keeps a root of the divisor as a root of the whole block.

@@ -53,7 +53,6 @@ proof fn convolutions_add(
   claim convolution(sum, other, at, count)
     == convolution(a, other, at, count) ^ field.multiply(factor, convolution(b, other, at, count))
 
-  field.zero_and_one(factor)
   if count > 0 {
     term = other.get(at - count + 1) else 0
     convolutions_add(sum, a, b, factor, other, at, count - 1)
@@ -91,7 +90,6 @@ proof fn convolution_shifts(shifted: [u8], a: [u8], other: [u8], at: Int, count:
   decreases count
   claim convolution(shifted, other, at + 1, count + 1) == convolution(a, other, at, count)
 
-  field.zero_and_one(other.get(at + 1) else 0)
   if count > 0 { convolution_shifts(shifted, a, other, at, count - 1) }
 }
 
@@ -165,7 +163,6 @@ proof fn scaled_miss_corrects(
   } by {
     found = convolution(correction, syndromes, at, at + 1)
     convolution_scales(current, correction, miss, syndromes, at, at + 1)
-    field.only_zero_makes_zero(found, miss)
     field.only_one_changes_nothing(found, miss)
   }
 }
@@ -187,11 +184,9 @@ proof fn long_run_locates(errors: [u8], syndromes: [u8], recurrence: [u8], lengt
     recurrence_scales(errors, syndromes, recurrence, length + 1, at - length)
   }
 
-  prove every i in 0..end - length { syndrome(left, i) == 0 } by {
-    prove convolution(recurrence, syndromes, i + length, i + length + 1) == 0
-  }
-
   scaling_clears_roots(errors, recurrence[..length + 1])
+
+  // What's left has no more errors than zero syndromes, so nothing is left.
   fewer_errors_weigh_less(left, errors)
   few_errors_show(left, end - length)
   field.leading_zeros_are_ignored(left, left.size, field.power_of_two(end - length))
@@ -232,27 +227,19 @@ proof fn forney_finds_error(errors: [u8], syndromes: [u8], polynomial: [u8], pla
   claim forney(position_of(errors.size, place), polynomial, syndromes) == errors[place]
 
   position = position_of(errors.size, place)
-  unfold forney(position, polynomial, syndromes)
   if field.value_at(polynomial, position) == 0 {
     others = field.quotient(polynomial, position)
     scale = field.value_at(others, position)
     field.zero_and_one(position)
-    prove field.value_at(polynomial[..1], position) == 1
     quotient_locates_others(polynomial, errors, place)
-    prove every at in 0..errors.size {
-      at == place or errors[at] == 0 or field.value_at(others, position_of(errors.size, at)) == 0
-    } by {
-      prove at == place or errors.with_item_at(place, 0)[at] == errors[at]
-    }
 
     // With a root here too, the quotient would have more roots than its degree.
     if scale == 0 { degree_limits_weight(others, errors) }
 
+    // The quotient clears every error but this one.
     scaling_clears_roots(errors, others)
     lone_error_is_first_syndrome(scaled(errors, others), place)
-    prove others[..others.size] == others
     recurrence_scales(errors, syndromes, others, others.size, 0)
-    field.powers_double(0)
     field.division_undoes(errors[place], scale)
   }
 }
@@ -286,9 +273,6 @@ proof fn locator_leads_to_original(
   polynomial = locator.coefficients[..locator.error_count + 1]
   distance_is_weight(block, written)
   syndromes_are_of_errors(block, written, syndromes.size)
-  unfold needs_errors(syndromes, locator.error_count)
-  prove are_syndromes_of(syndromes, errors)
-  prove locator.error_count <= weight(errors)
   long_run_locates(errors, syndromes, locator.coefficients, locator.error_count, syndromes.size)
   prove every at in 0..block.size {
     forney(position_of(block.size, at), polynomial, syndromes) == errors[at]

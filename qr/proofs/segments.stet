@@ -35,22 +35,13 @@ proof fn group_reads_back(mode: Mode, group: [u8]) {
 
   if group.last() is some(last) {
     front = group[..group.size - 1]
-    value = mode.value_of(last) else 0
     group_reads_back(mode, front)
-    prove 0 <= value < mode.radix and mode.character_of(u16(value)) == last by { cases mode }
-    prove number_for(mode, group) % mode.radix == value
-        and number_for(mode, group) / mode.radix == number_for(mode, front) by {
-      cases mode
-    }
   }
 }
 
 proof fn group_fits(mode: Mode, group: [u8]) {
   require group.size <= mode.group_size
-  claim number_for(mode, group) < 1 << width_for(mode, group.size) by {
-    unfold number_for(mode, group) 4
-    cases mode, group.size
-  }
+  claim number_for(mode, group) < 1 << width_for(mode, group.size)
 }
 
 proof fn characters_read_back(mode: Mode, characters: [u8], rest: [Bool]) {
@@ -62,9 +53,6 @@ proof fn characters_read_back(mode: Mode, characters: [u8], rest: [Bool]) {
     size = min(characters.size, Int(mode.group_size))
     width = width_for(mode, size)
     number = number_for(mode, characters[..size])
-    stream = packed(mode, characters) + rest
-    prove stream[..width] == bits.spelling(number, width)
-    prove stream[width..] == packed(mode, characters[size..]) + rest
     group_fits(mode, characters[..size])
     bits.number_reads_back(number, width)
     group_reads_back(mode, characters[..size])
@@ -79,15 +67,9 @@ proof fn segment_reads_back(mode: Mode, characters: [u8], rest: [Bool]) {
   stream = segment_for(mode, characters) + rest
   body = stream[indicator_width..]
   prove stream[..indicator_width] == bits.spelling(mode.indicator, indicator_width)
-  prove body[..mode.count_width] == bits.spelling(characters.size, mode.count_width)
   prove body[mode.count_width..] == packed(mode, characters) + rest
-  prove body[mode.count_width + width_for(mode, characters.size)..] == rest
-  prove characters.size < 1 << mode.count_width and mode_with(mode.indicator) == mode by {
-    cases mode
-  }
 
   bits.number_reads_back(mode.indicator, indicator_width)
-  bits.number_reads_back(characters.size, mode.count_width)
   characters_read_back(mode, characters, rest)
 }
 
@@ -101,17 +83,12 @@ proof fn one_more_segment(stream: [Bool], text: [u8], mode: Mode, characters: [u
   } by {
     reads_on(stream, text, Rest { stream: segment + rest.stream })
     segment_reads_back(mode, characters, rest.stream)
-    prove stream + segment + rest.stream == stream + (segment + rest.stream)
   }
-
-  unfold spells(stream + segment, text + characters)
 }
 
 proof fn reads_on(stream: [Bool], text: [u8], rest: Rest) {
   require spells(stream, text)
   claim text_in(stream + rest.stream) == joined(text, text_in(rest.stream))
-
-  unfold spells(stream, text)
 }
 
 // A terminator ends the text, and so does the end of the stream.
@@ -120,13 +97,7 @@ pub proof fn text_reads_back(stream: [Bool], text: [u8], codewords: [u8]) {
   claim text_in(bits.stream_of(codewords)) == text
 
   rest = bits.stream_of(codewords)[stream.size..]
-  prove bits.stream_of(codewords) == stream + rest
   reads_on(stream, text, Rest { stream: rest })
-  if rest.size >= indicator_width {
-    prove bits.value_of(rest[..indicator_width]) == 0 by {
-      unfold bits.value_of(rest[..indicator_width]) 5
-    }
-  }
 }
 
 spec fn joined_after(front: [u8]?, back: [u8]) -> [u8]? { (try front) + back }

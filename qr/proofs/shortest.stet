@@ -30,10 +30,7 @@ proof fn group_is_held(mode: Mode, number: Int, size: Int) {
   decreases size
   claim if group_in(mode, number, size) is some(group) { can_hold(mode, group) }
 
-  if size > 0 {
-    group_is_held(mode, number / mode.radix, size - 1)
-    prove mode.value_of(mode.character_of(u16(number % mode.radix))) is not none by { cases mode }
-  }
+  if size > 0 { group_is_held(mode, number / mode.radix, size - 1) }
 }
 
 proof fn characters_are_held(mode: Mode, stream: [Bool], count: Int) {
@@ -63,17 +60,9 @@ proof fn no_ending_is_shorter(text: [u8], shortest: [List<Bool>], start: Int, st
     characters = characters_in(mode, body[mode.count_width..], count) else never
     rest = body[mode.count_width + width_for(mode, count)..]
     later = text_in(rest) else never
-    prove text[start..] == characters + later
     prove text[start..start + count] == characters and text[start + count..] == later
     characters_are_held(mode, body[mode.count_width..], count)
     no_ending_is_shorter(text, shortest, start + count, rest)
-    if count > 0 {
-      prove every at in start..start + count { mode.value_of(text[at]) is not none } by {
-        prove text[at] == characters[at - start]
-      }
-
-      prove is_least_from(text, shortest, mode, 0, start + count, shortest[start + count].size)
-    }
   }
 }
 
@@ -86,7 +75,6 @@ pub proof fn text_takes_room(stream: [Bool]) {
     mode = mode_with(bits.value_of(stream[..indicator_width])) else never
     body = stream[indicator_width..]
     count = bits.value_of(body[..mode.count_width])
-    prove 3 * count <= width_for(mode, count) by { cases mode }
     text_takes_room(body[mode.count_width + width_for(mode, count)..])
   }
 }

@@ -5,8 +5,6 @@ part of writer
 proof fn marks_are_spelled(marks: u16) {
   claim every index in 0..patterns.format_width {
     bits.spelling(marks, patterns.format_width)[index] == ((marks >> (14 - index)) & 1 == 1)
-  } by {
-    bits.each_bit_is_spelled(marks, patterns.format_width, index)
   }
 }
 
@@ -50,9 +48,6 @@ proof fn copy_shows_same(printed: Grid, symbol: Grid, content: [u8], shape: Layo
 pub proof fn label_has_room(label: Label) {
   require label.is_well_formed()
   claim has_room(label.shape, label.text)
-
-  data = codewords.data_in(label.content, label.shape, label.shape.blocks().count)
-  prove data.size == label.shape.data_size()
 }
 
 // `shows` leaves no square open.
@@ -61,7 +56,6 @@ pub proof fn drawings_look_alike(a: Grid, b: Grid, content: [u8], shape: Layout,
   claim a.looks_like(b)
 
   copies = patterns.format_positions(shape.version)
-  prove every at in copies[0] + copies[1] { a.is_black(at) == b.is_black(at) }
   prove every at: Position {
     if grid.is_inside(at, shape.version) { a.is_black(at) == b.is_black(at) }
   } by {
