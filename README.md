@@ -66,26 +66,42 @@ more. The date and the colons are 10 characters. The format marks are readable i
 two copies has at most three wrong squares.
 
 ## What's proved
-- No record and no grid makes `encode` or `decode` panic or run forever. Running out of memory still
-  aborts the program.
-- A symbol is never larger than permitted. If the record's bits fit that size at some level, it's
-  written at that level or a stronger one. That the bits are as few as possible, and that the table of
-  sizes is the standard's, are only tested.
-- A record's text parses back to the same record, and a returned record is what its text spells.
-- One copy of the format marks with at most three wrong squares gives its true level and mask.
-- If the reader finds just one record in a grid, that's returned, and if it finds two, the grid is
-  refused. Finding them is only tested.
+These are about `encode` and `decode` themselves, for every record and every grid. promise.stet has
+the first two, and qr/damage.stet says what "within its capacity" means, by comparing squares.
+
+- **A label that's damaged within its capacity gives back its exact text, record and level,** in any
+  quarter turn, whatever has happened to its finders and to one copy of its format marks. There's one
+  exception: a grid that's also within the capacity of a different record's label is refused as
+  `ambiguous`. So such a label never gives a wrong record, and is never refused for another reason.
+- **Its turn and both repair counts are exact,** unless the grid is also within the capacity of the
+  same record's label in another turn or under another mask. They may then be that label's.
+- **A scan is never made up.** Whatever the grid, a scan's text, level, turn and counts all belong to
+  one whole label, and the grid is within that label's capacity. Its record is what its text spells.
+- **The writer's squares are a whole label** for the record's text, at the level that it reports: the
+  patterns, both copies of the format marks, the data and parity that passes the check.
+- **It uses the strongest level that fits,** and the smallest symbol at that level, and is never larger
+  than permitted. A valid record is refused only if no permitted symbol could hold it, however its
+  text were cut into numeric, alphanumeric and byte segments.
+- No record and no grid makes either call panic or run forever. Running out of memory still aborts
+  the program.
 
 ## What's checked on every call
 Every block goes through a final parity check after its repair. It's proved that no text is returned
-except from blocks that passed. The byte multiplication that the check uses is tested on every pair.
+except from blocks that passed, and that damage within the capacity is repaired so that it passes.
 
 ## What's only tested
-- **Damage within the capacity gives back the exact text,** and the repair counts are exact. The tests
-  damage every size and level to its capacity, in every turn, with the finders turned to noise. A C
-  test also scuffs 4,000 labels, and judges each by its own account of the standard.
-- **The symbols are standard QR.** They match the standard's worked example square for square, and that
-  C test checks the other sizes' format marks and parity. No outside scanner has read one yet.
+- **The symbols are standard QR.** The proofs share the code's tables: the block sizes and capacities,
+  the patterns, the order of the squares, the masks, the format marks, the alphabet and the field's
+  polynomial. A wrong entry could leave them all true. So a C test checks every square of 4,000 labels,
+  in every size and mask, by its own account of the standard. It also works out the level and size
+  that each should have, scuffs it, and judges the scan. One symbol of 21 a side matches the standard's
+  worked example square for square. The account and the example were both written from memory, and no
+  outside scanner has read a label yet.
+- **How rare `ambiguous` is.** No scuffed label in the tests meets it. Two grids that were solved for
+  do, and one of them is a clean label (see NOTES.md).
+- The choice of mask, the padding after the text, the spelling of a record, which dates exist, and
+  which error is given for a bad record or for a grid that isn't within any record's capacity.
+- The C interface and the small caller.
 
 Damage beyond the capacity is almost always refused. As with any Reed-Solomon code, damage that
 happens to look like another valid label can't be told from it.
