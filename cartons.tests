@@ -1,6 +1,8 @@
 import codec
 import random
+import ./qr/codewords
 import ./qr/format_marks { Format }
+import ./qr/masks
 import ./qr/patterns
 import ./qr/scuffs
 
@@ -189,4 +191,29 @@ test "a clean label that's within the capacity of another record is refused" {
   expect own.text == carton.text() and own.repaired_squares == 0
   expect other.quarter_turns == 2 and other.text != own.text
   expect decode(symbol.squares, symbol.side) fails :ambiguous
+}
+
+// Draws the largest symbol at the weakest level, under a mask of the test's choice.
+fn drawn_with_mask(carton: Record, mask: masks.Mask) -> Grid {
+  shape = Layout { version: 4, level: :low }
+  data = segments.to_codewords(segments.encode(carton.text()), shape.data_size())
+  writer.draw(codewords.with_parity(data, shape), shape, mask)
+}
+
+// This orchard was solved for, so that its data squares look much the same after a half turn.
+test "a label that also reads upside down has its true turn and counts" {
+  halves = [
+    "f42f2b550f6a8a7405595530ded7d9c1451405ccd00155b3b55f218f11e885fc00819f",
+    "a09a229a9bbab02a408704ee6ce9210d01d6052a8a2b495c058e9a6e6eee912a1a00",
+  ]
+  var sampled =
+    drawn_with_mask(carton_from(codec.from_hex(halves.join("")) else panic("it's hex")), 0)
+  flipped = each(0..3)
+  for column in 0..flipped { scuffs.flip(edit sampled, Position { row: 0, column }) }
+  expect reader.read(sampled).map(reading => reading.quarter_turns) == [0, 2]
+
+  quarter_turns = each(0..4)
+  scan = scan_of(scuffs.turned_clockwise(sampled, quarter_turns))
+  expect (scan.quarter_turns, scan.repaired_squares, scan.repaired_codewords)
+    == (quarter_turns, flipped, 0)
 }
