@@ -118,6 +118,9 @@ export fn decode(squares: [u8], side: Int) -> Scan fails DecodeError {
   // All of a scan's fields are true of one label, and the grid is within that label's capacity.
   claim if succeeds { result.is_true_of(to_grid(squares, side)) }
 
+  // Whichever label was printed with this text and level, it's never made to look worse than it is.
+  claim if succeeds { result.overstates_nothing(to_grid(squares, side)) }
+
   // Any record's label is read, unless the grid is within the capacity of another record's too.
   claim if to_grid(squares, side) returns sampled {
     every label: Label {

@@ -66,6 +66,17 @@ spec fn Scan.is_true_of(self, sampled: Grid) -> Bool {
   }
 }
 
+spec fn Scan.overstates_nothing(self, sampled: Grid) -> Bool {
+  every quarter_turns in 0..4 {
+    upright = sampled.turned_back_by(quarter_turns)
+    every label: Label {
+      if reader.could_be(upright, label) and label.text == @text and label.shape.level == @level {
+        @repaired_squares <= damage.wrong_squares(upright, label.symbol)
+      }
+    }
+  }
+}
+
 spec fn could_be_in_some_turn(sampled: Grid, label: Label) -> Bool {
   any quarter_turns in 0..4 {
     reader.could_be(sampled.turned_back_by(quarter_turns), label)
