@@ -32,7 +32,7 @@
 - The repair count includes wrong squares in the finders, the other patterns and the format marks.
   Those don't use up any capacity.
 - If a grid is within the capacity of two labels for the same record, the stronger level is reported.
-  At one level, the turn and the counts may be those of either label.
+  At one level, the turn and the counts are those of the label with fewer wrong squares.
 - A mirror image is refused as unreadable, and so is a symbol with a kanji, ECI or other special segment.
 - A readable QR symbol whose text isn't a carton record is refused as `not_a_record`.
 - A square that's neither 0 nor 1 is refused, so that gray levels aren't taken for a grid.

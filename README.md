@@ -74,7 +74,8 @@ the first two, and qr/damage.stet says what "within its capacity" means, by comp
   exception: a grid that's also within the capacity of a different record's label is refused as
   `ambiguous`. So such a label never gives a wrong record, and is never refused for another reason.
 - **Its turn and both repair counts are exact,** unless the grid is also within the capacity of the
-  same record's label in another turn or under another mask. They may then be that label's.
+  same record's label in another turn or under another mask. They may then be that label's, but the
+  count of repaired squares is never more than the true one.
 - **A scan is never made up.** Whatever the grid, a scan's text, level, turn and counts all belong to
   one whole label, and the grid is within that label's capacity. Its record is what its text spells.
 - **The writer's squares are a whole label** for the record's text, at the level that it reports: the

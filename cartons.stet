@@ -170,6 +170,14 @@ fn choose_scan(readings: [Reading]) -> Scan fails DecodeError {
     any reading in readings { reading.text == result.text and to_scan(reading) == result }
   }
 
+  claim if succeeds {
+    every reading in readings {
+      if reading.text == result.text and reading.blocks.layout.level == result.level {
+        result.repaired_squares <= reading.repaired_squares
+      }
+    }
+  }
+
   claim every reading in readings {
     if is_record(reading.text) {
       if is_only_record(reading, readings) {
@@ -185,11 +193,12 @@ fn choose_scan(readings: [Reading]) -> Scan fails DecodeError {
   if readings.is_empty() { fail :unreadable }
 
   // A block that passes a strong level's parity check passes the weaker ones too. So if damaged
-  // format marks suggest a second level for the same text, the stronger one is right.
+  // format marks suggest a second level for the same text, the stronger one is right. If it reads
+  // in two ways at one level, we take the one that needs less repair.
   scans = readings.filter_map(to_scan)
-  strongest = scans.max_by(scan => Int(scan.level)) else fail :not_a_record
-  if scans.any(scan => scan.text != strongest.text) { fail :ambiguous }
-  strongest
+  best = scans.max_by(scan => (Int(scan.level), -scan.repaired_squares)) else fail :not_a_record
+  if scans.any(scan => scan.text != best.text) { fail :ambiguous }
+  best
 }
 
 spec fn is_only_record(reading: Reading, readings: [Reading]) -> Bool {

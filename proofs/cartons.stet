@@ -13,7 +13,9 @@ proof fn readings_are_the_labels(sampled: Grid, readings: [Reading]) {
 
   claim every label: Label {
     if could_be_in_some_turn(sampled, label) {
-      any reading in readings { reading.is_of(label) }
+      any reading in readings {
+        reading.text == label.text and reading.blocks.layout == label.shape
+      }
     }
   }
 

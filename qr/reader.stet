@@ -39,22 +39,20 @@ pub spec fn could_be(upright: Grid, label: Label) -> Bool {
 
 // Says that a reading's text, level and counts are all those of one label that the grid could be.
 pub spec fn Reading.is_true_of(self, upright: Grid) -> Bool {
-  any label: Label {
-    could_be(upright, label)
-      and @is_of(label)
-      and @repaired_squares == damage.wrong_squares(upright, label.symbol)
-      and @repaired_codewords == damage.spoiled_codewords(upright, label.symbol)
-  }
+  any label: Label { could_be(upright, label) and @is_of(label, upright) }
 }
 
-pub spec fn Reading.is_of(self, label: Label) -> Bool {
-  @text == label.text and @blocks.layout == label.shape
+pub spec fn Reading.is_of(self, label: Label, upright: Grid) -> Bool {
+  @text == label.text
+    and @blocks.layout == label.shape
+    and @repaired_squares == damage.wrong_squares(upright, label.symbol)
+    and @repaired_codewords == damage.spoiled_codewords(upright, label.symbol)
 }
 
 pub spec fn misses_no_label(readings: [Reading], upright: Grid) -> Bool {
   every label: Label {
     if could_be(upright, label) {
-      any reading in readings { reading.is_of(label) }
+      any reading in readings { reading.is_of(label, upright) }
     }
   }
 }
@@ -90,7 +88,7 @@ pub fn read(sampled: Grid) -> List<Reading> {
 
       invariant every label: Label {
         if could_be(upright, label) and formats[..tried].has(label.format()) {
-          any reading in readings { reading.is_of(label) }
+          any reading in readings { reading.is_of(label, upright) }
         }
       }
 
@@ -124,7 +122,7 @@ fn read_as(upright: Grid, format: Format, quarter_turns: QuarterTurns) -> Readin
 
   claim every label: Label {
     if could_be(upright, label) and label.format() == format {
-      result is some(reading) and reading.is_of(label)
+      result is some(reading) and reading.is_of(label, upright)
     }
   }
 
@@ -150,6 +148,16 @@ fn read_as(upright: Grid, format: Format, quarter_turns: QuarterTurns) -> Readin
   proof codewords_show_damage(received, upright, found)
   proof marks_show_damage(upright, symbol, format)
   prove could_be(upright, found)
+  prove every label: Label {
+    if could_be(upright, label) and label.format() == format {
+      repaired_squares == damage.wrong_squares(upright, label.symbol)
+        and repaired_codewords == damage.spoiled_codewords(upright, label.symbol)
+    }
+  } by {
+    writer.drawings_look_alike(symbol, label.symbol, written, shape, format.mask)
+    damage.copies_count_alike(upright, symbol, label.symbol)
+  }
+
   Reading { text, blocks, quarter_turns, repaired_squares, repaired_codewords }
 }
 
