@@ -217,3 +217,14 @@ test "a label that also reads upside down has its true turn and counts" {
   expect (scan.quarter_turns, scan.repaired_squares, scan.repaired_codewords)
     == (quarter_turns, flipped, 0)
 }
+
+// This orchard was solved for, so that its drawing with the lowest penalty is within the capacity
+// of another record's label after a quarter turn.
+test "a label is never written so that it reads as two records" {
+  carton = carton_from("o|g|uz|z}x|mj~pwn\{irheq}mkiralnipgo\{wpuzhq~vwmkdnvwci~vqpowvl}xakndln")
+  expect scan_of(drawn_with_mask(carton, 0)) fails :ambiguous
+
+  symbol = encode(carton, 33)
+  scan = scan_of(scuffs.turned_clockwise(symbol.grid(), each(0..4)))
+  expect scan.record == carton and scan.repaired_squares == 0
+}
