@@ -30,6 +30,13 @@ pub proof fn label_reads_back(
   }
 }
 
+// That exception takes some damage. A label that's just as `encode` wrote it is always read.
+pub proof fn clean_label_reads_back(carton: Record, permitted_side: Int) {
+  claim if encode(carton, permitted_side) returns symbol {
+    decode(symbol.squares, symbol.side) returns scan and scan.record == carton
+  }
+}
+
 // The turn and the counts are those of the label that was printed, unless the grid is also within
 // the capacity of a label for the same text in another turn, or under another mask.
 pub proof fn counts_are_exact(
