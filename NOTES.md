@@ -8,15 +8,17 @@
 - **How is a record spelled?** The spec names no format, so we write `ORCHARD:GRADE:YYYYMMDD`. If
   another system has to read these labels, check that before any are printed.
 - **What if a grid is within the capacity of two different records?** A grid can be built that way,
-  with one record upright and the other turned. Neither is then "the original", so we refuse it.
-  That can even be a clean label, if its orchard is bytes that were worked out for the purpose (there's
-  one in cartons.tests). We could let a perfect label win, but that would answer with the wrong record
-  for the other label, so we still refuse it. If outsiders can choose an orchard, say which you want.
+  with one record upright and the other turned. The spec then asks for both texts, so we refuse it.
+  We never write such a label, but if an orchard is worked out for the purpose, one wrong square can
+  make it one (there's a case in cartons.tests). We could let the label with fewer wrong squares win.
+  That would read this one, but give a wrong record for the other. If outsiders can choose an orchard,
+  say which you want.
 
 ## Rules that must always hold
 1. A label whose format marks are readable, and whose damage is within its correction capacity,
    gives back exactly what was written on it, whichever quarter turn it is in. The one exception is a
-   grid that's within the capacity of another record too, which is refused.
+   grid that's within the capacity of another record too, which is refused. An undamaged label of
+   ours is always read.
 2. A result that fails the final parity check is never returned.
 3. A label gets the strongest correction level that fits, and is never larger than permitted.
 4. The repair count is the true number of squares that were wrong.
@@ -28,6 +30,8 @@
   bytes are kept as they are, and the symbol doesn't say what encoding they're in.
 - A packing date has to exist, in the years 0 to 9999. It isn't compared with today's.
 - Once the level is chosen, the symbol is the smallest that holds the record at that level.
+- The mask is the one with the lowest penalty among those whose label reads back. If there's none, the
+  record is refused as `ambiguous`.
 - A permitted size between two of ours allows the smaller one, and one above 33 allows all four.
 - The repair count includes wrong squares in the finders, the other patterns and the format marks.
   Those don't use up any capacity.

@@ -82,13 +82,17 @@ the first two, and qr/damage.stet says what "within its capacity" means, by comp
   patterns, both copies of the format marks, the data and parity that passes the check.
 - **It uses the strongest level that fits,** and the smallest symbol at that level, and is never larger
   than permitted. A valid record is refused only if no permitted symbol could hold it, however its
-  text were cut into numeric, alphanumeric and byte segments.
+  text were cut into numeric, alphanumeric and byte segments, or if its label can't be read back under
+  any of the eight masks.
 - No record and no grid makes either call panic or run forever. Running out of memory still aborts
   the program.
 
 ## What's checked on every call
 Every block goes through a final parity check after its repair. It's proved that no text is returned
 except from blocks that passed, and that damage within the capacity is repaired so that it passes.
+
+`encode` reads each label back, and moves on to the next mask if that fails. It's proved that the
+squares that it returns give back their record.
 
 ## What's only tested
 - **The symbols are standard QR.** The proofs share the code's tables: the block sizes and capacities,
@@ -98,8 +102,9 @@ except from blocks that passed, and that damage within the capacity is repaired 
   that each should have, scuffs it, and judges the scan. One symbol of 21 a side matches the standard's
   worked example square for square. The account and the example were both written from memory, and no
   outside scanner has read a label yet.
-- **How rare `ambiguous` is.** No scuffed label in the tests meets it. Two grids that were solved for
-  do, and one of them is a clean label (see NOTES.md).
+- **How rare `ambiguous` is.** No scuffed label in the tests meets it. Grids that were solved for do,
+  and one of them is a label with a single wrong square (see NOTES.md). We know of no record that
+  `encode` refuses as `ambiguous`, so no test reaches that error.
 - The choice of mask, the padding after the text, the spelling of a record, which dates exist, and
   which error is given for a bad record or for a grid that isn't within any record's capacity.
 - The C interface and the small caller.

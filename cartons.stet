@@ -43,6 +43,7 @@ pub table EncodeError | words: Str {
   bad_date            | "the packing date doesn't exist"
   side_too_small      | "no symbol is as small as the permitted size"
   too_long            | "the record doesn't fit the permitted size"
+  ambiguous           | "the record's label could be read as a different record"
 }
 
 pub table DecodeError | words: Str {
@@ -57,7 +58,8 @@ export fn EncodeError.message(self) -> Str { @words }
 export fn DecodeError.message(self) -> Str { @words }
 
 // Writes a record at the strongest correction level that fits in `permitted_side` squares a side,
-// and in the smallest symbol that holds it at that level.
+// and in the smallest symbol that holds it at that level. It takes the best mask whose label reads
+// back.
 export fn encode(carton: Record, permitted_side: Int) -> Symbol fails EncodeError {
   claim terminates
   claim if succeeds {
@@ -73,9 +75,12 @@ export fn encode(carton: Record, permitted_side: Int) -> Symbol fails EncodeErro
   claim if carton.flaw() is none {
     every other: Layout {
       if writer.has_room(other, carton.text()) and layout.side_of(other.version) <= permitted_side {
-        succeeds
-          and Int(result.level) >= Int(other.level)
-          and (result.level != other.level or result.side <= layout.side_of(other.version))
+        if succeeds {
+          Int(result.level) >= Int(other.level)
+            and (result.level != other.level or result.side <= layout.side_of(other.version))
+        } else {
+          fails :ambiguous
+        }
       }
     }
   }
@@ -83,24 +88,42 @@ export fn encode(carton: Record, permitted_side: Int) -> Symbol fails EncodeErro
   claim if carton.flaw() is none and carton.text().size <= segments.max_text_size {
     every other: Layout {
       if layout.fits(other, segments.encode(carton.text()).size, permitted_side) {
-        succeeds and Int(result.level) >= Int(other.level)
+        if succeeds { Int(result.level) >= Int(other.level) } else { fails :ambiguous }
       }
     }
+  }
+
+  // A record that fits is only refused if its label can't be read under any of the masks.
+  claim if fails :ambiguous {
+    writer.write(carton.text(), permitted_side) is some(drawings)
+      and every drawing in drawings.grids { decode(to_squares(drawing), drawing.side()) fails _ }
   }
 
   if carton.flaw() is some(flaw) { fail error_for(flaw) }
   if permitted_side < min_side { fail :side_too_small }
 
   written = writer.write(carton.text(), permitted_side) else fail :too_long
-  squares = written.grid.squares().map(is_black => if is_black { u8(1) } else { 0 })
-  prove to_grid(squares, written.grid.side()).looks_like(written.grid)
+  chosen = written.grids.first_where(is_readable) else fail :ambiguous
+  squares = to_squares(chosen)
+  prove to_grid(squares, chosen.side()).looks_like(chosen)
   proof writer.copy_is_symbol(
-    to_grid(squares, written.grid.side()),
-    written.grid,
+    to_grid(squares, chosen.side()),
+    chosen,
     carton.text(),
-    written.level,
+    written.shape.level,
   )
-  Symbol { side: written.grid.side(), level: written.level, squares }
+  Symbol { side: chosen.side(), level: written.shape.level, squares }
+}
+
+// An orchard can be chosen so that a drawing is within the capacity of another record's, when
+// turned.
+fn is_readable(drawing: Grid) -> Bool {
+  _ = decode(to_squares(drawing), drawing.side()) catch _ { return false }
+  true
+}
+
+fn to_squares(drawing: Grid) -> List<u8> {
+  drawing.squares().map(is_black => if is_black { u8(1) } else { 0 })
 }
 
 // Reads a sampled grid that lies in any quarter turn, and repairs its damage.

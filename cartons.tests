@@ -17,9 +17,7 @@ fn carton_from(orchard: [u8], grade: [u8] = "1") -> Record {
 
 fn Symbol.grid(self) -> Grid { to_grid(@squares, @side) }
 
-fn scan_of(sampled: Grid) -> Scan {
-  decode(sampled.squares().map(is_black => if is_black { u8(1) } else { 0 }), sampled.side())
-}
+fn scan_of(sampled: Grid) -> Scan { decode(to_squares(sampled), sampled.side()) }
 
 test "a clean label gives back its record" {
   carton = carton_from("D1234-07")
@@ -47,6 +45,12 @@ test side_and_level {
   "D1234-07", Int.max_value() => (25, :high)
   "Môreson blok 7", 25        => (25, :medium)
   "Môreson blok 7", 29        => (29, :high)
+}
+
+test "an ordinary label has the mask with the lowest penalty" (orchard: Orchard) {
+  carton = carton_from(orchard)
+  written = writer.write(carton.text(), 33) else panic("it fits")
+  expect written.grids.map(masks.penalty).min() == masks.penalty(encode(carton, 33).grid())
 }
 
 test "a label that's damaged to its capacity gives back its record" (
@@ -121,7 +125,7 @@ test "a grid that isn't one of ours is refused" {
   expect decode(List.filled(441, u8(0)), 21) fails :unreadable
 
   advert = writer.write("EAT MORE ORANGES", 21) else panic("it fits")
-  expect scan_of(advert.grid) fails :not_a_record
+  expect scan_of(advert.grids[0]) fails :not_a_record
 }
 
 test "a mirror image is refused" {
@@ -177,20 +181,21 @@ test "a grid that's within the capacity of two records is refused" {
   expect scan_of(scuffs.turned_clockwise(sampled, each(0..4))) fails :ambiguous
 }
 
-// The exception in `label_reads_back` needs no damage. This orchard was solved for, so that its own
-// label is within the capacity of another record's after a half turn. See NOTES.md.
-test "a clean label that's within the capacity of another record is refused" {
+// This orchard was solved for, so that one of its drawings is within the capacity of another
+// record's label after a half turn.
+test "a clean drawing that's within the capacity of another record is refused" {
   halves = [
     "6c3395891fb7c85f4b4f9f474db2739614332b884eab68755c0b2da90c8d21dc0ae4",
     "67c6b0373b292a8b024e4c06d6143327ab69dca1be642d39d1c4c3b1b615e16d76cb",
   ]
   carton = carton_from(codec.from_hex(halves.join("")) else panic("it's hex"))
-  symbol = encode(carton, 33)
+  drawing = drawn_with_mask(carton, 2)
 
-  [own, other] = reader.read(symbol.grid()) else panic("there are two readings")
+  [own, other] = reader.read(drawing) else panic("there are two readings")
   expect own.text == carton.text() and own.repaired_squares == 0
   expect other.quarter_turns == 2 and other.text != own.text
-  expect decode(symbol.squares, symbol.side) fails :ambiguous
+  expect scan_of(drawing) fails :ambiguous
+  expect scan_of(encode(carton, 33).grid()).record == carton
 }
 
 // Draws the largest symbol at the weakest level, under a mask of the test's choice.
@@ -227,4 +232,15 @@ test "a label is never written so that it reads as two records" {
   symbol = encode(carton, 33)
   scan = scan_of(scuffs.turned_clockwise(symbol.grid(), each(0..4)))
   expect scan.record == carton and scan.repaired_squares == 0
+}
+
+// One wrong square is enough for the exception in `label_reads_back`, if the orchard is solved for.
+// See NOTES.md.
+test "a label that one wrong square makes ambiguous is refused" {
+  carton = carton_from("jdunqmsg~j`vjnsaiyiewgpoawctxeqdal}t`ye|dvaca~rwlh}ymrhmbax~jgoeczv|a")
+  var sampled = encode(carton, 33).grid()
+  expect scan_of(sampled).record == carton
+
+  scuffs.flip(edit sampled, Position { row: 24, column: 2 })
+  expect scan_of(sampled) fails :ambiguous
 }

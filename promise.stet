@@ -35,6 +35,12 @@ pub proof fn clean_label_reads_back(carton: Record, permitted_side: Int) {
   claim if encode(carton, permitted_side) returns symbol {
     decode(symbol.squares, symbol.side) returns scan and scan.record == carton
   }
+
+  if encode(carton, permitted_side) returns symbol
+      and to_grid(symbol.squares, symbol.side) returns printed {
+    damage.no_damage_is_within_capacity(printed, symbol.level)
+    label_reads_back(carton, permitted_side, symbol.squares, 0)
+  }
 }
 
 // The turn and the counts are those of the label that was printed, unless the grid is also within

@@ -60,3 +60,7 @@ pub proof fn copies_count_alike(upright: Grid, printed: Grid, other: Grid) {
     is_spoiled(upright, printed, codeword) == is_spoiled(upright, other, codeword)
   }
 }
+
+pub proof fn no_damage_is_within_capacity(printed: Grid, level: Level) {
+  claim is_within_capacity(printed, printed, level)
+}

@@ -11,7 +11,8 @@ import ./masks { Mask }
 import ./patterns
 import ./segments
 
-pub data Symbol { level: layout.Level, grid: Grid }
+// This is one symbol under each of the masks, from the lowest penalty to the highest.
+pub data Drawings { shape: Layout, grids: List<Grid> }
 
 // An undamaged symbol, and all that went into it. Only claims use this.
 pub data Label { symbol: Grid, shape: Layout, mask: Mask, content: List<u8>, text: List<u8> }
@@ -66,6 +67,14 @@ pub spec fn shows_marks(symbol: Grid, version: layout.Version, format: Format) -
   }
 }
 
+spec fn has_every_mask(grids: [Grid], shape: Layout) -> Bool {
+  every mask in 0..masks.mask_count {
+    any drawing in grids {
+      shows_marks(drawing, shape.version, Format { level: shape.level, mask })
+    }
+  }
+}
+
 spec fn shows_data(symbol: Grid, positions: [Position], content: [u8], mask: Mask) -> Bool {
   every index, at in positions {
     symbol.is_black(at)
@@ -74,16 +83,21 @@ spec fn shows_data(symbol: Grid, positions: [Position], content: [u8], mask: Mas
 }
 
 // Returns none if the text doesn't fit the permitted size at any level.
-pub fn write(text: [u8], permitted_side: Int) -> Symbol? {
+pub fn write(text: [u8], permitted_side: Int) -> Drawings? {
   claim if result is some(written) {
-    written.grid.side() <= permitted_side and is_symbol_for(written.grid, text, written.level)
+    layout.side_of(written.shape.version) <= permitted_side
+      and has_every_mask(written.grids, written.shape)
+      and every drawing in written.grids {
+        drawing.version == written.shape.version
+          and is_symbol_for(drawing, text, written.shape.level)
+      }
   }
 
   claim every other: Layout {
     if has_room(other, text) and layout.side_of(other.version) <= permitted_side {
       result is some(written)
-        and Int(written.level) >= Int(other.level)
-        and (written.level != other.level or written.grid.version <= other.version)
+        and Int(written.shape.level) >= Int(other.level)
+        and (written.shape.level != other.level or written.shape.version <= other.version)
     }
   }
 
@@ -100,15 +114,17 @@ pub fn write(text: [u8], permitted_side: Int) -> Symbol? {
   spec spelled = stream
   data = segments.to_codewords(stream, chosen.data_size())
   content = codewords.with_parity(data, chosen)
-  symbol = draw_with_best_mask(content, chosen)
+  grids = draw_with_every_mask(content, chosen)
   proof segments.text_reads_back(spelled, text, data)
-  prove every mask in 0..masks.mask_count {
-    if shows(symbol, content, chosen, mask) { is_symbol_for(symbol, text, chosen.level) }
-  } by {
-    prove Label { symbol, shape: chosen, mask, content, text }.is_well_formed()
+  prove every symbol in grids { is_symbol_for(symbol, text, chosen.level) } by {
+    prove every mask in 0..masks.mask_count {
+      if shows(symbol, content, chosen, mask) { is_symbol_for(symbol, text, chosen.level) }
+    } by {
+      prove Label { symbol, shape: chosen, mask, content, text }.is_well_formed()
+    }
   }
 
-  Symbol { level: chosen.level, grid: symbol }
+  Drawings { shape: chosen, grids }
 }
 
 // Draws a symbol from its interleaved codewords.
@@ -170,10 +186,11 @@ pub fn draw(content: [u8], shape: Layout, mask: Mask) -> Grid {
   symbol
 }
 
-fn draw_with_best_mask(content: [u8], shape: Layout) -> Grid {
-  claim result.version == shape.version
-  claim any mask in 0..masks.mask_count { shows(result, content, shape, mask) }
+fn draw_with_every_mask(content: [u8], shape: Layout) -> List<Grid> {
+  claim has_every_mask(result, shape)
+  claim every drawing in result {
+    any mask in 0..masks.mask_count { shows(drawing, content, shape, mask) }
+  }
 
-  candidates = List.filled_by(masks.mask_count, mask => draw(content, shape, mask))
-  candidates.min_by(masks.penalty) else never
+  List.filled_by(masks.mask_count, mask => draw(content, shape, mask)).sorted_by(masks.penalty)
 }

@@ -36,17 +36,17 @@ test "the standard's example symbol, square for square" {
     """
 }
 
-test "the mask with the lowest penalty is used" {
+test "the mask with the lowest penalty comes first" {
   shape = Layout { version: 1, level: :high }
   content = codewords.with_parity(segments.to_codewords(segments.encode("01234567"), 9), shape)
   written = write("01234567", 21) else panic("it fits")
   drawings = List.filled_by(8, mask => draw(content, shape, mask))
-  expect drawings.has(written.grid)
-  expect drawings.all(other => masks.penalty(written.grid) <= masks.penalty(other))
+  expect drawings.has(written.grids[0])
+  expect drawings.all(other => masks.penalty(written.grids[0]) <= masks.penalty(other))
 }
 
 fn level_for(character: Str, count: Size, permitted_side: Int) -> layout.Level? {
-  write(character.repeat(count), permitted_side)?.level
+  write(character.repeat(count), permitted_side)?.shape.level
 }
 
 // These are the edges in the standard's table of how many characters each symbol holds.
