@@ -39,3 +39,15 @@ expect "$(outcome write Sondagsriviervallei 1A 2027-01-08 21)" "label: the recor
 exit 1"
 expect "$(outcome write D1234-07 1A tomorrow | tail -n 1)" "exit 2"
 expect "$("$label" write "$(printf 'A\033B')" 1 2027-01-08 | "$label" read | sed -n 1p)" 'orchard  A\x1BB'
+
+# With its input or its output closed, every read or write fails.
+without_output() {
+  "$label" "$@" 2>&1 >&- && echo "exit 0" || echo "exit $?"
+}
+
+expect "$(without_output write D1234-07 1A 2027-01-08)" "label: can't write the output
+exit 1"
+expect "$(echo "$grid" | without_output read)" "label: can't write the output
+exit 1"
+expect "$(outcome read <&-)" "label: can't read the input
+exit 1"
