@@ -12,7 +12,7 @@
 
 #include "cartons.h"
 
-enum { REFUSED = 1, BAD_USAGE = 2 };
+enum { FAILED = 1, BAD_USAGE = 2 };
 
 static const char *const level_names[] = {
     [cartons_Level_low] = "L",
@@ -30,7 +30,14 @@ static int usage(void) {
 
 static int refuse(cartons_Str why) {
   fprintf(stderr, "label: %.*s\n", (int)why.size, why.data);
-  return REFUSED;
+  return FAILED;
+}
+
+// Output is buffered, so a failed write may not show until it's flushed.
+static int finish_output(void) {
+  if (fflush(stdout) == 0 && !ferror(stdout)) return 0;
+  fputs("label: can't write the output\n", stderr);
+  return FAILED;
 }
 
 // A capacity of 0 tells the library that the bytes are ours, and only lent.
@@ -66,7 +73,7 @@ static int write_label(const cartons_Record *carton, int64_t permitted_side) {
   }
 
   cartons_drop_Symbol(symbol);
-  return 0;
+  return finish_output();
 }
 
 // Anyone can print a label, so its control characters mustn't reach the terminal.
@@ -89,9 +96,13 @@ static int read_label(void) {
     if (side == 0) side = (int64_t)width;
     if (width != (size_t)side || strspn(line, "#.") != width || count + width > sizeof squares) {
       fputs("label: a grid is up to 33 equal rows of # and .\n", stderr);
-      return REFUSED;
+      return FAILED;
     }
     for (size_t at = 0; at < width; at++) squares[count++] = line[at] == '#';
+  }
+  if (ferror(stdin)) {
+    fputs("label: can't read the input\n", stderr);
+    return FAILED;
   }
 
   cartons_ScanOrDecodeError result = cartons_decode((cartons_Bytes){squares, count}, side);
@@ -109,7 +120,7 @@ static int read_label(void) {
   printf("repaired %" PRId64 " squares, %" PRId64 " codewords\n", scan->repaired_squares,
          scan->repaired_codewords);
   cartons_drop_Scan(scan);
-  return 0;
+  return finish_output();
 }
 
 int main(int argc, char **argv) {
