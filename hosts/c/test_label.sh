@@ -40,6 +40,13 @@ exit 1"
 expect "$(outcome write D1234-07 1A tomorrow | tail -n 1)" "exit 2"
 expect "$("$label" write "$(printf 'A\033B')" 1 2027-01-08 | "$label" read | sed -n 1p)" 'orchard  A\x1BB'
 
+# Prints how an orchard is shown in a locale. The orchard is given with printf's escapes.
+shown() {
+  "$label" write "$(printf "$2")" 1 2027-01-08 | LC_ALL=$1 "$label" read | sed -n '1s/^orchard  //p'
+}
+
+expect "$(shown C.UTF-8 'Môreson\302\2332J')" 'Môreson\xC2\x9B2J'
+
 # With its input or its output closed, every read or write fails.
 without_output() {
   "$label" "$@" 2>&1 >&- && echo "exit 0" || echo "exit $?"
