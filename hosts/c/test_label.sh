@@ -47,6 +47,27 @@ shown() {
 
 expect "$(shown C.UTF-8 'Môreson\302\2332J')" 'Môreson\xC2\x9B2J'
 
+# No byte is shown as itself unless it's printable ASCII. Nor is a backslash, or two orchards could
+# look the same.
+for first in $(seq 1 51 255); do
+  orchard= escaped=
+  for byte in $(seq "$first" $((first + 50))); do
+    octal=$(printf '\\%03o' "$byte")
+    orchard=$orchard$octal
+    if [ "$byte" -ge 32 ] && [ "$byte" -le 126 ] && [ "$byte" -ne 92 ]; then
+      escaped=$escaped$(printf "$octal")
+    else
+      escaped=$escaped$(printf '\\x%02X' "$byte")
+    fi
+  done
+  for locale in C C.UTF-8; do expect "$(shown $locale "$orchard")" "$escaped"; done
+done
+
+# These are the control characters that take two bytes in UTF-8.
+for byte in $(seq 128 159); do
+  expect "$(shown C.UTF-8 "$(printf '\\302\\%03o' "$byte")")" "$(printf '\\xC2\\x%02X' "$byte")"
+done
+
 # With its input or its output closed, every read or write fails.
 without_output() {
   "$label" "$@" 2>&1 >&- && echo "exit 0" || echo "exit $?"
