@@ -40,3 +40,4 @@
 - A mirror image is refused as unreadable, and so is a symbol with a kanji, ECI or other special segment.
 - A readable QR symbol whose text isn't a carton record is refused as `not_a_record`.
 - A square that's neither 0 nor 1 is refused, so that gray levels aren't taken for a grid.
+- `label read` shows a backslash, and any byte that isn't printable in the locale, as `\xNN`.

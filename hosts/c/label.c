@@ -3,12 +3,14 @@
 //
 //   label write ORCHARD GRADE YYYY-MM-DD [PERMITTED_SIDE]
 //   label read < GRID
-#include <ctype.h>
 #include <errno.h>
 #include <inttypes.h>
+#include <locale.h>
 #include <stdio.h>
 #include <stdlib.h>
 #include <string.h>
+#include <wchar.h>
+#include <wctype.h>
 
 #include "cartons.h"
 
@@ -76,11 +78,19 @@ static int write_label(const cartons_Record *carton, int64_t permitted_side) {
   return finish_output();
 }
 
-// Anyone can print a label, so its control characters mustn't reach the terminal.
+// Anyone can print a label, so only what the locale calls printable may reach the terminal.
 static void print_field(const char *name, cartons_U8List value) {
   printf("%-9s", name);
-  for (size_t at = 0; at < value.size; at++) {
-    printf(iscntrl(value.data[at]) ? "\\x%02X" : "%c", value.data[at]);
+  for (size_t at = 0; at < value.size;) {
+    wchar_t character;
+    size_t left = value.size - at;
+    size_t size = mbrtowc(&character, (char *)value.data + at, left, &(mbstate_t){0});
+    if (size <= left && iswprint(character) && character != L'\\') {
+      fwrite(value.data + at, 1, size, stdout);
+      at += size;
+    } else {
+      printf("\\x%02X", value.data[at++]);
+    }
   }
   putchar('\n');
 }
@@ -124,6 +134,7 @@ static int read_label(void) {
 }
 
 int main(int argc, char **argv) {
+  setlocale(LC_CTYPE, "");
   if (argc == 2 && strcmp(argv[1], "read") == 0) return read_label();
   if ((argc != 5 && argc != 6) || strcmp(argv[1], "write") != 0) return usage();
 
