@@ -38,6 +38,7 @@ exit 1"
 expect "$(outcome write Sondagsriviervallei 1A 2027-01-08 21)" "label: the record doesn't fit the permitted size
 exit 1"
 expect "$(outcome write D1234-07 1A tomorrow | tail -n 1)" "exit 2"
+expect "$(outcome write D1234-07 1A '  27-01-08' | tail -n 1)" "exit 2"
 expect "$("$label" write "$(printf 'A\033B')" 1 2027-01-08 | "$label" read | sed -n 1p)" 'orchard  A\x1BB'
 
 # Prints how an orchard is shown in a locale. The orchard is given with printf's escapes.
