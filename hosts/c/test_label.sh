@@ -41,6 +41,14 @@ expect "$(outcome write D1234-07 1A tomorrow | tail -n 1)" "exit 2"
 expect "$(outcome write D1234-07 1A '  27-01-08' | tail -n 1)" "exit 2"
 expect "$("$label" write "$(printf 'A\033B')" 1 2027-01-08 | "$label" read | sed -n 1p)" 'orchard  A\x1BB'
 
+# A date is exactly YYYY-MM-DD, so a stray character in any place is refused.
+for place in $(seq 1 10); do
+  for stray in ' ' + - x; do
+    date=$(echo 2027-01-08 | sed "s/./$stray/$place")
+    [ "$date" = 2027-01-08 ] || expect "$date: $(outcome write A 1 "$date" | tail -n 1)" "$date: exit 2"
+  done
+done
+
 # Prints how an orchard is shown in a locale. The orchard is given with printf's escapes.
 shown() {
   "$label" write "$(printf "$2")" 1 2027-01-08 | LC_ALL=$1 "$label" read | sed -n '1s/^orchard  //p'
