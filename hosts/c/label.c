@@ -48,9 +48,13 @@ static cartons_U8List lend(char *text) {
 }
 
 static bool parse_date(const char *text, cartons_Date *date) {
-  int end = 0;
-  sscanf(text, "%4" SCNd64 "-%2" SCNd64 "-%2" SCNd64 "%n", &date->year, &date->month, &date->day, &end);
-  return end == 10 && text[end] == '\0';
+  // By itself, sscanf would take spaces and signs too.
+  static const char shape[] = "0000-00-00";
+  for (size_t at = 0; at < sizeof shape; at++) {
+    bool is_digit = '0' <= text[at] && text[at] <= '9';
+    if ((is_digit ? '0' : text[at]) != shape[at]) return false;
+  }
+  return sscanf(text, "%" SCNd64 "-%" SCNd64 "-%" SCNd64, &date->year, &date->month, &date->day) == 3;
 }
 
 static bool parse_number(const char *text, int64_t *number) {
