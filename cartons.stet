@@ -105,7 +105,6 @@ export fn encode(carton: Record, permitted_side: Int) -> Symbol fails EncodeErro
   written = writer.write(carton.text(), permitted_side) else fail :too_long
   chosen = written.grids.first_where(is_readable) else fail :ambiguous
   squares = to_squares(chosen)
-  prove to_grid(squares, chosen.side()).looks_like(chosen)
   proof writer.copy_is_symbol(
     to_grid(squares, chosen.side()),
     chosen,

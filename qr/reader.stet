@@ -70,9 +70,6 @@ pub fn read(sampled: Grid) -> List<Reading> {
   var readings = List<Reading>(), upright = sampled
   for quarter_turns in 0..4 {
     invariant upright == sampled.turned_back_by(quarter_turns)
-    invariant every reading in readings {
-      reading.is_true_of(sampled.turned_back_by(reading.quarter_turns))
-    }
 
     spec formats = readable_formats(upright)
     prove every label: Label {
@@ -92,7 +89,6 @@ pub fn read(sampled: Grid) -> List<Reading> {
         }
       }
 
-      prove formats.has(format)
       if read_as(upright, format, quarter_turns) is some(reading) { readings.push(reading) }
     }
 

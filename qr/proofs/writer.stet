@@ -59,6 +59,7 @@ pub proof fn drawings_look_alike(a: Grid, b: Grid, content: [u8], shape: Layout,
   prove every at: Position {
     if grid.is_inside(at, shape.version) { a.is_black(at) == b.is_black(at) }
   } by {
+    // Each square is a format mark, a data square or part of a pattern.
     prove (copies[0] + copies[1]).has(at)
       or patterns.data_positions(shape.version).has(at)
       or patterns.role_of(shape.version, at) is :fixed(_)
