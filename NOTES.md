@@ -21,8 +21,9 @@
    ours is always read.
 2. A result that fails the final parity check is never returned.
 3. A label gets the strongest correction level that fits, and is never larger than permitted.
-4. The repair count is the true number of squares that were wrong.
-5. No record and no grid, however bad, crashes or hangs the line program.
+4. The repair count is the true number of squares that were wrong. If a grid fits the same record in two
+   ways, it may be lower, but is never higher.
+5. No record and no grid, however bad, crashes or hangs the line program, unless memory runs out.
 6. What we print is a standard QR symbol.
 
 ## Other rules

@@ -85,7 +85,7 @@ the first two, and qr/damage.stet says what "within its capacity" means, by comp
   text were cut into numeric, alphanumeric and byte segments, or if its label can't be read back under
   any of the eight masks.
 - No record and no grid makes either call panic or run forever. Running out of memory still aborts
-  the program.
+  the program, and `encode` copies a record before it finds that it's too long.
 
 ## What's checked on every call
 Every block goes through a final parity check after its repair. It's proved that no text is returned
@@ -102,7 +102,7 @@ squares that it returns give back their record.
   that each should have, scuffs it, and judges the scan. One symbol of 21 a side matches the standard's
   worked example square for square. The account and the example were both written from memory, and no
   outside scanner has read a label yet.
-- **How rare `ambiguous` is.** No scuffed label in the tests meets it. Grids that were solved for do,
+- **How rare `ambiguous` is.** No random scuff in the tests meets it. Grids that were solved for do,
   and one of them is a label with a single wrong square (see NOTES.md). We know of no record that
   `encode` refuses as `ambiguous`, so no test reaches that error.
 - The choice of mask, the padding after the text, the spelling of a record, which dates exist, and
