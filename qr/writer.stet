@@ -192,5 +192,9 @@ fn draw_with_every_mask(content: [u8], shape: Layout) -> List<Grid> {
     any mask in 0..masks.mask_count { shows(drawing, content, shape, mask) }
   }
 
-  List.filled_by(masks.mask_count, mask => draw(content, shape, mask)).sorted_by(masks.penalty)
+  drawings = List.filled_by(masks.mask_count, mask => draw(content, shape, mask))
+
+  // A sort would work out the penalties again for each comparison.
+  scored = drawings.map(drawing => (masks.penalty(drawing), drawing))
+  scored.sorted_by(((penalty, _)) => penalty).map(((_, drawing)) => drawing)
 }
