@@ -1,32 +1,37 @@
 # Notes
 
 ## Open questions about the spec
-- **Which sizes are "the few smallest"?** We take QR versions 1 to 4: 21, 25, 29 and 33 squares a side.
-- **What is a symbol's "correction capacity"?** We take the QR standard's figure for each block of
-  codewords. In sizes 21 (low and medium) and 25 (low), that is one codeword less than the parity
-  could mend, because the standard keeps some parity back to guard against a wrong repair.
-- **How is a record spelled?** The spec names no format, so we write `ORCHARD:GRADE:YYYYMMDD`. If
-  another system has to read these labels, check that before any are printed.
-- **What if a grid is within the capacity of two different records?** A grid can be built that way,
-  with one record upright and the other turned. The spec then asks for both texts, so we refuse it.
-  We never write such a label, but if an orchard is worked out for the purpose, one wrong square can
-  make it one (there's a case in cartons.tests). We could let the label with fewer wrong squares win.
-  That would read this one, but give a wrong record for the other. If outsiders can choose an orchard,
-  say which you want.
+None.
 
 ## Rules that must always hold
-1. A label whose format marks are readable, and whose damage is within its correction capacity,
-   gives back exactly what was written on it, whichever quarter turn it is in. The one exception is a
-   grid that's within the capacity of another record too, which is refused. An undamaged label of
-   ours is always read.
+1. A label whose format marks are readable, and whose blocks are all within capacity, gives back
+   exactly what was written on it, whichever quarter turn it is in. The one exception is a grid that's
+   within the capacity of another record too, which is refused even if one of the two is nearer. An
+   undamaged label of ours is always read.
+   - A codeword is *unsure* if any of its squares is, and *wrong* if it has a wrong square and no
+     unsure one.
+   - A block with U unsure and W wrong codewords is within capacity if U + W is at most the QR
+     standard's capacity, or if U + 2W is at most its parity codewords less three.
+   - A copy of the format marks is readable if its unsure squares plus twice its wrong ones come to at
+     most six. One readable copy is enough.
 2. A result that fails the final parity check is never returned.
 3. A label gets the strongest correction level that fits, and is never larger than permitted.
-4. The repair count is the true number of squares that were wrong. If a grid fits the same record in two
-   ways, it may be lower, but is never higher.
-5. No record and no grid, however bad, crashes or hangs the line program, unless memory runs out.
+4. The repair count is the true number of squares that were given as 0 or 1 and were wrong. If a grid
+   fits the same record in two ways, it may be lower, but is never higher.
+5. No record and no grid, however bad, crashes or hangs the line program. The memory that a call takes
+   has a fixed bound, however large its input.
 6. What we print is a standard QR symbol.
+7. A scan is never made up: the grid is within the capacity of one whole label, and all of the scan's
+   figures are true of that label. So a grid that's within no label's capacity is unreadable, even
+   where more effort could read it.
+8. In a grid of only 0s and 1s, a block's capacity is just the standard's, and a copy of the format
+   marks may have three wrong squares.
 
 ## Other rules
+- The sizes are QR versions 1 to 4: 21, 25, 29 and 33 squares a side.
+- The standard's capacity is half of a block's parity, rounded down. In sizes 21 (low and medium) and
+  25 (low) it's one codeword less, to guard against a wrong repair.
+- A record is spelled `ORCHARD:GRADE:YYYYMMDD`.
 - The orchard and the grade may be any bytes, but not empty, and a grade may not have a colon. Their
   bytes are kept as they are, and the symbol doesn't say what encoding they're in.
 - A packing date has to exist, in the years 0 to 9999. It isn't compared with today's.
@@ -34,11 +39,15 @@
 - The mask is the one with the lowest penalty among those whose label reads back. If there's none, the
   record is refused as `ambiguous`.
 - A permitted size between two of ours allows the smaller one, and one above 33 allows all four.
-- The repair count includes wrong squares in the finders, the other patterns and the format marks.
-  Those don't use up any capacity.
+- The repair count includes wrong squares in the finders, the other patterns and the format marks,
+  and so does the count of unsure squares. Those don't use up any block's capacity.
+- A wrong square inside an unsure codeword is a repaired square, but its codeword isn't a repaired one.
+- A scan's spare is the most further wrong codewords that its worst block could take and stay within
+  capacity. It ignores the format marks.
 - If a grid is within the capacity of two labels for the same record, the stronger level is reported.
   At one level, the turn and the counts are those of the label with fewer wrong squares.
 - A mirror image is refused as unreadable, and so is a symbol with a kanji, ECI or other special segment.
 - A readable QR symbol whose text isn't a carton record is refused as `not_a_record`.
-- A square that's neither 0 nor 1 is refused, so that gray levels aren't taken for a grid.
+- A square is 0, 1 or 2 for unsure. Any other is refused, so that gray levels aren't taken for a grid.
+- `label read` takes `?` for an unsure square, and always prints its `unsure` and `spare` lines.
 - `label read` shows a backslash, and any byte that isn't printable in the locale, as `\xNN`.
