@@ -84,8 +84,8 @@ the first two, and qr/damage.stet says what "within its capacity" means, by comp
   than permitted. A valid record is refused only if no permitted symbol could hold it, however its
   text were cut into numeric, alphanumeric and byte segments, or if its label can't be read back under
   any of the eight masks.
-- No record and no grid makes either call panic or run forever. Running out of memory still aborts
-  the program, and `encode` copies a record before it finds that it's too long.
+- No record and no grid makes either call panic or run forever. That doesn't cover a machine with
+  too little memory left for an ordinary call, where the program would abort.
 
 ## What's checked on every call
 Every block goes through a final parity check after its repair. It's proved that no text is returned

@@ -102,6 +102,9 @@ export fn encode(carton: Record, permitted_side: Int) -> Symbol fails EncodeErro
   if carton.flaw() is some(flaw) { fail error_for(flaw) }
   if permitted_side < min_side { fail :side_too_small }
 
+  // The text is a copy of the record, so a huge one has to be refused before that's made.
+  if carton.text_size() > segments.max_text_size { fail :too_long }
+
   written = writer.write(carton.text(), permitted_side) else fail :too_long
   chosen = written.grids.first_where(is_readable) else fail :ambiguous
   squares = to_squares(chosen)

@@ -29,6 +29,13 @@ pub fn Record.text(self) -> List<u8> {
   @orchard + [separator] + @grade + [separator] + @packed.digits()
 }
 
+// Returns the size of the record's text without making it.
+pub fn Record.text_size(self) -> Int {
+  claim if @flaw() is none { result == @text().size }
+
+  @orchard.size + 1 + @grade.size + 1 + date_size
+}
+
 // Returns none unless the text is exactly what some record without a flaw would write.
 pub fn parse(text: [u8]) -> Record? {
   claim if result is some(record) { record.flaw() is none and record.text() == text }

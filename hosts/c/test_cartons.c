@@ -386,7 +386,58 @@ static void test_bad_arguments_fail_without_aborting(void) {
   EXPECT(read.kind == cartons_ScanOrDecodeError_failed && read.failed == cartons_DecodeError_bad_size);
 }
 
+// ---- Memory ----
+
+// This adds up all that the library asks for, even what it has freed again.
+static size_t bytes_asked;
+
+static void *counted_malloc(size_t size) { return bytes_asked += size, malloc(size); }
+static void *counted_calloc(size_t size) { return bytes_asked += size, calloc(size, 1); }
+static void *counted_realloc(void *block, size_t size) { return bytes_asked += size, realloc(block, size); }
+
+static const cartons_Allocator counted = {counted_malloc, counted_calloc, counted_realloc, free};
+
+// Returns the memory that it took to refuse a record.
+static size_t memory_to_refuse(cartons_Record carton, int permitted_side, cartons_EncodeError why) {
+  bytes_asked = 0;
+  cartons_SymbolOrEncodeError written = cartons_encode(&carton, permitted_side);
+  EXPECT(written.kind == cartons_SymbolOrEncodeError_failed && written.failed == why);
+  return bytes_asked;
+}
+
+static void test_huge_input_takes_no_memory(void) {
+  size_t size = 500 * 1000 * 1000;
+  cartons_U8List huge = {calloc(size, 1), size, 0}, small = {(uint8_t *)"1A", 2, 0}, empty = {0};
+  cartons_Date day = {2027, 1, 8}, no_day = {2027, 2, 29};
+  EXPECT(huge.data != NULL);
+
+  // This shows that the counting works.
+  bytes_asked = 0;
+  cartons_SymbolOrEncodeError fits = cartons_encode(&(cartons_Record){small, small, day}, 33);
+  EXPECT(fits.kind == cartons_SymbolOrEncodeError_ok && bytes_asked >= fits.ok.squares.size);
+  cartons_drop_Symbol(&fits.ok);
+
+  EXPECT(memory_to_refuse((cartons_Record){huge, small, day}, 33, cartons_EncodeError_too_long) == 0);
+  EXPECT(memory_to_refuse((cartons_Record){small, huge, day}, 33, cartons_EncodeError_too_long) == 0);
+
+  // Every other error comes before too_long.
+  EXPECT(memory_to_refuse((cartons_Record){empty, huge, day}, 33, cartons_EncodeError_no_orchard) == 0);
+  EXPECT(memory_to_refuse((cartons_Record){huge, empty, day}, 33, cartons_EncodeError_no_grade) == 0);
+  EXPECT(memory_to_refuse((cartons_Record){huge, small, no_day}, 33, cartons_EncodeError_bad_date) == 0);
+  EXPECT(memory_to_refuse((cartons_Record){huge, small, day}, 20, cartons_EncodeError_side_too_small) == 0);
+  huge.data[size - 1] = ':';
+  EXPECT(memory_to_refuse((cartons_Record){small, huge, day}, 33, cartons_EncodeError_colon_in_grade) == 0);
+
+  bytes_asked = 0;
+  cartons_ScanOrDecodeError read = cartons_decode((cartons_Bytes){huge.data, size}, 33);
+  EXPECT(read.kind == cartons_ScanOrDecodeError_failed && read.failed == cartons_DecodeError_bad_size);
+  EXPECT(bytes_asked == 0);
+  free(huge.data);
+}
+
 int main(void) {
+  cartons_use_allocator(&counted);
+  test_huge_input_takes_no_memory();
   test_scuffed_labels(4000);
   test_bad_arguments_fail_without_aborting();
   return 0;
