@@ -50,11 +50,8 @@ pub spec fn is_repairable(received: [u8], content: [u8], layout: Layout) -> Bool
   received.size == layout.content_size()
     and content.size == received.size
     and every index in 0..layout.blocks().count {
-      reed_solomon.is_within(
-        layout.blocks().capacity,
-        block_in(received, layout, index),
-        block_in(content, layout, index),
-      )
+      reed_solomon.distance(block_in(received, layout, index), block_in(content, layout, index))
+        <= layout.blocks().capacity
     }
 }
 
@@ -117,7 +114,7 @@ pub fn repair(codewords: [u8], layout: Layout) -> Repaired? {
   for index in 0..shape.count {
     invariant blocks.size == index
     invariant every i in 0..index {
-      reed_solomon.is_within(shape.capacity, block_in(codewords, layout, i), blocks[i])
+      reed_solomon.distance(block_in(codewords, layout, i), blocks[i]) <= shape.capacity
     }
 
     invariant every content: List<u8> {
@@ -128,7 +125,8 @@ pub fn repair(codewords: [u8], layout: Layout) -> Repaired? {
 
     block = List.filled_by(shape.block_size(), at => codewords[at * shape.count + index])
     prove block == block_in(codewords, layout, index)
-    blocks.push(try reed_solomon.repair(block, shape.parity_size, shape.capacity))
+    unsure = List.filled(block.size, false)
+    blocks.push(try reed_solomon.repair(block, unsure, shape.parity_size, shape.capacity))
   }
 
   repaired = Repaired { layout, blocks }

@@ -22,8 +22,20 @@ pub spec fn distance(a: [u8], b: [u8]) -> Int {
   range_list(0, a.size).count(at => a[at] != b[at])
 }
 
-pub spec fn is_within(capacity: Int, block: [u8], written: [u8]) -> Bool {
-  written.size == block.size and distance(block, written) <= capacity
+// `unsure` has a flag for each codeword, which is set if its value mustn't be relied on.
+pub spec fn unsure_count(unsure: [Bool]) -> Int { unsure.count(is_unsure => is_unsure) }
+
+// Counts the codewords that were taken for sure, and differ from what was written.
+pub spec fn wrong_count(block: [u8], unsure: [Bool], written: [u8]) -> Int {
+  require unsure.size == block.size, written.size == block.size
+
+  range_list(0, block.size).count(at => not unsure[at] and block[at] != written[at])
+}
+
+pub spec fn is_within(max_wrong: Int, block: [u8], unsure: [Bool], written: [u8]) -> Bool {
+  unsure.size == block.size
+    and written.size == block.size
+    and wrong_count(block, unsure, written) <= max_wrong
 }
 
 // Returns the parity codewords for some data: the remainder of its division by the generator.
@@ -98,36 +110,36 @@ fn generator(degree: ParityCount) -> List<u8> {
   product
 }
 
-// Returns the block as it was written, if no more than `capacity` of its codewords are wrong.
-// With more damage than that, it almost always returns none.
-pub fn repair(block: [u8], parity_count: ParityCount, capacity: Size) -> List<u8>? {
-  require 1 <= block.size <= max_block_size, capacity <= parity_count / 2
+// Returns the block as it was written, if no more than `max_wrong` of its sure codewords are wrong.
+// With more damage than that, it almost always returns none, so long as some parity is left over.
+// An unsure codeword takes one of parity to repair. A wrong one takes two, as it has to be found.
+pub fn repair(
+  block: [u8],
+  unsure: [Bool],
+  parity_count: ParityCount,
+  max_wrong: Size,
+) -> List<u8>? {
+  require 1 <= block.size <= max_block_size, unsure.size == block.size
+  proved require unsure_count(unsure) + 2 * max_wrong <= parity_count
   claim if result is some(repaired) {
-    passes_parity(repaired, parity_count) and is_within(capacity, block, repaired)
+    passes_parity(repaired, parity_count) and is_within(max_wrong, block, unsure, repaired)
   }
 
   claim every written: List<u8> {
-    if passes_parity(written, parity_count) and is_within(capacity, block, written) {
+    if passes_parity(written, parity_count) and is_within(max_wrong, block, unsure, written) {
       result == written
     }
   }
 
   syndromes = syndromes_of(block, parity_count)
-  locator = find_locator(syndromes)
-  spec polynomial = locator.coefficients[..locator.error_count + 1]
-  prove every written: List<u8> {
-    if passes_parity(written, parity_count) and is_within(capacity, block, written) {
-      locator.error_count <= capacity and leads_to(written, block, polynomial, syndromes)
-    }
-  } by {
-    locator_leads_to_original(written, block, syndromes, locator, capacity)
-  }
+  locator = find_locator(without_unsure(syndromes, unsure))
+  if locator.error_count > max_wrong { return none }
 
-  if locator.error_count > capacity { return none }
-
+  // This has a root for each codeword that's either wrong or unsure.
+  polynomial = with_unsure_roots(locator.coefficients[..locator.error_count + 1], unsure)
   var repaired = copy block
   for at in 0..block.size {
-    // Only the locator's roots change, and it has no more of them than the capacity.
+    // Only the polynomial's roots change.
     invariant every i in 0..block.size {
       repaired[i] == block[i] or field.value_at(polynomial, position_of(block.size, i)) == 0
     }
@@ -139,15 +151,12 @@ pub fn repair(block: [u8], parity_count: ParityCount, capacity: Size) -> List<u8
 
     position = field.power_of_two(block.size - 1 - at)
     prove position == position_of(block.size, at)
-    repaired[at] ^= try error_at(position, locator, syndromes)
+    repaired[at] ^= try error_at(position, polynomial, syndromes)
   }
 
   prove every written: List<u8> {
     if leads_to(written, block, polynomial, syndromes) { repaired == written }
   }
-
-  proof distance_is_weight(block, repaired)
-  proof degree_limits_weight(polynomial, errors_in(block, repaired))
 
   // This is the final parity check. Damage beyond the capacity can get this far.
   if syndromes_of(repaired, parity_count).any(syndrome => syndrome != 0) { return none }
@@ -161,6 +170,38 @@ fn syndromes_of(block: [u8], parity_count: ParityCount) -> List<u8> {
   claim every i in 0..parity_count { result[i] == field.value_at(block, field.power_of_two(i)) }
 
   List.filled_by(parity_count, i => field.evaluate(block, field.power_of_two(i)))
+}
+
+// Returns Forney's syndromes, which depend only on the damage to the sure codewords. There's one
+// fewer of them for each unsure codeword.
+fn without_unsure(syndromes: [u8], unsure: [Bool]) -> List<u8> {
+  require unsure.size <= max_block_size
+  proved require unsure_count(unsure) <= syndromes.size
+
+  eraser = with_unsure_roots([1], unsure)
+  degree = eraser.size - 1
+  List.filled_by(syndromes.size - degree, i => convolve(eraser, syndromes, i + degree))
+}
+
+// Multiplies a polynomial by (x - position) for the position of each unsure codeword.
+fn with_unsure_roots(polynomial: [u8], unsure: [Bool]) -> List<u8> {
+  require unsure.size <= max_block_size
+
+  var product = copy polynomial
+  for at, is_unsure in unsure {
+    if is_unsure {
+      product = with_root(product, field.power_of_two(unsure.size - 1 - at))
+    }
+  }
+
+  product
+}
+
+// Multiplies a polynomial by (x - root).
+fn with_root(polynomial: [u8], root: u8) -> List<u8> {
+  var product = polynomial + [0]
+  for i, coefficient in polynomial { product[i + 1] ^= field.multiply(coefficient, root) }
+  product
 }
 
 // A polynomial of degree `error_count` whose roots are the positions of the wrong codewords. The
@@ -211,19 +252,17 @@ fn find_locator(syndromes: [u8]) -> Locator {
 
 // Returns the bits that are wrong in the codeword at a position, by Forney's formula. Returns none
 // if the locator has a repeated root there, which no damage within the capacity can cause.
-fn error_at(position: u8, locator: Locator, syndromes: [u8]) -> u8? {
-  require locator.error_count <= syndromes.size
-  claim result == forney(position, locator.coefficients[..locator.error_count + 1], syndromes)
-  claim if field.value_at(locator.coefficients[..locator.error_count + 1], position) != 0 {
-    result == 0
-  }
+fn error_at(position: u8, coefficients: [u8], syndromes: [u8]) -> u8? {
+  require 1 <= coefficients.size <= syndromes.size + 1
+  claim result == forney(position, coefficients, syndromes)
+  claim if field.value_at(coefficients, position) != 0 { result == 0 }
 
-  coefficients = locator.coefficients[..locator.error_count + 1]
   if field.evaluate(coefficients, position) != 0 { return 0 }
 
   // Dividing the locator by (x - position) leaves the other errors' locator. Applying that to the
   // syndromes cancels those errors, and leaves this one times the quotient's value here.
-  others = List.filled_by(locator.error_count, i => field.evaluate(coefficients[..i + 1], position))
+  others =
+    List.filled_by(coefficients.size - 1, i => field.evaluate(coefficients[..i + 1], position))
   scale = field.evaluate(others, position)
   prove others == field.quotient(coefficients, position)
   if others.is_empty() or scale == 0 { return none }
@@ -232,10 +271,10 @@ fn error_at(position: u8, locator: Locator, syndromes: [u8]) -> u8? {
 
 // Returns the coefficient at index `at` in the product of two polynomials.
 fn convolve(a: [u8], b: [u8], at: Size) -> u8 {
-  require at < a.size, at < b.size
-  claim result == convolution(a, b, at, at + 1)
+  require at < b.size
+  claim result == convolution(a, b, at, min(at + 1, a.size))
 
   var sum = u8(0)
-  for i in 0..=at { sum ^= field.multiply(a[i], b[at - i]) }
+  for i in 0..min(at + 1, a.size) { sum ^= field.multiply(a[i], b[at - i]) }
   sum
 }

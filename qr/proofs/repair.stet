@@ -261,7 +261,8 @@ proof fn locator_leads_to_original(
   require 1 <= syndromes.size < max_block_size,
     2 * capacity <= syndromes.size,
     1 <= block.size <= max_block_size
-  require is_within(capacity, block, written), passes_parity(written, syndromes.size)
+  require written.size == block.size, distance(block, written) <= capacity
+  require passes_parity(written, syndromes.size)
   require every i in 0..syndromes.size { syndromes[i] == syndrome(block, i) }
   require locator.coefficients.size == syndromes.size + 1
   require follows(syndromes, locator.coefficients, locator.error_count, syndromes.size)
