@@ -15,13 +15,13 @@ pub type Repaired { pub readonly layout: Layout, blocks: List<List<u8>> }
   }
 
 // This is one of the blocks among a symbol's codewords, which take turns.
-pub spec fn block_in(content: [u8], layout: Layout, index: Int) -> [u8] {
+pub spec fn block_in<T: Exact>(content: [T], layout: Layout, index: Int) -> [T] {
   opaque
 
   require content.size == layout.content_size(), 0 <= index < layout.blocks().count
   claim result.size == layout.blocks().block_size()
   claim every at in 0..result.size {
-    result[at] == content.get(at * layout.blocks().count + index)
+    identical(content.get(at * layout.blocks().count + index), result.get(at))
   }
 
   range_list(0, layout.blocks().block_size()).map(at => content[at * layout.blocks().count + index])
@@ -45,14 +45,43 @@ pub spec fn has_parity(content: [u8], layout: Layout) -> Bool {
   }
 }
 
-// Says that no block has more wrong codewords than its capacity.
-pub spec fn is_repairable(received: [u8], content: [u8], layout: Layout) -> Bool {
+// Says that every block could have `extra` more wrong codewords, and still be within its capacity.
+pub spec fn has_spare(
+  received: [u8],
+  unsure: [Bool],
+  content: [u8],
+  layout: Layout,
+  extra: Int,
+) -> Bool {
   received.size == layout.content_size()
+    and unsure.size == received.size
     and content.size == received.size
     and every index in 0..layout.blocks().count {
-      reed_solomon.distance(block_in(received, layout, index), block_in(content, layout, index))
-        <= layout.blocks().capacity
+      extra <= spare_in(received, unsure, content, layout, index)
     }
+}
+
+pub spec fn spare_in(
+  received: [u8],
+  unsure: [Bool],
+  content: [u8],
+  layout: Layout,
+  index: Int,
+) -> Int {
+  require received.size == layout.content_size(), 0 <= index < layout.blocks().count
+  require unsure.size == received.size, content.size == received.size
+
+  flags = block_in(unsure, layout, index)
+  layout.blocks().max_wrong(reed_solomon.unsure_count(flags)) - reed_solomon.wrong_count(
+    block_in(received, layout, index),
+    flags,
+    block_in(content, layout, index),
+  )
+}
+
+// Says that every block is within its capacity.
+pub spec fn is_repairable(received: [u8], unsure: [Bool], content: [u8], layout: Layout) -> Bool {
+  has_spare(received, unsure, content, layout, 0)
 }
 
 // These are all of the codewords, in the order in which they're drawn.
@@ -93,18 +122,19 @@ pub fn with_parity(data: [u8], layout: Layout) -> List<u8> {
   content
 }
 
-// Takes the codewords in the order in which they're drawn. Returns none if any block is beyond
-// repair.
-pub fn repair(codewords: [u8], layout: Layout) -> Repaired? {
+// Takes the codewords in the order in which they're drawn, and a flag for each that's set if it's
+// unsure. Returns none if any block is beyond its capacity.
+pub fn repair(codewords: [u8], unsure: [Bool], layout: Layout) -> Repaired? {
   require codewords.size == layout.blocks().count * layout.blocks().block_size()
+  require unsure.size == codewords.size
   claim if result is some(repaired) {
     repaired.layout == layout
       and has_parity(repaired.content(), layout)
-      and is_repairable(codewords, repaired.content(), layout)
+      and is_repairable(codewords, unsure, repaired.content(), layout)
   }
 
   claim every content: List<u8> {
-    if has_parity(content, layout) and is_repairable(codewords, content, layout) {
+    if has_parity(content, layout) and is_repairable(codewords, unsure, content, layout) {
       result is some(repaired) and repaired.content() == content
     }
   }
@@ -114,25 +144,27 @@ pub fn repair(codewords: [u8], layout: Layout) -> Repaired? {
   for index in 0..shape.count {
     invariant blocks.size == index
     invariant every i in 0..index {
-      reed_solomon.distance(block_in(codewords, layout, i), blocks[i]) <= shape.capacity
+      flags = block_in(unsure, layout, i)
+      reed_solomon.wrong_count(block_in(codewords, layout, i), flags, blocks[i])
+        <= shape.max_wrong(reed_solomon.unsure_count(flags))
     }
 
     invariant every content: List<u8> {
-      if has_parity(content, layout) and is_repairable(codewords, content, layout) {
+      if has_parity(content, layout) and is_repairable(codewords, unsure, content, layout) {
         every i in 0..index { blocks[i] == block_in(content, layout, i) }
       }
     }
 
-    block = List.filled_by(shape.block_size(), at => codewords[at * shape.count + index])
-    prove block == block_in(codewords, layout, index)
-    unsure = List.filled(block.size, false)
-    blocks.push(try reed_solomon.repair(block, unsure, shape.parity_size, shape.capacity))
+    block = pick_block(codewords, layout, index)
+    flags = pick_block(unsure, layout, index)
+    max_wrong = try Size.of(shape.max_wrong(flags.count(is_unsure => is_unsure)))
+    blocks.push(try reed_solomon.repair(block, flags, shape.parity_size, max_wrong))
   }
 
   repaired = Repaired { layout, blocks }
   proof blocks_come_apart(repaired.content(), repaired.blocks, layout)
   prove every content: List<u8> {
-    if has_parity(content, layout) and is_repairable(codewords, content, layout) {
+    if has_parity(content, layout) and is_repairable(codewords, unsure, content, layout) {
       repaired.content() == content
     }
   } by {
@@ -159,6 +191,15 @@ pub fn Repaired.codewords(self) -> List<u8> {
   claim result == @content()
 
   interleave(@blocks, @layout.blocks().block_size())
+}
+
+fn pick_block<T: Copy + Owned>(content: [T], layout: Layout, index: Size) -> List<T> {
+  require content.size == layout.blocks().count * layout.blocks().block_size()
+  require index < layout.blocks().count
+  claim identical(result[..], block_in(content, layout, index))
+
+  shape = layout.blocks()
+  List.filled_by(shape.block_size(), at => content[at * shape.count + index])
 }
 
 fn interleave(blocks: [List<u8>], block_size: Size) -> List<u8> {

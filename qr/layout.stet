@@ -7,6 +7,10 @@ pub type Side = Int where min_side <= it <= max_side
 pub const min_side = 21
 pub const max_side = 33
 
+// Unsure codewords may take a block past the standard's capacity, but never into the last of its
+// parity, since a wrong record is worse than no read.
+const reserved_parity = 3
+
 // QR's correction levels L, M, Q and H, from the weakest to the strongest.
 pub type Level = low | medium | quartile | high
 
@@ -66,6 +70,14 @@ pub table blocks_of(version: Version, level: Level) -> Blocks {
 }
 
 pub fn Blocks.block_size(self) -> Size { @data_size + @parity_size }
+
+// Returns how many wrong codewords a block can take beside its unsure ones. It's negative if those
+// are too many already.
+pub fn Blocks.max_wrong(self, unsure_count: Size) -> Int {
+  claim unsure_count + 2 * result <= @parity_size
+
+  max(@capacity - unsure_count, (@parity_size - reserved_parity - unsure_count).floor_div(2))
+}
 
 pub fn Layout.blocks(self) -> Blocks {
   claim result.count * result.block_size() == codeword_count(@version)

@@ -40,3 +40,26 @@ test version_with_side {
   33 => 4
   37 => none
 }
+
+fn max_wrong(version: Version, level: Level, unsure_count: Size) -> Int {
+  blocks_of(version, level).max_wrong(unsure_count)
+}
+
+test max_wrong {
+  2, :high, 0   => 14
+  2, :high, 1   => 13
+  2, :high, 4   => 10
+  2, :high, 5   => 10
+  2, :high, 17  => 4
+  2, :high, 25  => 0
+  2, :high, 26  => -1
+  1, :medium, 1 => 3
+  1, :medium, 2 => 2
+  1, :medium, 7 => 0
+  1, :medium, 8 => -1
+}
+
+test "with nothing unsure, a block's capacity is the standard's" {
+  blocks = blocks_of(each(1..5), each(Level.all))
+  expect blocks.max_wrong(0) == blocks.capacity
+}

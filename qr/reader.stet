@@ -124,15 +124,16 @@ fn read_as(upright: Grid, format: Format, quarter_turns: QuarterTurns) -> Readin
 
   shape = Layout { version: upright.version, level: format.level }
   received = read_codewords(upright, format.mask)
+  unsure = List.filled(received.size, false)
   prove every label: Label {
     if could_be(upright, label) and label.format() == format {
-      label.shape == shape and codewords.is_repairable(received, label.content, shape)
+      label.shape == shape and codewords.is_repairable(received, unsure, label.content, shape)
     }
   } by {
     codewords_show_damage(received, upright, label)
   }
 
-  blocks = try codewords.repair(received, shape)
+  blocks = try codewords.repair(received, unsure, shape)
   text = try segments.decode(blocks.data())
 
   written = blocks.codewords()

@@ -95,7 +95,7 @@ proof fn codewords_show_damage(received: [u8], upright: Grid, label: Label) {
   claim damage.spoiled_codewords(upright, label.symbol)
     == reed_solomon.distance(received, label.content)
   claim damage.has_repairable_blocks(upright, label.symbol, label.shape.level)
-    == codewords.is_repairable(received, label.content, label.shape)
+    == codewords.is_repairable(received, received.map(_ => false), label.content, label.shape)
 
   prove every codeword in 0..received.size {
     damage.is_spoiled(upright, label.symbol, codeword)
@@ -123,7 +123,7 @@ pub proof fn one_label_per_format(upright: Grid, a: Label, b: Label) {
   received = read_codewords(upright, a.mask)
   codewords_show_damage(received, upright, a)
   codewords_show_damage(received, upright, b)
-  prove codewords.repair(received, a.shape) is some(repaired)
+  prove codewords.repair(received, List.filled(received.size, false), a.shape) is some(repaired)
     and repaired.content() == a.content
     and repaired.content() == b.content
   writer.drawings_look_alike(a.symbol, b.symbol, a.content, a.shape, a.mask)
