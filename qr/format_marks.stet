@@ -4,8 +4,8 @@
 import ./layout { Level }
 import ./masks { Mask, mask_count }
 
-// A copy of the marks is readable if no more than this many of its squares are wrong.
-const capacity = 3
+// A copy of the marks is readable if its unsure squares and twice its wrong ones come to no more.
+const capacity = 6
 
 const generator: u16 = 0b101_0011_0111
 
@@ -25,20 +25,22 @@ pub fn encode(format: Format) -> u16 {
 }
 
 // Returns the format that one copy of the marks stands for, or none if it's unreadable.
-pub fn decode(marks: u16) -> Format? {
-  claim if result is some(format) { are_readable_as(marks, format) }
+// `unsure` has a bit set for each mark that's unsure.
+pub fn decode(marks: u16, unsure: u16) -> Format? {
+  claim if result is some(format) { are_readable_as(marks, unsure, format) }
   claim every format: Format {
-    if are_readable_as(marks, format) { result == format }
+    if are_readable_as(marks, unsure, format) { result == format }
   }
 
   for level in Level.all {
     for mask in 0..mask_count {
       format = Format { level, mask }
-      if (marks ^ encode(format)).count_ones() <= capacity {
+      wrong = (marks ^ encode(format)) & ~unsure
+      if unsure.count_ones() + 2 * wrong.count_ones() <= capacity {
         prove every other: Format {
-          if are_readable_as(marks, other) { other == format }
+          if are_readable_as(marks, unsure, other) { other == format }
         } by {
-          only_one_is_near(marks, format, other)
+          only_one_is_near(marks, unsure, format, other)
         }
 
         return format
@@ -49,12 +51,14 @@ pub fn decode(marks: u16) -> Format? {
   none
 }
 
-pub spec fn are_readable_as(marks: u16, format: Format) -> Bool {
-  (marks ^ encode(format)).count_ones() <= 3
+pub spec fn are_readable_as(marks: u16, unsure: u16, format: Format) -> Bool {
+  unsure.count_ones() + 2 * ((marks ^ encode(format)) & ~unsure).count_ones() <= 6
 }
 
-proof fn only_one_is_near(marks: u16, a: Format, b: Format) {
-  claim if are_readable_as(marks, a) and are_readable_as(marks, b) { a == b } by bits
+proof fn only_one_is_near(marks: u16, unsure: u16, a: Format, b: Format) {
+  claim if are_readable_as(marks, unsure, a) and are_readable_as(marks, unsure, b) {
+    a == b
+  } by bits
 }
 
 table level_bits(level: Level) -> u16 {

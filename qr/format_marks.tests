@@ -13,7 +13,21 @@ test "three wrong squares are repaired, and four are never taken for the same fo
   format: Format,
 ) {
   for first in 0..12 {
-    expect decode(encode(format) ^ (0b111 << first)) == format
-    expect decode(encode(format) ^ (0b1111 << first)) != format
+    expect decode(encode(format) ^ (0b111 << first), 0) == format
+    expect decode(encode(format) ^ (0b1111 << first), 0) != format
+  }
+}
+
+test "an unsure square counts for half of a wrong one, whatever its color" (
+  format: Format,
+  noise: u16,
+) {
+  for unsure_count in 0..8 {
+    for wrong_count in 0..5 {
+      unsure = u16((1 << unsure_count) - 1)
+      wrong = u16((1 << wrong_count) - 1) << unsure_count
+      expect (decode(encode(format) ^ wrong ^ (noise & unsure), unsure) == format)
+        == (unsure_count + 2 * wrong_count <= 6)
+    }
   }
 }

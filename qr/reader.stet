@@ -104,7 +104,7 @@ fn readable_formats(upright: Grid) -> List<Format> {
   var formats = List<Format>()
   for positions in patterns.format_positions(upright.version) {
     marks = bits.to_number(positions.map(at => upright.is_black(at)))
-    if format_marks.decode(marks) is some(format) { formats.push_unique(format) }
+    if format_marks.decode(marks, 0) is some(format) { formats.push_unique(format) }
   }
 
   formats

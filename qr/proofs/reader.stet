@@ -35,7 +35,7 @@ proof fn wrong_bits_are_wrong_squares(upright: Grid, printed: Grid, positions: [
 // Says that one copy of the format marks or the other is readable as this format.
 spec fn offers(upright: Grid, format: Format) -> Bool {
   any positions in patterns.format_positions(upright.version) {
-    format_marks.are_readable_as(marks_at(upright, positions), format)
+    format_marks.are_readable_as(marks_at(upright, positions), 0, format)
   }
 }
 
@@ -45,7 +45,7 @@ proof fn marks_show_damage(upright: Grid, printed: Grid, format: Format) {
 
   marks = format_marks.encode(format)
   prove every positions in patterns.format_positions(upright.version) {
-    format_marks.are_readable_as(marks_at(upright, positions), format)
+    format_marks.are_readable_as(marks_at(upright, positions), 0, format)
       == (damage.wrong_among(upright, printed, positions) <= 3)
   } by {
     prove positions.map(at => printed.is_black(at)) == bits.spelling(marks, patterns.format_width)
