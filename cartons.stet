@@ -1,7 +1,7 @@
 // Writes citrus carton records as small QR symbols, and reads them back from sampled grids.
 //
-// A grid is `side * side` bytes, row by row from the top left, with 1 for black and 0 for white. It
-// doesn't include the white margin around the symbol.
+// A grid is `side * side` bytes, row by row from the top left, with 1 for black and 0 for white. A
+// sampled grid may also have 2 for unsure. It doesn't include the white margin around the symbol.
 
 // A panic would abort the line program.
 must not panic
@@ -9,7 +9,7 @@ must not panic
 part promise, proofs/cartons
 
 import ./qr/damage
-import ./qr/grid { Grid, Position }
+import ./qr/grid { Grid, Position, Square }
 import ./qr/layout { Layout, Level }
 import ./qr/reader { Reading }
 import ./qr/segments
@@ -30,9 +30,9 @@ pub data Scan {
   level: Level,
   // This is how far clockwise from upright the symbol lay, from 0 to 3.
   quarter_turns: Int,
-  // This is the repair count: how many of the grid's squares were the wrong color.
+  // This is the repair count: how many squares were given as 0 or 1, and were the wrong color.
   repaired_squares: Int,
-  // This is how many codewords, of eight squares each, those spoiled. Capacity is counted in these.
+  // This is how many codewords, of eight squares each, had a wrong square and no unsure one.
   repaired_codewords: Int,
 }
 
@@ -48,7 +48,7 @@ pub table EncodeError | words: Str {
 
 pub table DecodeError | words: Str {
   bad_size            | "the grid isn't 21, 25, 29 or 33 squares a side"
-  bad_square          | "a square is neither 0 nor 1"
+  bad_square          | "a square isn't 0, 1 or 2"
   unreadable          | "the symbol is too damaged to read"
   not_a_record        | "the symbol doesn't hold a carton record"
   ambiguous           | "the grid can be read as two different records"
@@ -64,6 +64,11 @@ export fn encode(carton: Record, permitted_side: Int) -> Symbol fails EncodeErro
   claim terminates
   claim if succeeds {
     result.side <= permitted_side and result.squares.size == result.side * result.side
+  }
+
+  // No square of a label is unsure.
+  claim if succeeds {
+    every square in result.squares { square <= 1 }
   }
 
   // The squares are a whole symbol, at the level that's reported, and it holds the record's text.
@@ -125,7 +130,7 @@ fn is_readable(drawing: Grid) -> Bool {
 }
 
 fn to_squares(drawing: Grid) -> List<u8> {
-  drawing.squares().map(is_black => if is_black { u8(1) } else { 0 })
+  drawing.squares().map(square => if square is :black { u8(1) } else { 0 })
 }
 
 // Reads a sampled grid that lies in any quarter turn, and repairs its damage.
@@ -169,20 +174,27 @@ fn to_grid(squares: [u8], side: Int) -> Grid fails DecodeError {
   claim succeeds
     == (side is 21 | 25 | 29 | 33
       and squares.size == side * side
-      and every square in squares { square <= 1 })
+      and every square in squares { square <= 2 })
   claim if fails { fails :bad_size or fails :bad_square }
   claim if succeeds {
     result.side() == side and every at: Position {
       if at.row < side and at.column < side {
-        squares.get(at.row * side + at.column) == u8(Int(result.is_black(at)))
+        squares.get(at.row * side + at.column)
+          == u8(Int(result.is_black(at)) + 2 * Int(result.is_unsure(at)))
       }
     }
   }
 
   version = layout.version_with_side(side) else fail :bad_size
   if squares.size != side * side { fail :bad_size }
-  if squares.any(square => square > 1) { fail :bad_square }
-  Grid.of(version, squares.map(square => square == 1))
+  if squares.any(square => square > 2) { fail :bad_square }
+  Grid.of(version, squares.map(to_square))
+}
+
+table to_square(sample: u8) -> Square {
+  0    => :white
+  1    => :black
+  else => :unsure
 }
 
 // Returns the one record among a grid's readings. It never guesses between two.

@@ -17,7 +17,9 @@ fn carton_from(orchard: [u8], grade: [u8] = "1") -> Record {
 
 fn Symbol.grid(self) -> Grid { to_grid(@squares, @side) }
 
-fn scan_of(sampled: Grid) -> Scan { decode(to_squares(sampled), sampled.side()) }
+fn scan_of(sampled: Grid) -> Scan {
+  decode(sampled.squares().map(square => u8(Int(square))), sampled.side())
+}
 
 test "a clean label gives back its record" {
   carton = carton_from("D1234-07")
@@ -97,7 +99,7 @@ test "a copy of the format marks that's damaged into another format misleads nob
 
         scan = scan_of(sampled)
         expect scan.record == carton and scan.level == :high
-        expect scan.repaired_squares == sampled.count_differences(symbol.grid())
+        expect scan.repaired_squares == sampled.count_wrong(symbol.grid())
       }
     }
   }
@@ -122,7 +124,9 @@ test "a grid that isn't one of ours is refused" {
   expect decode(List.filled(441, u8(0)), 25) fails :bad_size
   expect decode(List.filled(37 * 37, u8(0)), 37) fails :bad_size
   expect decode(List.filled(441, u8(255)), 21) fails :bad_square
+  expect decode(List.filled(441, u8(3)), 21) fails :bad_square
   expect decode(List.filled(441, u8(0)), 21) fails :unreadable
+  expect decode(List.filled(625, u8(2)), 25) fails :unreadable
 
   advert = writer.write("EAT MORE ORANGES", 21) else panic("it fits")
   expect scan_of(advert.grids[0]) fails :not_a_record
@@ -175,7 +179,7 @@ test "a grid that's within the capacity of two records is refused" {
     ..#.###...###.########.#.
     #.#...#...#.#.#......#.##
     """
-  sampled = Grid.of(2, picture.replace("\n", "").bytes.map(square => square == '#'))
+  sampled = to_grid(picture.replace("\n", "").bytes.map(square => u8(Int(square == '#'))), 25)
 
   expect reader.read(sampled).map(reading => reading.quarter_turns) == [0, 1]
   expect scan_of(scuffs.turned_clockwise(sampled, each(0..4))) fails :ambiguous

@@ -60,7 +60,7 @@ pub proof fn counts_are_exact(
     upright = sampled.turned_back_by(quarter_turns)
     scan.quarter_turns == quarter_turns
       and scan.repaired_squares == damage.wrong_squares(upright, label.symbol)
-      and scan.repaired_codewords == damage.spoiled_codewords(upright, label.symbol)
+      and scan.repaired_codewords == damage.wrong_codewords(upright, label.symbol)
   }
 
   if to_grid(squares, side) returns sampled {
@@ -75,7 +75,7 @@ spec fn Scan.is_true_of(self, sampled: Grid) -> Bool {
       and @text == label.text
       and @level == label.shape.level
       and @repaired_squares == damage.wrong_squares(upright, label.symbol)
-      and @repaired_codewords == damage.spoiled_codewords(upright, label.symbol)
+      and @repaired_codewords == damage.wrong_codewords(upright, label.symbol)
   }
 }
 

@@ -30,8 +30,8 @@ proof fn same_format_counts_alike(upright: Grid, label: Label) {
         and reader.could_be(upright, other)
         and other.format() == label.format() {
       damage.wrong_squares(upright, other.symbol) == damage.wrong_squares(upright, label.symbol)
-        and damage.spoiled_codewords(upright, other.symbol)
-          == damage.spoiled_codewords(upright, label.symbol)
+        and damage.wrong_codewords(upright, other.symbol)
+          == damage.wrong_codewords(upright, label.symbol)
     }
   } by {
     reader.one_label_per_format(upright, other, label)

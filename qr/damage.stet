@@ -2,65 +2,103 @@
 // uses none of the reader's code. `upright` is what was sampled, after it's been turned upright.
 
 import ./grid { Grid, Position }
-import ./layout { Layout, Level }
+import ./layout { Blocks, Layout, Level }
 import ./patterns
 
-// Says that the format marks are readable, and that no block has too many spoiled codewords. The
-// other squares may be any color.
+// Says that the format marks are readable, and that no block has too many unsure or wrong
+// codewords. The other squares may be anything.
 pub spec fn is_within_capacity(upright: Grid, printed: Grid, level: Level) -> Bool {
   upright.version == printed.version
     and has_readable_marks(upright, printed)
-    and has_repairable_blocks(upright, printed, level)
+    and has_spare(upright, printed, level, 0)
 }
 
 pub spec fn has_readable_marks(upright: Grid, printed: Grid) -> Bool {
   any positions in patterns.format_positions(printed.version) {
-    wrong_among(upright, printed, positions) <= 3
+    unsure_among(upright, positions) + 2 * wrong_among(upright, printed, positions) <= 6
   }
 }
 
-pub spec fn has_repairable_blocks(upright: Grid, printed: Grid, level: Level) -> Bool {
+// Says that every block could have `extra` more wrong codewords, and still be within its capacity.
+pub spec fn has_spare(upright: Grid, printed: Grid, level: Level, extra: Int) -> Bool {
   blocks = Layout { version: printed.version, level }.blocks()
   every block in 0..blocks.count {
-    range_list(0, blocks.block_size())
-        .count(at => is_spoiled(upright, printed, at * blocks.count + block))
-      <= blocks.capacity
+    can_take(
+      blocks,
+      unsure_in_block(upright, blocks, block),
+      wrong_in_block(upright, printed, blocks, block) + extra,
+    )
   }
+}
+
+// This is the capacity of one block, in codewords.
+pub spec fn can_take(blocks: Blocks, unsure: Int, wrong: Int) -> Bool {
+  unsure + wrong <= blocks.capacity or unsure + 2 * wrong <= blocks.parity_size - 3
+}
+
+pub spec fn unsure_in_block(upright: Grid, blocks: Blocks, block: Int) -> Int {
+  range_list(0, blocks.block_size()).count(at => is_unsure(upright, at * blocks.count + block))
+}
+
+pub spec fn wrong_in_block(upright: Grid, printed: Grid, blocks: Blocks, block: Int) -> Int {
+  range_list(0, blocks.block_size())
+    .count(at => is_wrong(upright, printed, at * blocks.count + block))
 }
 
 pub spec fn wrong_squares(upright: Grid, printed: Grid) -> Int {
   wrong_among(upright, printed, grid.positions(printed.version))
 }
 
-pub spec fn spoiled_codewords(upright: Grid, printed: Grid) -> Int {
+pub spec fn wrong_codewords(upright: Grid, printed: Grid) -> Int {
   range_list(0, layout.codeword_count(printed.version))
-    .count(codeword => is_spoiled(upright, printed, codeword))
+    .count(codeword => is_wrong(upright, printed, codeword))
 }
 
-// Says that one of a codeword's eight squares is wrong.
-pub spec fn is_spoiled(upright: Grid, printed: Grid, codeword: Int) -> Bool {
+// Says that one of a codeword's eight squares is unsure.
+pub spec fn is_unsure(upright: Grid, codeword: Int) -> Bool {
   opaque
 
   any index in 8 * codeword..8 * codeword + 8 {
+    patterns.data_positions(upright.version).get(index) is some(at) and upright.is_unsure(at)
+  }
+}
+
+// Says that one of a codeword's eight squares is wrong, and that none is unsure.
+pub spec fn is_wrong(upright: Grid, printed: Grid, codeword: Int) -> Bool {
+  opaque
+
+  not is_unsure(upright, codeword) and any index in 8 * codeword..8 * codeword + 8 {
     patterns.data_positions(printed.version).get(index) is some(at)
       and upright.is_black(at) != printed.is_black(at)
   }
 }
 
+pub spec fn unsure_among(upright: Grid, positions: [Position]) -> Int {
+  positions.count(at => upright.is_unsure(at))
+}
+
 pub spec fn wrong_among(upright: Grid, printed: Grid, positions: [Position]) -> Int {
-  positions.count(at => upright.is_black(at) != printed.is_black(at))
+  positions.count(at => not upright.is_unsure(at) and upright.is_black(at) != printed.is_black(at))
+}
+
+// Says that a grid has only black and white squares.
+pub spec fn is_all_sure(sampled: Grid) -> Bool {
+  every at: Position {
+    if grid.is_inside(at, sampled.version) { not sampled.is_unsure(at) }
+  }
 }
 
 pub proof fn copies_count_alike(upright: Grid, printed: Grid, other: Grid) {
   require printed.looks_like(other)
   claim wrong_squares(upright, printed) == wrong_squares(upright, other)
-  claim spoiled_codewords(upright, printed) == spoiled_codewords(upright, other)
+  claim wrong_codewords(upright, printed) == wrong_codewords(upright, other)
 
   prove every codeword in 0..layout.codeword_count(printed.version) {
-    is_spoiled(upright, printed, codeword) == is_spoiled(upright, other, codeword)
+    is_wrong(upright, printed, codeword) == is_wrong(upright, other, codeword)
   }
 }
 
 pub proof fn no_damage_is_within_capacity(printed: Grid, level: Level) {
+  require is_all_sure(printed)
   claim is_within_capacity(printed, printed, level)
 }

@@ -1,4 +1,4 @@
-// A square grid of black and white squares, of one of our sizes.
+// A printed or sampled grid of squares, of one of our sizes.
 
 import ./layout { Side, Version, max_side }
 
@@ -7,8 +7,11 @@ pub type Coordinate = Int where 0 <= it < max_side
 // Columns count from the left, and rows from the top.
 pub data Position { row: Coordinate, column: Coordinate }
 
+// Only a sampled grid has unsure squares, which are those that the camera couldn't make out.
+pub type Square = white | black | unsure
+
 // Every grid has room for the largest version. A smaller one is in the top left corner.
-pub type Grid { pub readonly version: Version, rows: [[Bool; max_side]; max_side] }
+pub type Grid { pub readonly version: Version, rows: [[Square; max_side]; max_side] }
 
 pub spec fn is_inside(at: Position, version: Version) -> Bool {
   at.row < layout.side_of(version) and at.column < layout.side_of(version)
@@ -20,19 +23,19 @@ pub spec fn index_of(at: Position, version: Version) -> Int {
 }
 
 pub fn Grid.white(version: Version) -> Grid {
-  Grid { version, rows: [[false; max_side]; max_side] }
+  Grid { version, rows: [[Square.white; max_side]; max_side] }
 }
 
-// Takes the squares row by row, with true for black.
-pub fn Grid.of(version: Version, squares: [Bool]) -> Grid {
+// Takes the squares row by row.
+pub fn Grid.of(version: Version, squares: [Square]) -> Grid {
   require squares.size == layout.side_of(version) * layout.side_of(version)
   claim result.version == version
   claim every at: Position {
-    if is_inside(at, version) { squares.get(index_of(at, version)) == result.is_black(at) }
+    if is_inside(at, version) { squares.get(index_of(at, version)) == result.square(at) }
   }
 
   var grid = Grid.white(version)
-  for at, position in positions(version) { grid.set(position, squares[at]) }
+  for at, position in positions(version) { grid.rows[position.row][position.column] = squares[at] }
   grid
 }
 
@@ -52,14 +55,20 @@ pub fn positions(version: Version) -> List<Position> {
 
 pub fn Grid.side(self) -> Side { layout.side_of(@version) }
 
-pub fn Grid.is_black(self, at: Position) -> Bool { @rows[at.row][at.column] }
+pub fn Grid.square(self, at: Position) -> Square { @rows[at.row][at.column] }
 
-pub fn Grid.set(edit self, at: Position, is_black: Bool) { @rows[at.row][at.column] = is_black }
+pub fn Grid.is_black(self, at: Position) -> Bool { @square(at) is :black }
 
-// Lists the squares row by row, with true for black.
-pub fn Grid.squares(self) -> List<Bool> { positions(@version).map(at => @is_black(at)) }
+pub fn Grid.is_unsure(self, at: Position) -> Bool { @square(at) is :unsure }
 
-// Says that two grids are the same size, and have the same squares.
+pub fn Grid.set(edit self, at: Position, is_black: Bool) {
+  @rows[at.row][at.column] = if is_black { :black } else { :white }
+}
+
+// Lists the squares row by row.
+pub fn Grid.squares(self) -> List<Square> { positions(@version).map(at => @square(at)) }
+
+// Says that two grids are the same size, and have the same black squares.
 pub spec fn Grid.looks_like(self, other: Grid) -> Bool {
   other.version == @version and every at: Position {
     if is_inside(at, @version) { @is_black(at) == other.is_black(at) }
@@ -71,7 +80,7 @@ pub fn Grid.turned_back(self) -> Grid {
   claim result.version == @version
   claim every at: Position {
     if is_inside(at, @version) {
-      result.is_black(at) == @is_black(Position { row: at.column, column: @side() - 1 - at.row })
+      result.square(at) == @square(Position { row: at.column, column: @side() - 1 - at.row })
     }
   }
 
@@ -90,8 +99,9 @@ pub spec fn Grid.turned_back_by(self, quarter_turns: Int) -> Grid {
   if quarter_turns <= 0 { self } else { @turned_back_by(quarter_turns - 1).turned_back() }
 }
 
-pub fn Grid.count_differences(self, other: Grid) -> Size {
-  require other.version == @version
+// Counts the squares that are sure, and aren't the color that was printed.
+pub fn Grid.count_wrong(self, printed: Grid) -> Size {
+  require printed.version == @version
 
-  positions(@version).count(at => @is_black(at) != other.is_black(at))
+  positions(@version).count(at => not @is_unsure(at) and @is_black(at) != printed.is_black(at))
 }

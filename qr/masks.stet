@@ -91,6 +91,6 @@ fn finder_penalty(line: [Bool]) -> Int {
 // Each full 5% by which the share of black differs from half costs 10.
 fn balance_penalty(symbol: Grid) -> Int {
   squares = symbol.squares()
-  black_count = squares.count(is_black => is_black)
+  black_count = squares.count(square => square is :black)
   10 * ((20 * black_count - 10 * squares.size).abs() / squares.size)
 }

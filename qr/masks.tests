@@ -36,5 +36,6 @@ test "a blank grid has long runs and blots, and is out of balance" {
 }
 
 test "a checkerboard has no penalty" {
-  expect penalty(Grid.of(1, grid.positions(1).map(at => flips(0, at)))) == 0
+  squares = grid.positions(1).map(at => if flips(0, at) { grid.Square.black } else { :white })
+  expect penalty(Grid.of(1, squares)) == 0
 }

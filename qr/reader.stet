@@ -25,7 +25,7 @@ pub type Reading {
   pub readonly blocks: Repaired,
   // This is how far clockwise from upright the symbol lay in the grid.
   pub readonly quarter_turns: QuarterTurns,
-  // This counts every square that differs from the symbol as it was written, whatever it's for.
+  // This counts every sure square that differs from the written symbol, whatever it's for.
   pub readonly repaired_squares: Size,
   pub readonly repaired_codewords: Size,
 }
@@ -46,7 +46,7 @@ pub spec fn Reading.is_of(self, label: Label, upright: Grid) -> Bool {
   @text == label.text
     and @blocks.layout == label.shape
     and @repaired_squares == damage.wrong_squares(upright, label.symbol)
-    and @repaired_codewords == damage.spoiled_codewords(upright, label.symbol)
+    and @repaired_codewords == damage.wrong_codewords(upright, label.symbol)
 }
 
 pub spec fn misses_no_label(readings: [Reading], upright: Grid) -> Bool {
@@ -104,7 +104,8 @@ fn readable_formats(upright: Grid) -> List<Format> {
   var formats = List<Format>()
   for positions in patterns.format_positions(upright.version) {
     marks = bits.to_number(positions.map(at => upright.is_black(at)))
-    if format_marks.decode(marks, 0) is some(format) { formats.push_unique(format) }
+    unsure = bits.to_number(positions.map(at => upright.is_unsure(at)))
+    if format_marks.decode(marks, unsure) is some(format) { formats.push_unique(format) }
   }
 
   formats
@@ -124,13 +125,13 @@ fn read_as(upright: Grid, format: Format, quarter_turns: QuarterTurns) -> Readin
 
   shape = Layout { version: upright.version, level: format.level }
   received = read_codewords(upright, format.mask)
-  unsure = List.filled(received.size, false)
+  unsure = flag_unsure_codewords(upright)
   prove every label: Label {
     if could_be(upright, label) and label.format() == format {
       label.shape == shape and codewords.is_repairable(received, unsure, label.content, shape)
     }
   } by {
-    codewords_show_damage(received, upright, label)
+    codewords_show_damage(received, unsure, upright, label)
   }
 
   blocks = try codewords.repair(received, unsure, shape)
@@ -138,17 +139,17 @@ fn read_as(upright: Grid, format: Format, quarter_turns: QuarterTurns) -> Readin
 
   written = blocks.codewords()
   symbol = writer.draw(written, shape, format.mask)
-  repaired_squares = upright.count_differences(symbol)
-  repaired_codewords = count_differences(received, written)
+  repaired_squares = upright.count_wrong(symbol)
+  repaired_codewords = reed_solomon.count_wrong(received, unsure, written)
 
   spec found = Label { symbol, shape, mask: format.mask, content: written, text }
-  proof codewords_show_damage(received, upright, found)
+  proof codewords_show_damage(received, unsure, upright, found)
   proof marks_show_damage(upright, symbol, format)
   prove could_be(upright, found)
   prove every label: Label {
     if could_be(upright, label) and label.format() == format {
       repaired_squares == damage.wrong_squares(upright, label.symbol)
-        and repaired_codewords == damage.spoiled_codewords(upright, label.symbol)
+        and repaired_codewords == damage.wrong_codewords(upright, label.symbol)
     }
   } by {
     writer.drawings_look_alike(symbol, label.symbol, written, shape, format.mask)
@@ -158,6 +159,7 @@ fn read_as(upright: Grid, format: Format, quarter_turns: QuarterTurns) -> Readin
   Reading { text, blocks, quarter_turns, repaired_squares, repaired_codewords }
 }
 
+// An unsure square is read as white. That does no harm, since its codeword is flagged.
 fn read_codewords(upright: Grid, mask: Mask) -> List<u8> {
   claim result.size == layout.codeword_count(upright.version)
   claim are_read_from(result, upright, mask)
@@ -169,14 +171,12 @@ fn read_codewords(upright: Grid, mask: Mask) -> List<u8> {
   received
 }
 
-fn count_differences(received: [u8], written: [u8]) -> Size {
-  require received.size == written.size
-  claim result == reed_solomon.distance(received, written)
+fn flag_unsure_codewords(upright: Grid) -> List<Bool> {
+  claim result.size == layout.codeword_count(upright.version)
+  claim are_flags_of(result, upright)
 
-  var count: Size = 0
-  for at, codeword in received {
-    if codeword != written[at] { count += 1 }
-  }
-
-  count
+  positions = patterns.data_positions(upright.version)
+  List.filled_by(positions.size / 8, codeword => {
+    positions[8 * codeword..8 * codeword + 8].any(at => upright.is_unsure(at))
+  })
 }

@@ -60,6 +60,31 @@ test "one codeword beyond the capacity is refused" (mask: Mask, seed: u64) {
   }
 }
 
+// Makes one square unsure in each of the first `count` codewords of every block.
+fn doubt_codewords(edit symbol: Grid, edit rng: random.Rng, shape: Layout, count: Size) {
+  positions = patterns.data_positions(shape.version)
+  scuffs.make_unsure(
+    edit symbol,
+    List.filled_by(count * shape.blocks().count, at => positions[8 * at + rng.below(8)]),
+  )
+}
+
+test "every layout is read with as many unsure codewords as it can take, and no more" (
+  mask: Mask,
+  seed: u64,
+) {
+  var rng = random.new(seed)
+  for shape in every_layout() {
+    text = random_text(edit rng, shape)
+    var symbol = drawn(text, shape, mask)
+    doubt_codewords(edit symbol, edit rng, shape, shape.blocks().parity_size - 3)
+    expect read(symbol).map(reading => (reading.text, reading.repaired_squares)) == [(text, 0)]
+
+    doubt_codewords(edit symbol, edit rng, shape, shape.blocks().parity_size - 2)
+    expect read(symbol).is_empty()
+  }
+}
+
 test "a symbol with both copies of its format marks unreadable is refused" {
   var symbol = drawn("Navel", Layout { version: 1, level: :high }, 3)
   for positions in patterns.format_positions(1) {
@@ -71,6 +96,6 @@ test "a symbol with both copies of its format marks unreadable is refused" {
 
 test "a blank grid has nothing to read" {
   version = each(1..5)
-  is_black = each(false, true)
-  expect read(Grid.of(version, grid.positions(version).map(_ => is_black))).is_empty()
+  square = each(grid.Square.all)
+  expect read(Grid.of(version, grid.positions(version).map(_ => square))).is_empty()
 }

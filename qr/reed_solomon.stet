@@ -163,6 +163,18 @@ pub fn repair(
   repaired
 }
 
+pub fn count_wrong(block: [u8], unsure: [Bool], written: [u8]) -> Size {
+  require unsure.size == block.size, written.size == block.size
+  claim result == wrong_count(block, unsure, written)
+
+  var count: Size = 0
+  for at, codeword in block {
+    if not unsure[at] and codeword != written[at] { count += 1 }
+  }
+
+  count
+}
+
 // The syndromes are all zero for a block that passes the parity check. Otherwise they depend only
 // on the damage.
 fn syndromes_of(block: [u8], parity_count: ParityCount) -> List<u8> {

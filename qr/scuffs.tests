@@ -7,15 +7,20 @@ import ./patterns
 
 pub fn flip(edit symbol: Grid, at: Position) { symbol.set(at, not symbol.is_black(at)) }
 
+pub fn make_unsure(edit symbol: Grid, positions: [Position]) {
+  var squares = symbol.squares()
+  for at in positions { squares[at.row * symbol.side() + at.column] = :unsure }
+  symbol = Grid.of(symbol.version, squares)
+}
+
 pub fn turned_clockwise(symbol: Grid, quarter_turns: Size) -> Grid {
   if quarter_turns == 0 { return symbol }
 
-  var turned = Grid.white(symbol.version)
-  for at in grid.positions(symbol.version) {
-    turned.set(Position { row: at.column, column: symbol.side() - 1 - at.row }, symbol.is_black(at))
-  }
+  turned = grid.positions(symbol.version).map(at => {
+    symbol.square(Position { row: symbol.side() - 1 - at.column, column: at.row })
+  })
 
-  turned_clockwise(turned, quarter_turns - 1)
+  turned_clockwise(Grid.of(symbol.version, turned), quarter_turns - 1)
 }
 
 // Spoils exactly `count` codewords in each block, and returns how many squares that flipped.

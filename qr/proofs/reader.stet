@@ -8,6 +8,12 @@ spec fn marks_at(upright: Grid, positions: [Position]) -> u16 {
   u16(bits.value_of(positions.map(at => upright.is_black(at))))
 }
 
+spec fn unsure_at(upright: Grid, positions: [Position]) -> u16 {
+  require positions.size <= 16
+
+  u16(bits.value_of(positions.map(at => upright.is_unsure(at))))
+}
+
 proof fn one_more_bit(a: u16, b: u16, front_a: u16, front_b: u16, last_a: Bool, last_b: Bool) {
   require a == 2 * front_a + Int(last_a), b == 2 * front_b + Int(last_b)
   claim (a ^ b).count_ones() == (front_a ^ front_b).count_ones() + Int(last_a != last_b) by bits
@@ -35,7 +41,11 @@ proof fn wrong_bits_are_wrong_squares(upright: Grid, printed: Grid, positions: [
 // Says that one copy of the format marks or the other is readable as this format.
 spec fn offers(upright: Grid, format: Format) -> Bool {
   any positions in patterns.format_positions(upright.version) {
-    format_marks.are_readable_as(marks_at(upright, positions), 0, format)
+    format_marks.are_readable_as(
+      marks_at(upright, positions),
+      unsure_at(upright, positions),
+      format,
+    )
   }
 }
 
@@ -45,8 +55,14 @@ proof fn marks_show_damage(upright: Grid, printed: Grid, format: Format) {
 
   marks = format_marks.encode(format)
   prove every positions in patterns.format_positions(upright.version) {
-    format_marks.are_readable_as(marks_at(upright, positions), 0, format)
-      == (damage.wrong_among(upright, printed, positions) <= 3)
+    format_marks.are_readable_as(
+      marks_at(upright, positions),
+      unsure_at(upright, positions),
+      format,
+    )
+      == (damage.unsure_among(upright, positions)
+          + 2 * damage.wrong_among(upright, printed, positions)
+        <= 6)
   } by {
     prove positions.map(at => printed.is_black(at)) == bits.spelling(marks, patterns.format_width)
     bits.number_reads_back(marks, patterns.format_width)
@@ -63,10 +79,15 @@ spec fn are_read_from(received: [u8], upright: Grid, mask: Mask) -> Bool {
   }
 }
 
+spec fn are_flags_of(unsure: [Bool], upright: Grid) -> Bool {
+  unsure.size == layout.codeword_count(upright.version)
+    and every codeword in 0..unsure.size { unsure[codeword] == damage.is_unsure(upright, codeword) }
+}
+
 proof fn codeword_shows_damage(received: [u8], upright: Grid, label: Label, codeword: Int) {
   require are_read_from(received, upright, label.mask), label.is_well_formed()
   require label.symbol.version == upright.version, 0 <= codeword < received.size
-  claim damage.is_spoiled(upright, label.symbol, codeword)
+  claim damage.is_wrong(upright, label.symbol, codeword)
     == (received[codeword] != label.content[codeword])
 
   positions = patterns.data_positions(upright.version)
@@ -82,23 +103,24 @@ proof fn codeword_shows_damage(received: [u8], upright: Grid, label: Label, code
   bits.each_byte_has_eight(label.content, codeword)
   bits.number_reads_back(received[codeword], 8)
   bits.number_reads_back(label.content[codeword], 8)
-  if not damage.is_spoiled(upright, label.symbol, codeword) {
+  if not damage.is_wrong(upright, label.symbol, codeword) {
     prove every index in first..first + 8 {
       positions.get(index) == positions[index] and read_bits[index] == drawn_bits[index]
     }
   }
 }
 
-proof fn codewords_show_damage(received: [u8], upright: Grid, label: Label) {
+proof fn codewords_show_damage(received: [u8], unsure: [Bool], upright: Grid, label: Label) {
+  require are_flags_of(unsure, upright)
   require are_read_from(received, upright, label.mask), label.is_well_formed()
   require label.symbol.version == upright.version
-  claim damage.spoiled_codewords(upright, label.symbol)
-    == reed_solomon.distance(received, label.content)
-  claim damage.has_repairable_blocks(upright, label.symbol, label.shape.level)
-    == codewords.is_repairable(received, received.map(_ => false), label.content, label.shape)
+  claim damage.wrong_codewords(upright, label.symbol)
+    == reed_solomon.wrong_count(received, unsure, label.content)
+  claim damage.has_spare(upright, label.symbol, label.shape.level, 0)
+    == codewords.is_repairable(received, unsure, label.content, label.shape)
 
   prove every codeword in 0..received.size {
-    damage.is_spoiled(upright, label.symbol, codeword)
+    damage.is_wrong(upright, label.symbol, codeword)
       == (received[codeword] != label.content[codeword])
   } by {
     codeword_shows_damage(received, upright, label, codeword)
@@ -107,7 +129,7 @@ proof fn codewords_show_damage(received: [u8], upright: Grid, label: Label) {
   blocks = label.shape.blocks()
   prove every block in 0..blocks.count {
     range_list(0, blocks.block_size())
-        .count(at => damage.is_spoiled(upright, label.symbol, at * blocks.count + block))
+        .count(at => damage.is_wrong(upright, label.symbol, at * blocks.count + block))
       == reed_solomon.distance(
         codewords.block_in(received, label.shape, block),
         codewords.block_in(label.content, label.shape, block),
@@ -121,9 +143,10 @@ pub proof fn one_label_per_format(upright: Grid, a: Label, b: Label) {
   claim a.content == b.content and a.symbol.looks_like(b.symbol)
 
   received = read_codewords(upright, a.mask)
-  codewords_show_damage(received, upright, a)
-  codewords_show_damage(received, upright, b)
-  prove codewords.repair(received, List.filled(received.size, false), a.shape) is some(repaired)
+  unsure = flag_unsure_codewords(upright)
+  codewords_show_damage(received, unsure, upright, a)
+  codewords_show_damage(received, unsure, upright, b)
+  prove codewords.repair(received, unsure, a.shape) is some(repaired)
     and repaired.content() == a.content
     and repaired.content() == b.content
   writer.drawings_look_alike(a.symbol, b.symbol, a.content, a.shape, a.mask)
