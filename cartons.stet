@@ -34,6 +34,13 @@ pub data Scan {
   repaired_squares: Int,
   // This is how many codewords, of eight squares each, had a wrong square and no unsure one.
   repaired_codewords: Int,
+  // This is how many squares were given as 2, in the whole grid.
+  unsure_squares: Int,
+  // This is how many codewords had an unsure square.
+  unsure_codewords: Int,
+  // This is the most further wrong codewords that the worst block could take and stay within its
+  // capacity. It ignores the format marks.
+  spare: Int,
 }
 
 pub table EncodeError | words: Str {
@@ -252,6 +259,9 @@ fn to_scan(reading: Reading) -> Scan? {
     quarter_turns: reading.quarter_turns,
     repaired_squares: reading.repaired_squares,
     repaired_codewords: reading.repaired_codewords,
+    unsure_squares: reading.unsure_squares,
+    unsure_codewords: reading.unsure_codewords,
+    spare: reading.spare,
   }
 }
 

@@ -31,6 +31,9 @@ test "a clean label gives back its record" {
     quarter_turns: 0,
     repaired_squares: 0,
     repaired_codewords: 0,
+    unsure_squares: 0,
+    unsure_codewords: 0,
+    spare: 14,
   }
 }
 
@@ -81,6 +84,9 @@ test "a label that's damaged to its capacity gives back its record" (
       quarter_turns,
       repaired_squares: flipped,
       repaired_codewords: shape.blocks().count * shape.blocks().capacity,
+      unsure_squares: 0,
+      unsure_codewords: 0,
+      spare: 0,
     }
   }
 }
@@ -247,4 +253,105 @@ test "a label that one wrong square makes ambiguous is refused" {
 
   scuffs.flip(edit sampled, Position { row: 24, column: 2 })
   expect scan_of(sampled) fails :ambiguous
+}
+
+// This is a label that a test is damaging. Its rows and columns count from 1.
+type Smudged { carton: Record, level: Level, sampled: Grid }
+
+fn printed(orchard: Str, grade: Str, permitted_side: Int, side: Int, level: Level) -> Smudged {
+  carton = carton_from(orchard, grade)
+  symbol = encode(carton, permitted_side)
+  expect (symbol.side, symbol.level) == (side, level)
+  Smudged { carton, level, sampled: symbol.grid() }
+}
+
+fn label_a() -> Smudged { printed("D1234-07", "1A", 33, 25, :high) }
+fn label_b() -> Smudged { printed("D1234-07", "1A", 21, 21, :medium) }
+fn label_c() -> Smudged { printed("Môreson blok 7", "Klas 1", 33, 33, :high) }
+
+// Each span is its first row or column, and its last.
+fn area(rows: (Int, Int), columns: (Int, Int)) -> List<Position> {
+  grid.positions(4)
+    .filter(at => rows.0 <= at.row + 1 <= rows.1 and columns.0 <= at.column + 1 <= columns.1)
+}
+
+fn Smudged.unsure(take self, rows: (Int, Int), columns: (Int, Int)) -> Smudged {
+  scuffs.make_unsure(edit @sampled, area(rows, columns))
+  self
+}
+
+fn Smudged.flipped(take self, row: Int, columns: [Int]) -> Smudged {
+  for column in columns {
+    scuffs.flip(edit @sampled, Position { row: row - 1, column: column - 1 })
+  }
+
+  self
+}
+
+// Reads it in each turn, and gives its counts as squares/codewords.
+fn Smudged.outcome(self) -> Text {
+  outcomes = List.filled_by(4, quarter_turns => {
+    scan = scan_of(scuffs.turned_clockwise(@sampled, quarter_turns)) catch e { return "{e.name}" }
+    expect (scan.record, scan.level, scan.quarter_turns) == (@carton, @level, quarter_turns)
+    "repaired {scan.repaired_squares}/{scan.repaired_codewords}, "
+      + "unsure {scan.unsure_squares}/{scan.unsure_codewords}, spare {scan.spare}"
+  })
+
+  expect outcomes.all(outcome => outcome == outcomes[0])
+  outcomes[0]
+}
+
+test "wrong codewords use up the spare" {
+  var label = label_a()
+  expect label.outcome() == "repaired 0/0, unsure 0/0, spare 14"
+  for at in area((11, 13), (1, 25)) { label.sampled.set(at, false) }
+  expect label.outcome() == "repaired 34/13, unsure 0/0, spare 1"
+}
+
+test "unsure codewords may use all of the parity but three" {
+  wet = label_a().unsure((11, 17), (1, 25))
+  expect wet.outcome() == "repaired 0/0, unsure 175/25, spare 0"
+  expect wet.flipped(10, [25]).outcome() == "repaired 1/0, unsure 175/25, spare 0"
+  expect wet.unsure((25, 25), (25, 25)).outcome() == "unreadable"
+  expect wet.flipped(25, [25]).outcome() == "unreadable"
+}
+
+test "beside many unsure codewords, a wrong one counts twice" {
+  wet = label_a().unsure((11, 13), (1, 25))
+  expect wet.outcome() == "repaired 0/0, unsure 75/17, spare 4"
+  expect wet.flipped(25, [19, 21, 23, 25]).outcome() == "repaired 4/4, unsure 75/17, spare 0"
+  expect wet.flipped(25, [15, 19, 21, 23, 25]).outcome() == "unreadable"
+}
+
+test "a block is read if it's within either of its limits" {
+  scuffed = label_b().flipped(21, [15, 17, 19]).unsure((21, 21), (21, 21))
+  expect scuffed.outcome() == "repaired 3/3, unsure 1/1, spare 0"
+  expect scuffed.unsure((21, 21), (13, 13)).outcome() == "unreadable"
+  expect label_b().unsure((10, 10), (8, 21)).outcome() == "repaired 0/0, unsure 14/7, spare 0"
+  expect label_b().unsure((10, 10), (6, 21)).outcome() == "unreadable"
+}
+
+test "one copy of the format marks is enough, with six unsure squares or their worth" {
+  one_copy = label_a().unsure((9, 9), (18, 25)).unsure((19, 25), (9, 9))
+  wet = one_copy.unsure((1, 6), (9, 9))
+  expect wet.outcome() == "repaired 0/0, unsure 21/0, spare 14"
+  expect wet.unsure((8, 8), (9, 9)).outcome() == "unreadable"
+
+  scuffed = one_copy.unsure((1, 2), (9, 9)).flipped(3, [9]).flipped(4, [9])
+  expect scuffed.outcome() == "repaired 2/0, unsure 17/0, spare 14"
+  expect scuffed.unsure((5, 5), (9, 9)).outcome() == "unreadable"
+}
+
+test "the worst block decides the spare" {
+  expect label_c().unsure((10, 10), (1, 33)).outcome() == "repaired 0/0, unsure 33/19, spare 2"
+  expect label_c().unsure((11, 20), (1, 33)).outcome() == "repaired 0/0, unsure 330/48, spare 0"
+  expect label_c().unsure((10, 20), (1, 33)).outcome() == "unreadable"
+}
+
+test "an unsure finder uses no capacity, but a 3 there is refused" {
+  expect label_a().unsure((1, 7), (1, 7)).outcome() == "repaired 0/0, unsure 49/0, spare 14"
+
+  var squares = to_squares(label_a().sampled)
+  squares[each(0, 624)] = 3
+  expect decode(squares, 25) fails :bad_square
 }

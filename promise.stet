@@ -57,10 +57,8 @@ pub proof fn counts_are_exact(
       and decode(squares, side) returns scan
       and scan.text == label.text
       and scan.level == label.shape.level {
-    upright = sampled.turned_back_by(quarter_turns)
     scan.quarter_turns == quarter_turns
-      and scan.repaired_squares == damage.wrong_squares(upright, label.symbol)
-      and scan.repaired_codewords == damage.wrong_codewords(upright, label.symbol)
+      and scan.has_figures_of(label, sampled.turned_back_by(quarter_turns))
   }
 
   if to_grid(squares, side) returns sampled {
@@ -74,9 +72,16 @@ spec fn Scan.is_true_of(self, sampled: Grid) -> Bool {
     reader.could_be(upright, label)
       and @text == label.text
       and @level == label.shape.level
-      and @repaired_squares == damage.wrong_squares(upright, label.symbol)
-      and @repaired_codewords == damage.wrong_codewords(upright, label.symbol)
+      and @has_figures_of(label, upright)
   }
+}
+
+spec fn Scan.has_figures_of(self, label: Label, upright: Grid) -> Bool {
+  @repaired_squares == damage.wrong_squares(upright, label.symbol)
+    and @repaired_codewords == damage.wrong_codewords(upright, label.symbol)
+    and @unsure_squares == damage.unsure_squares(upright)
+    and @unsure_codewords == damage.unsure_codewords(upright)
+    and damage.is_spare(upright, label.symbol, label.shape.level, @spare)
 }
 
 spec fn Scan.overstates_nothing(self, sampled: Grid) -> Bool {

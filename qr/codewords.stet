@@ -174,6 +174,26 @@ pub fn repair(codewords: [u8], unsure: [Bool], layout: Layout) -> Repaired? {
   repaired
 }
 
+// Returns the most further wrong codewords that the worst block could take.
+pub fn least_spare(received: [u8], unsure: [Bool], content: [u8], layout: Layout) -> Int {
+  require received.size == layout.blocks().count * layout.blocks().block_size()
+  require unsure.size == received.size, content.size == received.size
+  claim has_spare(received, unsure, content, layout, result)
+  claim not has_spare(received, unsure, content, layout, result + 1)
+
+  spares = List.filled_by(layout.blocks().count, index => {
+    flags = pick_block(unsure, layout, index)
+    wrong = reed_solomon.count_wrong(
+      pick_block(received, layout, index),
+      flags,
+      pick_block(content, layout, index),
+    )
+    layout.blocks().max_wrong(flags.count(is_unsure => is_unsure)) - wrong
+  })
+
+  spares.min() else never
+}
+
 pub fn Repaired.data(self) -> List<u8> {
   claim result == data_in(@content(), @layout, @layout.blocks().count)
 

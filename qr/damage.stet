@@ -31,6 +31,11 @@ pub spec fn has_spare(upright: Grid, printed: Grid, level: Level, extra: Int) ->
   }
 }
 
+// Says that this is the most further wrong codewords that the worst block could take.
+pub spec fn is_spare(upright: Grid, printed: Grid, level: Level, spare: Int) -> Bool {
+  has_spare(upright, printed, level, spare) and not has_spare(upright, printed, level, spare + 1)
+}
+
 // This is the capacity of one block, in codewords.
 pub spec fn can_take(blocks: Blocks, unsure: Int, wrong: Int) -> Bool {
   unsure + wrong <= blocks.capacity or unsure + 2 * wrong <= blocks.parity_size - 3
@@ -52,6 +57,15 @@ pub spec fn wrong_squares(upright: Grid, printed: Grid) -> Int {
 pub spec fn wrong_codewords(upright: Grid, printed: Grid) -> Int {
   range_list(0, layout.codeword_count(printed.version))
     .count(codeword => is_wrong(upright, printed, codeword))
+}
+
+pub spec fn unsure_squares(upright: Grid) -> Int {
+  unsure_among(upright, grid.positions(upright.version))
+}
+
+pub spec fn unsure_codewords(upright: Grid) -> Int {
+  range_list(0, layout.codeword_count(upright.version))
+    .count(codeword => is_unsure(upright, codeword))
 }
 
 // Says that one of a codeword's eight squares is unsure.

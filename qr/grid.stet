@@ -105,3 +105,5 @@ pub fn Grid.count_wrong(self, printed: Grid) -> Size {
 
   positions(@version).count(at => not @is_unsure(at) and @is_black(at) != printed.is_black(at))
 }
+
+pub fn Grid.count_unsure(self) -> Size { positions(@version).count(at => @is_unsure(at)) }

@@ -21,5 +21,5 @@ expect with_one_black(1, 20, 20).count_wrong(with_one_black(1, 20, 20)) == 0
 test "an unsure square turns like any other, and is never wrong" {
   grid = Grid.of(1, List.filled_by(441, at => if at == 19 { Square.unsure } else { :white }))
   expect grid.turned_back().squares().find(:unsure) == 21
-  expect grid.count_wrong(with_one_black(1, 0, 19)) == 0
+  expect grid.count_wrong(with_one_black(1, 0, 19)) == 0 and grid.count_unsure() == 1
 }

@@ -28,6 +28,9 @@ pub type Reading {
   // This counts every sure square that differs from the written symbol, whatever it's for.
   pub readonly repaired_squares: Size,
   pub readonly repaired_codewords: Size,
+  pub readonly unsure_squares: Size,
+  pub readonly unsure_codewords: Size,
+  pub readonly spare: Int,
 }
   // The text only ever comes from blocks that have passed the parity check.
   claim segments.decode(@blocks.data()) == @text
@@ -47,6 +50,9 @@ pub spec fn Reading.is_of(self, label: Label, upright: Grid) -> Bool {
     and @blocks.layout == label.shape
     and @repaired_squares == damage.wrong_squares(upright, label.symbol)
     and @repaired_codewords == damage.wrong_codewords(upright, label.symbol)
+    and @unsure_squares == damage.unsure_squares(upright)
+    and @unsure_codewords == damage.unsure_codewords(upright)
+    and damage.is_spare(upright, label.symbol, label.shape.level, @spare)
 }
 
 pub spec fn misses_no_label(readings: [Reading], upright: Grid) -> Bool {
@@ -139,24 +145,29 @@ fn read_as(upright: Grid, format: Format, quarter_turns: QuarterTurns) -> Readin
 
   written = blocks.codewords()
   symbol = writer.draw(written, shape, format.mask)
-  repaired_squares = upright.count_wrong(symbol)
-  repaired_codewords = reed_solomon.count_wrong(received, unsure, written)
+  reading = Reading {
+    text,
+    blocks,
+    quarter_turns,
+    repaired_squares: upright.count_wrong(symbol),
+    repaired_codewords: reed_solomon.count_wrong(received, unsure, written),
+    unsure_squares: upright.count_unsure(),
+    unsure_codewords: unsure.count(is_unsure => is_unsure),
+    spare: codewords.least_spare(received, unsure, written, shape),
+  }
 
-  spec found = Label { symbol, shape, mask: format.mask, content: written, text }
+  spec found = Label { symbol, shape, mask: format.mask, content: written, text: reading.text }
   proof codewords_show_damage(received, unsure, upright, found)
   proof marks_show_damage(upright, symbol, format)
   prove could_be(upright, found)
   prove every label: Label {
-    if could_be(upright, label) and label.format() == format {
-      repaired_squares == damage.wrong_squares(upright, label.symbol)
-        and repaired_codewords == damage.wrong_codewords(upright, label.symbol)
-    }
+    if could_be(upright, label) and label.format() == format { reading.is_of(label, upright) }
   } by {
     writer.drawings_look_alike(symbol, label.symbol, written, shape, format.mask)
     damage.copies_count_alike(upright, symbol, label.symbol)
   }
 
-  Reading { text, blocks, quarter_turns, repaired_squares, repaired_codewords }
+  reading
 }
 
 // An unsure square is read as white. That does no harm, since its codeword is flagged.
