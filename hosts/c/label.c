@@ -1,5 +1,5 @@
 // A small caller of the library. Text stands in for the printer and the camera: a grid is a line for
-// each row, with # for black and . for white.
+// each row, with # for black and . for white. A grid that's read may also have ? for unsure.
 //
 //   label write ORCHARD GRADE YYYY-MM-DD [PERMITTED_SIDE]
 //   label read < GRID
@@ -100,6 +100,8 @@ static void print_field(const char *name, cartons_U8List value) {
 }
 
 static int read_label(void) {
+  // These stand for the squares 0, 1 and 2.
+  static const char marks[] = ".#?";
   uint8_t squares[cartons_max_side * cartons_max_side];
   size_t count = 0;
   int64_t side = 0;
@@ -108,11 +110,11 @@ static int read_label(void) {
     size_t width = strcspn(line, "\r\n");
     if (width == 0) continue;
     if (side == 0) side = (int64_t)width;
-    if (width != (size_t)side || strspn(line, "#.") != width || count + width > sizeof squares) {
-      fputs("label: a grid is up to 33 equal rows of # and .\n", stderr);
+    if (width != (size_t)side || strspn(line, marks) != width || count + width > sizeof squares) {
+      fputs("label: a grid is up to 33 equal rows of #, . and ?\n", stderr);
       return FAILED;
     }
-    for (size_t at = 0; at < width; at++) squares[count++] = line[at] == '#';
+    for (size_t at = 0; at < width; at++) squares[count++] = (uint8_t)(strchr(marks, line[at]) - marks);
   }
   if (ferror(stdin)) {
     fputs("label: can't read the input\n", stderr);
@@ -133,6 +135,9 @@ static int read_label(void) {
   printf("turned   %" PRId64 " degrees\n", 90 * scan->quarter_turns);
   printf("repaired %" PRId64 " squares, %" PRId64 " codewords\n", scan->repaired_squares,
          scan->repaired_codewords);
+  printf("unsure   %" PRId64 " squares, %" PRId64 " codewords\n", scan->unsure_squares,
+         scan->unsure_codewords);
+  printf("spare    %" PRId64 " codewords\n", scan->spare);
   cartons_drop_Scan(scan);
   return finish_output();
 }

@@ -20,18 +20,32 @@ packed   2027-01-08
 level    H
 turned   0 degrees
 repaired 0 squares, 0 codewords
+unsure   0 squares, 0 codewords
+spare    14 codewords
 exit 0"
 
 # Three rows wash out. Every black square in them is then a wrong one.
 lost=$(echo "$grid" | sed -n 11,13p | tr -cd '#' | wc -c)
-expect "$(echo "$grid" | sed '11,13s/#/./g' | "$label" read | sed -n '1p;$s/,.*//p')" "orchard  D1234-07
+expect "$(echo "$grid" | sed '11,13s/#/./g' | "$label" read | sed -n '1p;6s/,.*//p')" "orchard  D1234-07
 repaired $((lost)) squares"
+
+# If the camera knows that they're wet, it can lose seven.
+expect "$(echo "$grid" | sed '11,13s/./?/g' | outcome read | tail -n 4)" "repaired 0 squares, 0 codewords
+unsure   75 squares, 17 codewords
+spare    4 codewords
+exit 0"
+expect "$(echo "$grid" | sed '11,17s/./?/g' | "$label" read | sed -n '1p;$p')" "orchard  D1234-07
+spare    0 codewords"
+expect "$(echo "$grid" | sed 's/./?/g' | outcome read)" "label: the symbol is too damaged to read
+exit 1"
+expect "$(echo "$grid" | sed '1s/./2/' | outcome read)" "label: a grid is up to 33 equal rows of #, . and ?
+exit 1"
 
 expect "$(echo "$grid" | sed '10,25s/#/./g' | outcome read)" "label: the symbol is too damaged to read
 exit 1"
 expect "$(echo "$grid" | sed '$d' | outcome read)" "label: the grid isn't 21, 25, 29 or 33 squares a side
 exit 1"
-expect "$(yes '#####' | outcome read)" "label: a grid is up to 33 equal rows of # and .
+expect "$(yes '#####' | outcome read)" "label: a grid is up to 33 equal rows of #, . and ?
 exit 1"
 expect "$(outcome write D1234-07 1A 2027-02-29)" "label: the packing date doesn't exist
 exit 1"
