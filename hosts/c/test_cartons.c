@@ -10,7 +10,7 @@
 #define EXPECT(condition) \
   ((condition) ? (void)0 : (printf("FAILED at line %d: %s\n", __LINE__, #condition), exit(1)))
 
-enum { MAX_SIDE = cartons_max_side, MAX_CODEWORDS = 100, MAX_BLOCKS = 4, MAX_TEXT = 255 };
+enum { MAX_SIDE = cartons_max_side, MAX_CODEWORDS = 100, MAX_BLOCKS = 4, MAX_TEXT = 255, UNSURE = 2 };
 
 typedef struct {
   int side;
@@ -237,27 +237,46 @@ static Choice best_choice(const Text *text, int permitted_side) {
 }
 
 typedef struct {
-  int squares, codewords;
+  int wrong_squares, wrong_codewords, unsure_squares, unsure_codewords, spare;
   bool is_within_capacity;
 } Damage;
 
+static bool can_take(int version, int level, int unsure, int wrong) {
+  int parity = parity_counts[version][level] / block_counts[version][level];
+  return unsure + wrong <= capacities[version][level] || unsure + 2 * wrong <= parity - 3;
+}
+
 static Damage measure_damage(const Grid *clean, const Grid *scuffed, cartons_Level level) {
-  Damage damage = {0};
+  Damage damage = {.spare = INT_MAX};
+  Grid wrong = {.side = clean->side}, unsure = wrong;
   for (int at = 0; at < clean->side * clean->side; at++) {
-    damage.squares += clean->squares[at] != scuffed->squares[at];
+    damage.unsure_squares += unsure.squares[at] = scuffed->squares[at] == UNSURE;
+    damage.wrong_squares += wrong.squares[at] = scuffed->squares[at] == !clean->squares[at];
   }
   for (int copy = 0; copy < 2; copy++) {
-    damage.is_within_capacity |= __builtin_popcount(format_word(clean, copy) ^ format_word(scuffed, copy)) <= 3;
+    damage.is_within_capacity |=
+        __builtin_popcount(format_word(&unsure, copy)) + 2 * __builtin_popcount(format_word(&wrong, copy)) <= 6;
   }
 
-  uint8_t written[MAX_CODEWORDS + 1], received[MAX_CODEWORDS + 1];
-  read_codewords(clean, 0, written);
-  read_codewords(scuffed, 0, received);
-  int version = version_index(clean), wrong[MAX_BLOCKS] = {0};
-  for (int at = 0; at < codeword_counts[version]; at++) {
-    if (written[at] == received[at]) continue;
-    damage.codewords++;
-    if (++wrong[at % block_counts[version][level]] > capacities[version][level]) damage.is_within_capacity = false;
+  // These all have the same mask on them, so a codeword with no square set is the same as a blank's.
+  uint8_t blank[MAX_CODEWORDS + 1], wrong_bits[MAX_CODEWORDS + 1], unsure_bits[MAX_CODEWORDS + 1];
+  read_codewords(&(Grid){.side = clean->side}, 0, blank);
+  read_codewords(&wrong, 0, wrong_bits);
+  read_codewords(&unsure, 0, unsure_bits);
+
+  int version = version_index(clean), blocks = block_counts[version][level];
+  for (int block = 0; block < blocks; block++) {
+    int unsure_count = 0, wrong_count = 0, spare = -1;
+    for (int at = block; at < codeword_counts[version]; at += blocks) {
+      if (unsure_bits[at] != blank[at]) unsure_count++;
+      else if (wrong_bits[at] != blank[at]) wrong_count++;
+    }
+    while (can_take(version, level, unsure_count, wrong_count + spare + 1)) spare++;
+
+    damage.unsure_codewords += unsure_count;
+    damage.wrong_codewords += wrong_count;
+    if (spare < damage.spare) damage.spare = spare;
+    if (spare < 0) damage.is_within_capacity = false;
   }
   return damage;
 }
@@ -270,12 +289,17 @@ static int below(int limit) {
   return (int)((state >> 33) % (uint64_t)limit);
 }
 
-// A patch of the label is washed white, smeared black or speckled.
-static void scuff(Grid *grid) {
-  int left = below(grid->side), top = below(grid->side), kind = below(3);
+// The last two kinds are those that the camera notices.
+enum { WASHED, SMEARED, SPECKLED, WET, DAMP, KIND_COUNT };
+
+// A patch of the label is washed white, smeared black or speckled, or all or some of it is unsure.
+static void scuff(Grid *grid, int kind_count) {
+  int left = below(grid->side), top = below(grid->side), kind = below(kind_count);
   int right = left + below(12), bottom = top + below(12);
   for (int y = top; y <= bottom && y < grid->side; y++) {
-    for (int x = left; x <= right && x < grid->side; x++) AT(*grid, x, y) = kind == 2 ? below(2) : kind;
+    for (int x = left; x <= right && x < grid->side; x++) {
+      AT(*grid, x, y) = kind == SPECKLED ? below(2) : kind == WET ? UNSURE : kind == DAMP ? below(3) : kind;
+    }
   }
 }
 
@@ -308,14 +332,14 @@ static int repaired_counts[4][4], refused_counts[4][4];
 // This is by version, and then by mask.
 static int mask_counts[4][8];
 
-static void try_label(const cartons_Record *carton, const Text *text, const cartons_Symbol *symbol) {
+static void try_label(const cartons_Record *carton, const Text *text, const cartons_Symbol *symbol, int kind_count) {
   Grid clean = {.side = (int)symbol->side};
   EXPECT(symbol->squares.size == (size_t)(clean.side * clean.side));
   memcpy(clean.squares, symbol->squares.data, symbol->squares.size);
   mask_counts[version_index(&clean)][expect_standard(&clean, symbol->level, text)]++;
 
   Grid sampled = clean;
-  for (int count = below(6); count > 0; count--) scuff(&sampled);
+  for (int count = below(6); count > 0; count--) scuff(&sampled, kind_count);
   Damage damage = measure_damage(&clean, &sampled, symbol->level);
   int quarter_turns = below(4);
   for (int turn = 0; turn < quarter_turns; turn++) turn_clockwise(&sampled);
@@ -333,12 +357,17 @@ static void try_label(const cartons_Record *carton, const Text *text, const cart
   EXPECT(memcmp(&scan->record.packed, &carton->packed, sizeof carton->packed) == 0);
   EXPECT(scan->text.size == (size_t)text->size && memcmp(scan->text.data, text->bytes, text->size) == 0);
   EXPECT(scan->level == symbol->level && scan->quarter_turns == quarter_turns);
-  EXPECT(scan->repaired_squares == damage.squares && scan->repaired_codewords == damage.codewords);
+  EXPECT(scan->repaired_squares == damage.wrong_squares && scan->repaired_codewords == damage.wrong_codewords);
+  EXPECT(scan->unsure_squares == damage.unsure_squares && scan->unsure_codewords == damage.unsure_codewords);
+  EXPECT(scan->spare == damage.spare);
   repaired_counts[version_index(&clean)][symbol->level]++;
   cartons_drop_Scan(scan);
 }
 
-static void test_scuffed_labels(int count) {
+static void test_scuffed_labels(int count, int kind_count) {
+  memset(repaired_counts, 0, sizeof repaired_counts);
+  memset(refused_counts, 0, sizeof refused_counts);
+
   static const char *const alphabets[] = {"0123456789", "ABCDEFGH 0123-:", "abcdefgh \xC3\xB4\xFF",
                                           "0123456789ABCDEFGHIJKLMNOPQRSTUVWXYZ $%*+-./:", "01234567890123456789Aa"};
   while (count > 0) {
@@ -358,7 +387,7 @@ static void test_scuffed_labels(int count) {
     }
     EXPECT(result.ok.side <= permitted_side);
     EXPECT(result.ok.side == best.side && (int)result.ok.level == best.level);
-    try_label(&carton, &text, &result.ok);
+    try_label(&carton, &text, &result.ok, kind_count);
     cartons_drop_Symbol(&result.ok);
     count--;
   }
@@ -438,7 +467,8 @@ static void test_huge_input_takes_no_memory(void) {
 int main(void) {
   cartons_use_allocator(&counted);
   test_huge_input_takes_no_memory();
-  test_scuffed_labels(4000);
+  test_scuffed_labels(4000, SPECKLED + 1);
+  test_scuffed_labels(4000, KIND_COUNT);
   test_bad_arguments_fail_without_aborting();
   return 0;
 }
