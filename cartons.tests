@@ -225,6 +225,7 @@ test "a label that also reads upside down has its true turn and counts" {
     drawn_with_mask(carton_from(codec.from_hex(halves.join("")) else panic("it's hex")), 0)
   flipped = each(0..3)
   for column in 0..flipped { scuffs.flip(edit sampled, Position { row: 0, column }) }
+  if each(false, true) { scuffs.make_unsure(edit sampled, area((2, 3), (1, 7))) }
   expect reader.read(sampled).map(reading => reading.quarter_turns) == [0, 2]
 
   quarter_turns = each(0..4)
@@ -354,4 +355,39 @@ test "an unsure finder uses no capacity, but a 3 there is refused" {
   var squares = to_squares(label_a().sampled)
   squares[each(0, 624)] = 3
   expect decode(squares, 25) fails :bad_square
+}
+
+// With this square flipped, another record's label has ten wrong codewords, which is its capacity.
+test "the wider capacity decides whether a grid is ambiguous" {
+  orchard = "jdunqmsg~j`vjnsaiyiewgpoawctxeqdal}t`ye|dvaca~rwlh}ymrhmbax~jgoeczv|a"
+  var label = printed(orchard, "1", 33, 33, :low).flipped(25, [3])
+  expect label.outcome() == "ambiguous"
+
+  // An unsure codeword that was right takes the other label past its capacity.
+  label = label.unsure((22, 22), (6, 6))
+  expect label.outcome() == "repaired 1/1, unsure 1/1, spare 8"
+
+  // It's within its capacity again once four of those ten are unsure too.
+  for (row, column) in [(1, 32), (1, 29), (22, 29), (21, 23)] {
+    expect label.outcome() != "ambiguous"
+    label = label.unsure((row, row), (column, column))
+  }
+
+  expect label.outcome() == "ambiguous"
+}
+
+test "a wet symbol that isn't a record is refused as that" {
+  advert = writer.write("EAT MORE ORANGES", 25) else panic("it fits")
+  var sampled = copy advert.grids[0]
+  scuffs.make_unsure(edit sampled, area((11, 17), (1, 25)))
+  expect scan_of(sampled) fails :not_a_record
+}
+
+test "noise with unsure squares is refused" (version: layout.Version, seed: u64) {
+  var rng = random.new(seed)
+  side = layout.side_of(version)
+  rarity = 2 + rng.below(60)
+  noise =
+    List.filled_by(side * side, _ => u8(if rng.below(rarity) == 0 { 2 } else { rng.below(2) }))
+  expect decode(noise, side) fails :unreadable
 }
