@@ -1,7 +1,7 @@
 // Reed-Solomon error correction. A block is its data codewords followed by its parity codewords,
 // and is read as a polynomial whose highest coefficient comes first.
 
-part proofs/reed_solomon, proofs/errors, proofs/repair
+part proofs/reed_solomon, proofs/errors, proofs/repair, proofs/unsure
 
 import ./field
 
@@ -132,11 +132,35 @@ pub fn repair(
   }
 
   syndromes = syndromes_of(block, parity_count)
-  locator = find_locator(without_unsure(syndromes, unsure))
+  eraser = with_unsure_roots([1], unsure)
+  sure_syndromes = erase(syndromes, eraser)
+  prove every x: u8 { field.value_at([1], x) == 1 } by { field.zero_and_one(x) }
+  prove is_eraser(eraser, sure_syndromes, syndromes, unsure)
+  locator = find_locator(sure_syndromes)
+  spec wrong_roots = locator.coefficients[..locator.error_count + 1]
+  prove every written: List<u8> {
+    if passes_parity(written, parity_count) and is_within(max_wrong, block, unsure, written) {
+      locator.error_count <= wrong_count(block, unsure, written)
+        and locates_wrong(wrong_roots, block, unsure, written)
+    }
+  } by {
+    syndromes_are_of_errors(block, written, parity_count)
+    locator_finds_wrong(written, block, unsure, syndromes, eraser, sure_syndromes, locator)
+  }
+
   if locator.error_count > max_wrong { return none }
 
   // This has a root for each codeword that's either wrong or unsure.
   polynomial = with_unsure_roots(locator.coefficients[..locator.error_count + 1], unsure)
+  prove every written: List<u8> {
+    if passes_parity(written, parity_count) and is_within(max_wrong, block, unsure, written) {
+      leads_to(written, block, polynomial, syndromes)
+    }
+  } by {
+    syndromes_are_of_errors(block, written, parity_count)
+    roots_lead_to_original(written, block, unsure, syndromes, wrong_roots, polynomial)
+  }
+
   var repaired = copy block
   for at in 0..block.size {
     // Only the polynomial's roots change.
@@ -157,6 +181,9 @@ pub fn repair(
   prove every written: List<u8> {
     if leads_to(written, block, polynomial, syndromes) { repaired == written }
   }
+
+  // The locator has no more roots than `max_wrong`, so no more sure codewords have changed.
+  proof degree_limits_wrong(wrong_roots, block, unsure, repaired)
 
   // This is the final parity check. Damage beyond the capacity can get this far.
   if syndromes_of(repaired, parity_count).any(syndrome => syndrome != 0) { return none }
@@ -184,25 +211,38 @@ fn syndromes_of(block: [u8], parity_count: ParityCount) -> List<u8> {
   List.filled_by(parity_count, i => field.evaluate(block, field.power_of_two(i)))
 }
 
-// Returns Forney's syndromes, which depend only on the damage to the sure codewords. There's one
-// fewer of them for each unsure codeword.
-fn without_unsure(syndromes: [u8], unsure: [Bool]) -> List<u8> {
-  require unsure.size <= max_block_size
-  proved require unsure_count(unsure) <= syndromes.size
+// Returns Forney's syndromes, which don't depend on the codewords whose positions are the eraser's
+// roots. There's one fewer of them for each of those.
+fn erase(syndromes: [u8], eraser: [u8]) -> List<u8> {
+  require 1 <= eraser.size <= syndromes.size + 1
+  claim result.size + eraser.size == syndromes.size + 1
+  claim every i in 0..result.size {
+    result[i] == convolution(eraser, syndromes, i + eraser.size - 1, eraser.size)
+  }
 
-  eraser = with_unsure_roots([1], unsure)
   degree = eraser.size - 1
   List.filled_by(syndromes.size - degree, i => convolve(eraser, syndromes, i + degree))
 }
 
 // Multiplies a polynomial by (x - position) for the position of each unsure codeword.
 fn with_unsure_roots(polynomial: [u8], unsure: [Bool]) -> List<u8> {
-  require unsure.size <= max_block_size
+  require unsure.size <= max_block_size, polynomial.size > 0
+  claim result.size == polynomial.size + unsure_count(unsure) and result[0] == polynomial[0]
+  claim adds_roots(result, polynomial, unsure, unsure.size)
 
   var product = copy polynomial
   for at, is_unsure in unsure {
-    if is_unsure {
-      product = with_root(product, field.power_of_two(unsure.size - 1 - at))
+    invariant product.size == polynomial.size + unsure_count(unsure[..at])
+    invariant product[0] == polynomial[0] and adds_roots(product, polynomial, unsure, at)
+
+    if not is_unsure { continue }
+    spec before = product
+    product = with_root(product, field.power_of_two(unsure.size - 1 - at))
+    prove every i in 0..unsure.size {
+      is_root(product, unsure.size, i) == (i == at or is_root(before, unsure.size, i))
+    } by {
+      if i != at { positions_differ(unsure.size, i, at) }
+      prove position_of(unsure.size, at) == field.power_of_two(unsure.size - 1 - at)
     }
   }
 
@@ -211,8 +251,31 @@ fn with_unsure_roots(polynomial: [u8], unsure: [Bool]) -> List<u8> {
 
 // Multiplies a polynomial by (x - root).
 fn with_root(polynomial: [u8], root: u8) -> List<u8> {
+  claim result.size == polynomial.size + 1 and (polynomial.size == 0 or result[0] == polynomial[0])
+  claim every x: u8 {
+    (field.value_at(result, x) == 0) == (x == root or field.value_at(polynomial, x) == 0)
+  }
+
   var product = polynomial + [0]
-  for i, coefficient in polynomial { product[i + 1] ^= field.multiply(coefficient, root) }
+  proof field.zero_and_one(root)
+  for i, coefficient in polynomial {
+    invariant product.size == polynomial.size + 1
+    invariant every j in 0..product.size {
+      product[j]
+        == (polynomial + [0])[j]
+          ^ if j <= i { field.multiply(([0] + polynomial)[j], root) } else { 0 }
+    }
+
+    product[i + 1] ^= field.multiply(coefficient, root)
+  }
+
+  prove every x: u8 {
+    (field.value_at(product, x) == 0) == (x == root or field.value_at(polynomial, x) == 0)
+  } by {
+    field.times_factor(product, polynomial, root, x)
+    field.only_zero_makes_zero(field.value_at(polynomial, x), x ^ root)
+  }
+
   product
 }
 

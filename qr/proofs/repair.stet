@@ -220,10 +220,18 @@ spec fn forney(position: u8, polynomial: [u8], syndromes: [u8]) -> u8? {
   field.divide(convolution(others, syndromes, others.size - 1, others.size), scale)
 }
 
-proof fn forney_finds_error(errors: [u8], syndromes: [u8], polynomial: [u8], place: Int) {
+// `suspects` is nonzero at each of the polynomial's roots, and those needn't all have an error.
+proof fn forney_finds_error(
+  errors: [u8],
+  suspects: [u8],
+  syndromes: [u8],
+  polynomial: [u8],
+  place: Int,
+) {
   require are_syndromes_of(syndromes, errors), 0 <= place < errors.size
-  require 1 <= polynomial.size <= weight(errors) + 1, polynomial.size <= syndromes.size + 1
+  require 1 <= polynomial.size <= weight(suspects) + 1, polynomial.size <= syndromes.size + 1
   require polynomial[0] == 1, locates(polynomial, errors)
+  require suspects.size == errors.size, locates(polynomial, suspects)
   claim forney(position_of(errors.size, place), polynomial, syndromes) == errors[place]
 
   position = position_of(errors.size, place)
@@ -234,7 +242,8 @@ proof fn forney_finds_error(errors: [u8], syndromes: [u8], polynomial: [u8], pla
     quotient_locates_others(polynomial, errors, place)
 
     // With a root here too, the quotient would have more roots than its degree.
-    if scale == 0 { degree_limits_weight(others, errors) }
+    quotient_locates_others(polynomial, suspects, place)
+    if scale == 0 { degree_limits_weight(others, suspects) }
 
     // The quotient clears every error but this one.
     scaling_clears_roots(errors, others)
@@ -248,36 +257,5 @@ proof fn forney_finds_error(errors: [u8], syndromes: [u8], polynomial: [u8], pla
 spec fn leads_to(written: [u8], block: [u8], polynomial: [u8], syndromes: [u8]) -> Bool {
   polynomial.size > 0 and written.size == block.size and every at in 0..block.size {
     forney(position_of(block.size, at), polynomial, syndromes) == block[at] ^ written[at]
-  }
-}
-
-proof fn locator_leads_to_original(
-  written: [u8],
-  block: [u8],
-  syndromes: [u8],
-  locator: Locator,
-  capacity: Int,
-) {
-  require 1 <= syndromes.size < max_block_size,
-    2 * capacity <= syndromes.size,
-    1 <= block.size <= max_block_size
-  require written.size == block.size, distance(block, written) <= capacity
-  require passes_parity(written, syndromes.size)
-  require every i in 0..syndromes.size { syndromes[i] == syndrome(block, i) }
-  require locator.coefficients.size == syndromes.size + 1
-  require follows(syndromes, locator.coefficients, locator.error_count, syndromes.size)
-  require needs_errors(syndromes, locator.error_count)
-  claim locator.error_count <= capacity
-  claim leads_to(written, block, locator.coefficients[..locator.error_count + 1], syndromes)
-
-  errors = errors_in(block, written)
-  polynomial = locator.coefficients[..locator.error_count + 1]
-  distance_is_weight(block, written)
-  syndromes_are_of_errors(block, written, syndromes.size)
-  long_run_locates(errors, syndromes, locator.coefficients, locator.error_count, syndromes.size)
-  prove every at in 0..block.size {
-    forney(position_of(block.size, at), polynomial, syndromes) == errors[at]
-  } by {
-    forney_finds_error(errors, syndromes, polynomial, at)
   }
 }
