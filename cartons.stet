@@ -84,9 +84,9 @@ export fn encode(carton: Record, permitted_side: Int) -> Symbol fails EncodeErro
   }
 
   // No permitted symbol that could hold the text is stronger, or is as strong and smaller.
-  claim if carton.flaw() is none {
+  claim if carton.flaw() is none and carton.text() returns text {
     every other: Layout {
-      if writer.has_room(other, carton.text()) and layout.side_of(other.version) <= permitted_side {
+      if writer.has_room(other, text) and layout.side_of(other.version) <= permitted_side {
         if succeeds {
           Int(result.level) >= Int(other.level)
             and (result.level != other.level or result.side <= layout.side_of(other.version))
@@ -97,9 +97,11 @@ export fn encode(carton: Record, permitted_side: Int) -> Symbol fails EncodeErro
     }
   }
 
-  claim if carton.flaw() is none and carton.text().size <= segments.max_text_size {
+  claim if carton.flaw() is none
+      and carton.text() returns text
+      and text.size <= segments.max_text_size {
     every other: Layout {
-      if layout.fits(other, segments.encode(carton.text()).size, permitted_side) {
+      if layout.fits(other, segments.encode(text).size, permitted_side) {
         if succeeds { Int(result.level) >= Int(other.level) } else { fails :ambiguous }
       }
     }
@@ -115,6 +117,7 @@ export fn encode(carton: Record, permitted_side: Int) -> Symbol fails EncodeErro
   if permitted_side < min_side { fail :side_too_small }
 
   // The text is a copy of the record, so a huge one has to be refused before that's made.
+  proof long_record_has_no_room(carton)
   if carton.text_size() > segments.max_text_size { fail :too_long }
 
   written = writer.write(carton.text(), permitted_side) else fail :too_long

@@ -25,16 +25,13 @@ pub fn Record.flaw(self) -> Flaw? {
 
 pub fn Record.text(self) -> List<u8> {
   require @flaw() is none
+  claim result.size == @text_size()
 
   @orchard + [separator] + @grade + [separator] + @packed.digits()
 }
 
 // Returns the size of the record's text without making it.
-pub fn Record.text_size(self) -> Int {
-  claim if @flaw() is none { result == @text().size }
-
-  @orchard.size + 1 + @grade.size + 1 + date_size
-}
+pub fn Record.text_size(self) -> Int { @orchard.size + 1 + @grade.size + 1 + date_size }
 
 // Returns none unless the text is exactly what some record without a flaw would write.
 pub fn parse(text: [u8]) -> Record? {

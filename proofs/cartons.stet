@@ -32,9 +32,26 @@ proof fn same_format_counts_alike(upright: Grid, label: Label) {
       damage.wrong_squares(upright, other.symbol) == damage.wrong_squares(upright, label.symbol)
         and damage.wrong_codewords(upright, other.symbol)
           == damage.wrong_codewords(upright, label.symbol)
+        and every spare: Int {
+          damage.is_spare(upright, other.symbol, label.shape.level, spare)
+            == damage.is_spare(upright, label.symbol, label.shape.level, spare)
+        }
     }
   } by {
     reader.one_label_per_format(upright, other, label)
-    damage.copies_count_alike(upright, other.symbol, label.symbol)
+    damage.copies_count_alike(upright, other.symbol, label.symbol, label.shape.level)
+  }
+}
+
+proof fn long_record_has_no_room(carton: Record) {
+  require carton.flaw() is none
+  claim if carton.text_size() > segments.max_text_size and carton.text() returns text {
+    every shape: Layout { not writer.has_room(shape, text) }
+  }
+
+  if carton.text_size() > segments.max_text_size and carton.text() returns text {
+    prove every shape: Layout { not writer.has_room(shape, text) } by {
+      if writer.has_room(shape, text) { writer.room_is_limited(shape, text) }
+    }
   }
 }

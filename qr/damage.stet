@@ -79,9 +79,14 @@ pub spec fn is_unsure(upright: Grid, codeword: Int) -> Bool {
 
 // Says that one of a codeword's eight squares is wrong, and that none is unsure.
 pub spec fn is_wrong(upright: Grid, printed: Grid, codeword: Int) -> Bool {
+  not is_unsure(upright, codeword) and is_spoiled(upright, printed, codeword)
+}
+
+// Says that a codeword's black squares aren't those that were printed.
+pub spec fn is_spoiled(upright: Grid, printed: Grid, codeword: Int) -> Bool {
   opaque
 
-  not is_unsure(upright, codeword) and any index in 8 * codeword..8 * codeword + 8 {
+  any index in 8 * codeword..8 * codeword + 8 {
     patterns.data_positions(printed.version).get(index) is some(at)
       and upright.is_black(at) != printed.is_black(at)
   }
@@ -102,17 +107,82 @@ pub spec fn is_all_sure(sampled: Grid) -> Bool {
   }
 }
 
-pub proof fn copies_count_alike(upright: Grid, printed: Grid, other: Grid) {
+pub proof fn copies_count_alike(upright: Grid, printed: Grid, other: Grid, level: Level) {
   require printed.looks_like(other)
   claim wrong_squares(upright, printed) == wrong_squares(upright, other)
   claim wrong_codewords(upright, printed) == wrong_codewords(upright, other)
+  claim every spare: Int {
+    is_spare(upright, printed, level, spare) == is_spare(upright, other, level, spare)
+  }
 
   prove every codeword in 0..layout.codeword_count(printed.version) {
-    is_wrong(upright, printed, codeword) == is_wrong(upright, other, codeword)
+    is_spoiled(upright, printed, codeword) == is_spoiled(upright, other, codeword)
   }
+
+  blocks = Layout { version: printed.version, level }.blocks()
+  prove every block in 0..blocks.count {
+    wrong_in_block(upright, printed, blocks, block) == wrong_in_block(upright, other, blocks, block)
+  }
+}
+
+// With no unsure square, the capacity is the QR standard's: three wrong squares in a copy of the
+// format marks, and its figure for each block. Every square that differs is then counted as wrong.
+pub proof fn sure_grid_has_standard_capacity(upright: Grid, printed: Grid, level: Level) {
+  require is_all_sure(upright), upright.version == printed.version
+
+  spec blocks = Layout { version: printed.version, level }.blocks()
+  claim has_readable_marks(upright, printed)
+    == any positions in patterns.format_positions(printed.version) {
+      positions.count(at => upright.is_black(at) != printed.is_black(at)) <= 3
+    }
+
+  claim has_spare(upright, printed, level, 0) == every block in 0..blocks.count {
+    range_list(0, blocks.block_size())
+        .count(at => is_spoiled(upright, printed, at * blocks.count + block))
+      <= blocks.capacity
+  }
+
+  claim wrong_squares(upright, printed)
+    == grid.positions(printed.version).count(at => upright.is_black(at) != printed.is_black(at))
+  claim wrong_codewords(upright, printed)
+    == range_list(0, layout.codeword_count(printed.version))
+      .count(codeword => is_spoiled(upright, printed, codeword))
+
+  patterns.listed_squares_are_inside(upright.version)
+  sure_squares_count_plainly(upright, printed, grid.positions(printed.version))
+  prove every codeword in 0..layout.codeword_count(upright.version) {
+    not is_unsure(upright, codeword)
+  }
+
+  prove every positions in patterns.format_positions(printed.version) {
+    unsure_among(upright, positions) == 0
+      and wrong_among(upright, printed, positions)
+        == positions.count(at => upright.is_black(at) != printed.is_black(at))
+  } by {
+    sure_squares_count_plainly(upright, printed, positions)
+  }
+
+  prove blocks.parity_size - 3 <= 2 * blocks.capacity + 1
+  prove every block in 0..blocks.count {
+    unsure_in_block(upright, blocks, block) == 0
+      and wrong_in_block(upright, printed, blocks, block)
+        == range_list(0, blocks.block_size())
+          .count(at => is_spoiled(upright, printed, at * blocks.count + block))
+  }
+}
+
+proof fn sure_squares_count_plainly(upright: Grid, printed: Grid, positions: [Position]) {
+  require is_all_sure(upright), every at in positions { grid.is_inside(at, upright.version) }
+  claim unsure_among(upright, positions) == 0
+  claim wrong_among(upright, printed, positions)
+    == positions.count(at => upright.is_black(at) != printed.is_black(at))
+
+  prove every at in positions { not upright.is_unsure(at) }
 }
 
 pub proof fn no_damage_is_within_capacity(printed: Grid, level: Level) {
   require is_all_sure(printed)
   claim is_within_capacity(printed, printed, level)
+
+  sure_grid_has_standard_capacity(printed, printed, level)
 }

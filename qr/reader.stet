@@ -164,7 +164,7 @@ fn read_as(upright: Grid, format: Format, quarter_turns: QuarterTurns) -> Readin
     if could_be(upright, label) and label.format() == format { reading.is_of(label, upright) }
   } by {
     writer.drawings_look_alike(symbol, label.symbol, written, shape, format.mask)
-    damage.copies_count_alike(upright, symbol, label.symbol)
+    damage.copies_count_alike(upright, symbol, label.symbol, shape.level)
   }
 
   reading

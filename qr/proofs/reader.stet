@@ -14,14 +14,31 @@ spec fn unsure_at(upright: Grid, positions: [Position]) -> u16 {
   u16(bits.value_of(positions.map(at => upright.is_unsure(at))))
 }
 
-proof fn one_more_bit(a: u16, b: u16, front_a: u16, front_b: u16, last_a: Bool, last_b: Bool) {
+proof fn one_more_bit(
+  a: u16,
+  b: u16,
+  unsure: u16,
+  front_a: u16,
+  front_b: u16,
+  front_unsure: u16,
+  last_a: Bool,
+  last_b: Bool,
+  last_unsure: Bool,
+) {
   require a == 2 * front_a + Int(last_a), b == 2 * front_b + Int(last_b)
-  claim (a ^ b).count_ones() == (front_a ^ front_b).count_ones() + Int(last_a != last_b) by bits
+  require unsure == 2 * front_unsure + Int(last_unsure)
+  claim unsure.count_ones() == front_unsure.count_ones() + Int(last_unsure) by bits
+  claim ((a ^ b) & ~unsure).count_ones()
+    == ((front_a ^ front_b) & ~front_unsure).count_ones()
+      + Int(not last_unsure and last_a != last_b) by bits
 }
 
 proof fn wrong_bits_are_wrong_squares(upright: Grid, printed: Grid, positions: [Position]) {
   require positions.size <= 16
-  claim (marks_at(upright, positions) ^ marks_at(printed, positions)).count_ones()
+
+  spec unsure = unsure_at(upright, positions)
+  claim unsure.count_ones() == damage.unsure_among(upright, positions)
+  claim ((marks_at(upright, positions) ^ marks_at(printed, positions)) & ~unsure).count_ones()
     == damage.wrong_among(upright, printed, positions)
 
   if positions.last() is some(last) {
@@ -30,10 +47,13 @@ proof fn wrong_bits_are_wrong_squares(upright: Grid, printed: Grid, positions: [
     one_more_bit(
       marks_at(upright, positions),
       marks_at(printed, positions),
+      unsure,
       marks_at(upright, front),
       marks_at(printed, front),
+      unsure_at(upright, front),
       upright.is_black(last),
       printed.is_black(last),
+      upright.is_unsure(last),
     )
   }
 }
@@ -87,7 +107,7 @@ spec fn are_flags_of(unsure: [Bool], upright: Grid) -> Bool {
 proof fn codeword_shows_damage(received: [u8], upright: Grid, label: Label, codeword: Int) {
   require are_read_from(received, upright, label.mask), label.is_well_formed()
   require label.symbol.version == upright.version, 0 <= codeword < received.size
-  claim damage.is_wrong(upright, label.symbol, codeword)
+  claim damage.is_spoiled(upright, label.symbol, codeword)
     == (received[codeword] != label.content[codeword])
 
   positions = patterns.data_positions(upright.version)
@@ -103,7 +123,7 @@ proof fn codeword_shows_damage(received: [u8], upright: Grid, label: Label, code
   bits.each_byte_has_eight(label.content, codeword)
   bits.number_reads_back(received[codeword], 8)
   bits.number_reads_back(label.content[codeword], 8)
-  if not damage.is_wrong(upright, label.symbol, codeword) {
+  if not damage.is_spoiled(upright, label.symbol, codeword) {
     prove every index in first..first + 8 {
       positions.get(index) == positions[index] and read_bits[index] == drawn_bits[index]
     }
@@ -116,11 +136,14 @@ proof fn codewords_show_damage(received: [u8], unsure: [Bool], upright: Grid, la
   require label.symbol.version == upright.version
   claim damage.wrong_codewords(upright, label.symbol)
     == reed_solomon.wrong_count(received, unsure, label.content)
-  claim damage.has_spare(upright, label.symbol, label.shape.level, 0)
-    == codewords.is_repairable(received, unsure, label.content, label.shape)
+  claim damage.unsure_codewords(upright) == reed_solomon.unsure_count(unsure)
+  claim every extra: Int {
+    damage.has_spare(upright, label.symbol, label.shape.level, extra)
+      == codewords.has_spare(received, unsure, label.content, label.shape, extra)
+  }
 
   prove every codeword in 0..received.size {
-    damage.is_wrong(upright, label.symbol, codeword)
+    damage.is_spoiled(upright, label.symbol, codeword)
       == (received[codeword] != label.content[codeword])
   } by {
     codeword_shows_damage(received, upright, label, codeword)
@@ -128,12 +151,23 @@ proof fn codewords_show_damage(received: [u8], unsure: [Bool], upright: Grid, la
 
   blocks = label.shape.blocks()
   prove every block in 0..blocks.count {
-    range_list(0, blocks.block_size())
-        .count(at => damage.is_wrong(upright, label.symbol, at * blocks.count + block))
-      == reed_solomon.distance(
-        codewords.block_in(received, label.shape, block),
-        codewords.block_in(label.content, label.shape, block),
-      )
+    every extra: Int {
+      damage.can_take(
+        blocks,
+        damage.unsure_in_block(upright, blocks, block),
+        damage.wrong_in_block(upright, label.symbol, blocks, block) + extra,
+      ) == (extra <= codewords.spare_in(received, unsure, label.content, label.shape, block))
+    }
+  } by {
+    flags = codewords.block_in(unsure, label.shape, block)
+    prove flags == range_list(0, blocks.block_size())
+      .map(at => damage.is_unsure(upright, at * blocks.count + block))
+    prove damage.unsure_in_block(upright, blocks, block) == reed_solomon.unsure_count(flags)
+    prove damage.wrong_in_block(upright, label.symbol, blocks, block) == reed_solomon.wrong_count(
+      codewords.block_in(received, label.shape, block),
+      flags,
+      codewords.block_in(label.content, label.shape, block),
+    )
   }
 }
 

@@ -8,7 +8,7 @@ proof fn marks_are_spelled(marks: u16) {
   }
 }
 
-proof fn room_is_limited(shape: Layout, text: [u8]) {
+pub proof fn room_is_limited(shape: Layout, text: [u8]) {
   require has_room(shape, text)
   claim text.size <= segments.max_text_size
 
