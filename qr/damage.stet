@@ -176,8 +176,6 @@ proof fn sure_squares_count_plainly(upright: Grid, printed: Grid, positions: [Po
   claim unsure_among(upright, positions) == 0
   claim wrong_among(upright, printed, positions)
     == positions.count(at => upright.is_black(at) != printed.is_black(at))
-
-  prove every at in positions { not upright.is_unsure(at) }
 }
 
 pub proof fn no_damage_is_within_capacity(printed: Grid, level: Level) {

@@ -132,9 +132,11 @@ pub fn repair(
   }
 
   syndromes = syndromes_of(block, parity_count)
+
+  // With the unsure codewords erased from the syndromes, the locator only has to find the wrong
+  // ones.
   eraser = with_unsure_roots([1], unsure)
   sure_syndromes = erase(syndromes, eraser)
-  prove every x: u8 { field.value_at([1], x) == 1 } by { field.zero_and_one(x) }
   prove is_eraser(eraser, sure_syndromes, syndromes, unsure)
   locator = find_locator(sure_syndromes)
   spec wrong_roots = locator.coefficients[..locator.error_count + 1]
@@ -232,6 +234,7 @@ fn with_unsure_roots(polynomial: [u8], unsure: [Bool]) -> List<u8> {
 
   var product = copy polynomial
   for at, is_unsure in unsure {
+    // The product has gained one degree and one root for each unsure codeword so far.
     invariant product.size == polynomial.size + unsure_count(unsure[..at])
     invariant product[0] == polynomial[0] and adds_roots(product, polynomial, unsure, at)
 
@@ -242,7 +245,6 @@ fn with_unsure_roots(polynomial: [u8], unsure: [Bool]) -> List<u8> {
       is_root(product, unsure.size, i) == (i == at or is_root(before, unsure.size, i))
     } by {
       if i != at { positions_differ(unsure.size, i, at) }
-      prove position_of(unsure.size, at) == field.power_of_two(unsure.size - 1 - at)
     }
   }
 

@@ -84,7 +84,6 @@ proof fn marks_show_damage(upright: Grid, printed: Grid, format: Format) {
           + 2 * damage.wrong_among(upright, printed, positions)
         <= 6)
   } by {
-    prove positions.map(at => printed.is_black(at)) == bits.spelling(marks, patterns.format_width)
     bits.number_reads_back(marks, patterns.format_width)
     wrong_bits_are_wrong_squares(upright, printed, positions)
   }
@@ -160,8 +159,6 @@ proof fn codewords_show_damage(received: [u8], unsure: [Bool], upright: Grid, la
     }
   } by {
     flags = codewords.block_in(unsure, label.shape, block)
-    prove flags == range_list(0, blocks.block_size())
-      .map(at => damage.is_unsure(upright, at * blocks.count + block))
     prove damage.unsure_in_block(upright, blocks, block) == reed_solomon.unsure_count(flags)
     prove damage.wrong_in_block(upright, label.symbol, blocks, block) == reed_solomon.wrong_count(
       codewords.block_in(received, label.shape, block),

@@ -238,7 +238,6 @@ proof fn forney_finds_error(
   if field.value_at(polynomial, position) == 0 {
     others = field.quotient(polynomial, position)
     scale = field.value_at(others, position)
-    field.zero_and_one(position)
     quotient_locates_others(polynomial, errors, place)
 
     // With a root here too, the quotient would have more roots than its degree.

@@ -39,11 +39,6 @@ proof fn wrong_count_is_weight(block: [u8], unsure: [Bool], written: [u8], error
   }
 
   claim wrong_count(block, unsure, written) == weight(errors)
-
-  prove every count in 0..block.size + 1 {
-    range_list(0, count).count(at => not unsure[at] and block[at] != written[at])
-      == weight(errors[..count])
-  }
 }
 
 proof fn weights_add(suspects: [u8], unsure: [Bool], errors: [u8]) {
@@ -99,7 +94,6 @@ proof fn locator_finds_wrong(
     recurrence_scales(errors, syndromes, eraser, eraser.size, i)
   }
 
-  prove are_syndromes_of(left, sure_errors)
   long_run_locates(sure_errors, left, locator.coefficients, locator.error_count, left.size)
 }
 
