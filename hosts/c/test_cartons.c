@@ -283,6 +283,18 @@ static Damage measure_damage(const Grid *clean, const Grid *scuffed, cartons_Lev
 
 // ---- The packhouse ----
 
+// This adds up all that the library asks for, even what it has freed again.
+static size_t bytes_asked;
+
+// No call asks for more than this, whatever its input.
+enum { MAX_BYTES_ASKED = 2 * 1000 * 1000 };
+
+static void *counted_malloc(size_t size) { return bytes_asked += size, malloc(size); }
+static void *counted_calloc(size_t size) { return bytes_asked += size, calloc(size, 1); }
+static void *counted_realloc(void *block, size_t size) { return bytes_asked += size, realloc(block, size); }
+
+static const cartons_Allocator counted = {counted_malloc, counted_calloc, counted_realloc, free};
+
 static int below(int limit) {
   static uint64_t state = 2027;
   state = state * 6364136223846793005u + 1442695040888963407u;
@@ -344,7 +356,9 @@ static void try_label(const cartons_Record *carton, const Text *text, const cart
   int quarter_turns = below(4);
   for (int turn = 0; turn < quarter_turns; turn++) turn_clockwise(&sampled);
 
+  bytes_asked = 0;
   cartons_ScanOrDecodeError result = cartons_decode((cartons_Bytes){sampled.squares, symbol->squares.size}, sampled.side);
+  EXPECT(bytes_asked <= MAX_BYTES_ASKED);
   if (result.kind == cartons_ScanOrDecodeError_failed) {
     EXPECT(!damage.is_within_capacity && result.failed == cartons_DecodeError_unreadable);
     refused_counts[version_index(&clean)][symbol->level]++;
@@ -417,15 +431,6 @@ static void test_bad_arguments_fail_without_aborting(void) {
 
 // ---- Memory ----
 
-// This adds up all that the library asks for, even what it has freed again.
-static size_t bytes_asked;
-
-static void *counted_malloc(size_t size) { return bytes_asked += size, malloc(size); }
-static void *counted_calloc(size_t size) { return bytes_asked += size, calloc(size, 1); }
-static void *counted_realloc(void *block, size_t size) { return bytes_asked += size, realloc(block, size); }
-
-static const cartons_Allocator counted = {counted_malloc, counted_calloc, counted_realloc, free};
-
 // Returns the memory that it took to refuse a record.
 static size_t memory_to_refuse(cartons_Record carton, int permitted_side, cartons_EncodeError why) {
   bytes_asked = 0;
@@ -464,9 +469,25 @@ static void test_huge_input_takes_no_memory(void) {
   free(huge.data);
 }
 
+// The costliest records are those that are just short enough to be spelled in bits.
+static void test_memory_is_bounded_at_every_length(void) {
+  uint8_t orchard[2 * MAX_TEXT];
+  for (const char *character = "7Kk"; *character != 0; character++) {
+    memset(orchard, *character, sizeof orchard);
+    for (size_t size = 1; size <= sizeof orchard; size++) {
+      bytes_asked = 0;
+      cartons_Record carton = {{orchard, size, 0}, {orchard, 1, 0}, {2027, 1, 8}};
+      cartons_SymbolOrEncodeError written = cartons_encode(&carton, 33);
+      EXPECT(bytes_asked <= MAX_BYTES_ASKED);
+      if (written.kind == cartons_SymbolOrEncodeError_ok) cartons_drop_Symbol(&written.ok);
+    }
+  }
+}
+
 int main(void) {
   cartons_use_allocator(&counted);
   test_huge_input_takes_no_memory();
+  test_memory_is_bounded_at_every_length();
   test_scuffed_labels(4000, SPECKLED + 1);
   test_scuffed_labels(4000, KIND_COUNT);
   test_bad_arguments_fail_without_aborting();
