@@ -1,7 +1,8 @@
 # Carton Code Squares
 A library for the C program on a citrus packing line. It writes a carton's orchard, grade and packing
 date as a small QR symbol. It reads a sampled grid back in any quarter turn, repairs the damaged
-squares, and says how many there were. The line program keeps the camera, sampling and printer.
+squares, and says how many there were. It can repair more if it's told which squares the camera isn't
+sure of. The line program keeps the camera, sampling and printer.
 
 ## Build it and try it
     stet release cartons.stet --lib c -o out
@@ -17,6 +18,15 @@ rows, and reads it:
     level    H
     turned   0 degrees
     repaired 34 squares, 13 codewords
+    unsure   0 squares, 0 codewords
+    spare    1 codewords
+
+If the camera knows that those rows are wet, it marks their squares with `?`, and there's more to spare:
+
+    $ out/label write D1234-07 1A 2027-01-08 | sed '11,13s/./?/g' | out/label read | tail -n 3
+    repaired 0 squares, 0 codewords
+    unsure   75 squares, 17 codewords
+    spare    4 codewords
 
 ## Call it from C
 ```c
@@ -46,13 +56,17 @@ int main(void) {
 }
 ```
 - A grid is `side * side` bytes, row by row, with 1 for black and 0 for white. It has no margin, so
-  print four white squares around it, and leave those out when you sample.
+  print four white squares around it, and leave those out when you sample. A sampled square may also be
+  2, for unsure.
 - A failure's `failed` is one of the cases in out/cartons.h. `cartons_EncodeError_message` and
   `cartons_DecodeError_message` put it in words. Only an `ok` result needs to be dropped.
-- The library keeps no state. A call takes about a millisecond at most for a record that fits.
+- The library keeps no state. A call takes about a millisecond at most for a record that fits. It
+  asks for less than 2 MB of memory, however large its input.
 
+## How much damage it can take
 A symbol's data is in codewords of eight squares, which are shared among one to four blocks. This is
-how many spoiled codewords it can repair, with the most characters that it holds in brackets:
+how many wrong codewords it can repair, which is its *capacity*, with the most characters that it holds
+in brackets:
 
 | Side | Level L | Level M | Level Q | Level H |
 |-|-|-|-|-|
@@ -62,24 +76,59 @@ how many spoiled codewords it can repair, with the most characters that it holds
 | 33 | 10 (114) | 9 in each of 2 (90) | 13 in each of 2 (67) | 8 in each of 4 (50) |
 
 That's for capitals, digits and ` $%*+-./:`. Long runs of digits take less room, and other bytes take
-more. The date and the colons are 10 characters. The format marks are readable if either of their
-two copies has at most three wrong squares.
+more. The date and the colons are 10 characters.
+
+A codeword is *unsure* if any of its squares is. It's *wrong* if it has a wrong square and no unsure
+one. A block with U unsure and W wrong codewords is within capacity if U + W is at most the figure
+above, or if U + 2W is at most this limit:
+
+| Side | Level L | Level M | Level Q | Level H |
+|-|-|-|-|-|
+| 21 | 4 | 7 | 10 | 14 |
+| 25 | 7 | 13 | 19 | 25 |
+| 29 | 12 | 23 | 15 in each of 2 blocks | 19 in each of 2 |
+| 33 | 17 | 15 in each of 2 | 23 in each of 2 | 13 in each of 4 |
+
+That's the block's parity codewords less three, which are kept back to guard against a wrong record.
+The label above is 25 H, with a capacity of 14 and a limit of 25. Its three wet rows make 17 codewords
+unsure, so it can take 4 wrong ones as well, since 17 + 2 × 4 = 25. Seven wet rows make 25 unsure, and
+it's still read if no other codeword is wrong.
+
+The format marks are readable if, in either of their two copies, the unsure squares plus twice the wrong
+ones come to at most six. Unsure squares in the finders and the other patterns use no capacity. A grid
+that's within no label's capacity is refused as `unreadable`.
+
+**Marking a square that was right uses capacity.** So if a grid with unsure squares is refused, it may
+be worth trying again with the camera's best guesses in their place.
+
+A scan has these figures:
+
+| Field | What it counts |
+|-|-|
+| `repaired_squares` | The squares that were given as 0 or 1 and were wrong, even inside an unsure codeword |
+| `repaired_codewords` | The wrong codewords |
+| `unsure_squares` | The unsure squares in the whole grid |
+| `unsure_codewords` | The unsure codewords |
+| `spare` | The most further wrong codewords that the worst block could take and stay within capacity. It ignores the format marks. If it keeps falling, the printer may be failing |
 
 ## What's proved
 These are about `encode` and `decode` themselves, for every record and every grid. promise.stet has
-the first two, and qr/damage.stet says what "within its capacity" means, by comparing squares.
+the first two, and qr/damage.stet says what "within its capacity" means, by comparing squares. They
+cover grids with unsure squares too.
 
 - **A label that's damaged within its capacity gives back its exact text, record and level,** in any
   quarter turn, whatever has happened to its finders and to one copy of its format marks. There's one
   exception: a grid that's also within the capacity of a different record's label is refused as
   `ambiguous`. So such a label never gives a wrong record, and is never refused for another reason.
-- **Its turn and both repair counts are exact,** unless the grid is also within the capacity of the
+- **Its turn and all five figures are exact,** unless the grid is also within the capacity of the
   same record's label in another turn or under another mask. They may then be that label's, but the
   count of repaired squares is never more than the true one.
-- **A scan is never made up.** Whatever the grid, a scan's text, level, turn and counts all belong to
+- **A scan is never made up.** Whatever the grid, a scan's text, level, turn and figures all belong to
   one whole label, and the grid is within that label's capacity. Its record is what its text spells.
+- **A grid of only 0s and 1s has just the standard's capacity:** the first table's figure in each block,
+  and three wrong squares in a copy of the format marks. Every square that differs counts as wrong.
 - **The writer's squares are a whole label** for the record's text, at the level that it reports: the
-  patterns, both copies of the format marks, the data and parity that passes the check.
+  patterns, both copies of the format marks, the data and parity that passes the check. None is unsure.
 - **It uses the strongest level that fits,** and the smallest symbol at that level, and is never larger
   than permitted. A valid record is refused only if no permitted symbol could hold it, however its
   text were cut into numeric, alphanumeric and byte segments, or if its label can't be read back under
@@ -97,13 +146,15 @@ squares that it returns give back their record.
 ## What's only tested
 - **The symbols are standard QR.** The proofs share the code's tables: the block sizes and capacities,
   the patterns, the order of the squares, the masks, the format marks, the alphabet and the field's
-  polynomial. A wrong entry could leave them all true. So a C test checks every square of 4,000 labels,
+  polynomial. A wrong entry could leave them all true. So a C test checks every square of 8,000 labels,
   in every size and mask, by its own account of the standard. It also works out the level and size
-  that each should have, scuffs it, and judges the scan. One symbol of 21 a side matches the standard's
-  worked example square for square. The account and the example were both written from memory, and no
-  outside scanner has read a label yet.
+  that each should have, scuffs it, and judges the scan. Half of them may get unsure squares too. One
+  symbol of 21 a side matches the standard's worked example square for square. The account and the
+  example were both written from memory, and no outside scanner has read a label yet.
+- **The bound on memory.** The C test counts what the library asks for in each of those scans, and for
+  orchards of every length up to 510 bytes. An orchard, a grade or a grid of 500 MB is refused with none.
 - **How rare `ambiguous` is.** No random scuff in the tests meets it. Grids that were solved for do,
-  and one of them is a label with a single wrong square (see NOTES.md). We know of no record that
+  and one of them is a label with a single wrong square (see cartons.tests). We know of no record that
   `encode` refuses as `ambiguous`, so no test reaches that error.
 - The choice of mask, the padding after the text, the spelling of a record, which dates exist, and
   which error is given for a bad record or for a grid that isn't within any record's capacity.

@@ -246,7 +246,7 @@ test "a label is never written so that it reads as two records" {
 }
 
 // One wrong square is enough for the exception in `label_reads_back`, if the orchard is solved for.
-// See NOTES.md.
+// The grid is refused though one label is nearer, by rule 1 in NOTES.md.
 test "a label that one wrong square makes ambiguous is refused" {
   carton = carton_from("jdunqmsg~j`vjnsaiyiewgpoawctxeqdal}t`ye|dvaca~rwlh}ymrhmbax~jgoeczv|a")
   var sampled = encode(carton, 33).grid()

@@ -19,8 +19,8 @@ pub data Blocks {
   count: Int,
   data_size: Int,
   parity_size: Int,
-  // This is how many wrong codewords can be repaired in each block. Where it's less than half of
-  // the parity, the rest is kept back to detect heavier damage.
+  // This is how many wrong codewords can be repaired in a block that has no unsure ones. Where it's
+  // less than half of the parity, the rest is kept back to detect heavier damage.
   capacity: Int,
 }
   where 1 <= count <= 4,
