@@ -1,7 +1,15 @@
 # Notes
 
 ## Open questions about the spec
-None.
+Carton numbers clash with rule 1 in two places. The rule is kept in both, until the owner says otherwise.
+- **Is a leading zero all right on a number that looks like a date?** An orchard may have colons, so
+  `D1234-07:1A:20270108:20270109` is already the text of orchard `D1234-07:1A`, grade `20270108`, with
+  no number. It still is. So a number whose eight digits are a date that exists is written with a zero
+  in front, as `:020270109`. The first such number is 10,000,101.
+- **May a solved-for orchard lose its old label?** A record with no number should get the label that it
+  always had. But an orchard can be solved for so that this label, when turned, is within the capacity
+  of a numbered record's too. That grid is now refused as `ambiguous`, even if it's already printed, and
+  the record is written under its next mask. We haven't met one by chance.
 
 ## Rules that must always hold
 1. A label whose format marks are readable, and whose blocks are all within capacity, gives back
@@ -26,12 +34,19 @@ None.
    where more effort could read it.
 8. In a grid of only 0s and 1s, a block's capacity is just the standard's, and a copy of the format
    marks may have three wrong squares.
+9. A record with no number gets the same label as before there were numbers, square for square, except
+   where rule 1 would refuse that label (see the open questions).
+10. No label is written with a carton number outside 1 to 999,999,999, and no scan gives one. A number
+    of 0 means that the record has none.
 
 ## Other rules
 - The sizes are QR versions 1 to 4: 21, 25, 29 and 33 squares a side.
 - The standard's capacity is half of a block's parity, rounded down. In sizes 21 (low and medium) and
   25 (low) it's one codeword less, to guard against a wrong repair.
-- A record is spelled `ORCHARD:GRADE:YYYYMMDD`.
+- A record is spelled `ORCHARD:GRADE:YYYYMMDD`, and then `:NUMBER` in decimal if it has a number.
+- A number has one leading zero if it would otherwise be a date, and else has none. A text that spells
+  its number in any other way isn't a record.
+- A number out of range is refused as `bad_number`, after the date is checked and before the permitted size.
 - The orchard and the grade may be any bytes, but not empty, and a grade may not have a colon. Their
   bytes are kept as they are, and the symbol doesn't say what encoding they're in.
 - A packing date has to exist, in the years 0 to 9999. It isn't compared with today's.
@@ -50,4 +65,7 @@ None.
 - A readable QR symbol whose text isn't a carton record is refused as `not_a_record`.
 - A square is 0, 1 or 2 for unsure. Any other is refused, so that gray levels aren't taken for a grid.
 - `label read` takes `?` for an unsure square, and always prints its `unsure` and `spare` lines.
+- `label write` takes a number after the permitted size. Anything there but digits, with or without a
+  sign, is a usage error. A whole number that's out of range, however long, is refused as `bad_number`.
+- `label read` prints a `carton` line after `packed`, only if the label has a number.
 - `label read` shows a backslash, and any byte that isn't printable in the locale, as `\xNN`.
