@@ -415,6 +415,28 @@ static void test_scuffed_labels(int count, int kind_count) {
   }
 }
 
+// The checksum is from the library as it was before records had numbers.
+static void test_unnumbered_labels_never_change(void) {
+  static const char *const formats[] = {"D%d-07", "%d", "M\xC3\xB4reson blok %d", "A:1:20270108:%d"};
+  static const char *const grades[] = {"1A", "Klas 1", "20270108"};
+  uint64_t checksum = 0;
+  for (int count = 0; count < 1200; count++) {
+    char orchard[40];
+    size_t size = (size_t)snprintf(orchard, sizeof orchard, formats[count % 4], count * count);
+    const char *grade = grades[count % 3];
+    cartons_Record carton = {.orchard = {(uint8_t *)orchard, size, 0},
+                             .grade = {(uint8_t *)grade, strlen(grade), 0},
+                             .packed = {2027, 1 + count % 11, 1 + count % 28}};
+
+    cartons_SymbolOrEncodeError written = cartons_encode(&carton, 21 + count % 13);
+    checksum = 31 * checksum + (written.kind == cartons_SymbolOrEncodeError_ok);
+    if (written.kind == cartons_SymbolOrEncodeError_failed) continue;
+    for (size_t at = 0; at < written.ok.squares.size; at++) checksum = 31 * checksum + written.ok.squares.data[at];
+    cartons_drop_Symbol(&written.ok);
+  }
+  EXPECT(checksum == 0xD9F4BC9ABE295903u);
+}
+
 static void test_bad_arguments_fail_without_aborting(void) {
   cartons_Record carton = {0};
   cartons_SymbolOrEncodeError written = cartons_encode(&carton, 33);
@@ -490,6 +512,7 @@ int main(void) {
   test_memory_is_bounded_at_every_length();
   test_scuffed_labels(4000, SPECKLED + 1);
   test_scuffed_labels(4000, KIND_COUNT);
+  test_unnumbered_labels_never_change();
   test_bad_arguments_fail_without_aborting();
   return 0;
 }
