@@ -51,6 +51,7 @@ pub table EncodeError | words: Str {
   side_too_small      | "no symbol is as small as the permitted size"
   too_long            | "the record doesn't fit the permitted size"
   ambiguous           | "the record's label could be read as a different record"
+  bad_number          | "the carton number isn't from 0 to 999,999,999"
 }
 
 pub table DecodeError | words: Str {
@@ -273,4 +274,5 @@ table error_for(flaw: record.Flaw) -> EncodeError {
   :no_grade       => :no_grade
   :colon_in_grade => :colon_in_grade
   :bad_date       => :bad_date
+  :bad_number     => :bad_number
 }

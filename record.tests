@@ -36,3 +36,52 @@ test parse {
   "A:1:202701080"                   => none
   "A:1:20270230"                    => none
 }
+
+fn numbered(number: Int) -> Record { Record { ..record_of("A", "1", 2027, 1, 8), number } }
+
+fn flaw_of_number(number: Int) -> Flaw? { numbered(number).flaw() }
+
+test flaw_of_number {
+  Int.min_value() => :bad_number
+  -1              => :bad_number
+  0               => none
+  999_999_999     => none
+  1_000_000_000   => :bad_number
+  Int.max_value() => :bad_number
+}
+
+fn text_of_number(number: Int) -> Text {
+  text = numbered(number).text()
+  expect parse(text) == numbered(number) and text.size == numbered(number).text_size()
+  text.utf8_lossy()
+}
+
+test text_of_number {
+  0           => "A:1:20270108"
+  1           => "A:1:20270108:1"
+  4711        => "A:1:20270108:4711"
+  9_991_231   => "A:1:20270108:9991231"
+  10_000_100  => "A:1:20270108:10000100"
+  10_000_101  => "A:1:20270108:010000101"
+  20_270_109  => "A:1:20270108:020270109"
+  20_270_229  => "A:1:20270108:20270229"
+  20_280_229  => "A:1:20270108:020280229"
+  99_991_231  => "A:1:20270108:099991231"
+  99_991_232  => "A:1:20270108:99991232"
+  120_270_109 => "A:1:20270108:120270109"
+  999_999_999 => "A:1:20270108:999999999"
+}
+
+test "a text that ends with a date is a record with no number" {
+  expect parse("A:1:20270108:20270109") == record_of("A:1", "20270108", 2027, 1, 9)
+  expect parse("A:1:20270108:09991231") == record_of("A:1", "20270108", 999, 12, 31)
+}
+
+test "a number has only one spelling" {
+  ending = each("00", "04711", "+4711", "-1", " 1", "020270229", "09991232", "0020270109", "1:2")
+  expect parse("A:1:20270108:{ending}") is none
+}
+
+test "a number doesn't make a record of a text that isn't one" {
+  expect parse(each("7", ":7", "A:1:7", "A:20270108:7", "A::20270108:7", "A:1:20270230:7")) is none
+}

@@ -389,7 +389,7 @@ static void test_scuffed_labels(int count, int kind_count) {
     size_t size = 1 + below(1 + below(sizeof orchard));
     const char *alphabet = alphabets[below(5)];
     for (size_t at = 0; at < size; at++) orchard[at] = alphabet[below(strlen(alphabet))];
-    cartons_Record carton = {{orchard, size, 0}, {grade, 1 + below(2), 0}, {below(10000), 1 + below(12), 1 + below(28)}};
+    cartons_Record carton = {{orchard, size, 0}, {grade, 1 + below(2), 0}, {below(10000), 1 + below(12), 1 + below(28)}, 0};
 
     int permitted_side = 21 + below(16);
     Text text = text_of(&carton);
@@ -469,20 +469,20 @@ static void test_huge_input_takes_no_memory(void) {
 
   // This shows that the counting works.
   bytes_asked = 0;
-  cartons_SymbolOrEncodeError fits = cartons_encode(&(cartons_Record){small, small, day}, 33);
+  cartons_SymbolOrEncodeError fits = cartons_encode(&(cartons_Record){small, small, day, 0}, 33);
   EXPECT(fits.kind == cartons_SymbolOrEncodeError_ok && bytes_asked >= fits.ok.squares.size);
   cartons_drop_Symbol(&fits.ok);
 
-  EXPECT(memory_to_refuse((cartons_Record){huge, small, day}, 33, cartons_EncodeError_too_long) == 0);
-  EXPECT(memory_to_refuse((cartons_Record){small, huge, day}, 33, cartons_EncodeError_too_long) == 0);
+  EXPECT(memory_to_refuse((cartons_Record){huge, small, day, 0}, 33, cartons_EncodeError_too_long) == 0);
+  EXPECT(memory_to_refuse((cartons_Record){small, huge, day, 0}, 33, cartons_EncodeError_too_long) == 0);
 
   // Every other error comes before too_long.
-  EXPECT(memory_to_refuse((cartons_Record){empty, huge, day}, 33, cartons_EncodeError_no_orchard) == 0);
-  EXPECT(memory_to_refuse((cartons_Record){huge, empty, day}, 33, cartons_EncodeError_no_grade) == 0);
-  EXPECT(memory_to_refuse((cartons_Record){huge, small, no_day}, 33, cartons_EncodeError_bad_date) == 0);
-  EXPECT(memory_to_refuse((cartons_Record){huge, small, day}, 20, cartons_EncodeError_side_too_small) == 0);
+  EXPECT(memory_to_refuse((cartons_Record){empty, huge, day, 0}, 33, cartons_EncodeError_no_orchard) == 0);
+  EXPECT(memory_to_refuse((cartons_Record){huge, empty, day, 0}, 33, cartons_EncodeError_no_grade) == 0);
+  EXPECT(memory_to_refuse((cartons_Record){huge, small, no_day, 0}, 33, cartons_EncodeError_bad_date) == 0);
+  EXPECT(memory_to_refuse((cartons_Record){huge, small, day, 0}, 20, cartons_EncodeError_side_too_small) == 0);
   huge.data[size - 1] = ':';
-  EXPECT(memory_to_refuse((cartons_Record){small, huge, day}, 33, cartons_EncodeError_colon_in_grade) == 0);
+  EXPECT(memory_to_refuse((cartons_Record){small, huge, day, 0}, 33, cartons_EncodeError_colon_in_grade) == 0);
 
   bytes_asked = 0;
   cartons_ScanOrDecodeError read = cartons_decode((cartons_Bytes){huge.data, size}, 33);
@@ -498,7 +498,7 @@ static void test_memory_is_bounded_at_every_length(void) {
     memset(orchard, *character, sizeof orchard);
     for (size_t size = 1; size <= sizeof orchard; size++) {
       bytes_asked = 0;
-      cartons_Record carton = {{orchard, size, 0}, {orchard, 1, 0}, {2027, 1, 8}};
+      cartons_Record carton = {{orchard, size, 0}, {orchard, 1, 0}, {2027, 1, 8}, 0};
       cartons_SymbolOrEncodeError written = cartons_encode(&carton, 33);
       EXPECT(bytes_asked <= MAX_BYTES_ASKED);
       if (written.kind == cartons_SymbolOrEncodeError_ok) cartons_drop_Symbol(&written.ok);
