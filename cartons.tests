@@ -391,3 +391,67 @@ test "noise with unsure squares is refused" (version: layout.Version, seed: u64)
     List.filled_by(side * side, _ => u8(if rng.below(rarity) == 0 { 2 } else { rng.below(2) }))
   expect decode(noise, side) fails :unreadable
 }
+
+fn numbered(number: Int, orchard: Str = "D1234-07", grade: Str = "1A") -> Record {
+  Record { ..carton_from(orchard, grade), number }
+}
+
+// Writes a label and reads it back, and gives its size, its level and its text.
+fn label_for(carton: Record, permitted_side: Int) -> Text {
+  symbol = encode(carton, permitted_side) catch e { return "{e.name}" }
+  scan = scan_of(symbol.grid())
+  expect scan.record == carton
+  "{symbol.side} {symbol.level.name} {scan.text.utf8_lossy()}"
+}
+
+test label_for {
+  numbered(4711), 33          => "29 high D1234-07:1A:20270108:4711"
+  numbered(0), 33             => "25 high D1234-07:1A:20270108"
+  numbered(1), 33             => "29 high D1234-07:1A:20270108:1"
+  numbered(1), 25             => "25 quartile D1234-07:1A:20270108:1"
+  numbered(1), 21             => "21 low D1234-07:1A:20270108:1"
+  numbered(999_999_999), 33   => "29 high D1234-07:1A:20270108:999999999"
+  numbered(999_999_999), 21   => "too_long"
+  numbered(4711), 21          => "21 low D1234-07:1A:20270108:4711"
+  numbered(-1), 33            => "bad_number"
+  numbered(-1), 20            => "bad_number"
+  numbered(1_000_000_000), 33 => "bad_number"
+  numbered(1_000_000_000), 20 => "bad_number"
+}
+
+test "a bad date is refused before a bad number" {
+  packed = record.Date { year: 2027, month: 2, day: 29 }
+  expect encode(Record { ..numbered(each(-1, 1_000_000_000)), packed }, 33) fails :bad_date
+}
+
+test "a long number may cost a level" {
+  expect label_for(numbered(4711, "Môreson blok 7", "Klas 1"), 33)
+    == "33 high Môreson blok 7:Klas 1:20270108:4711"
+  expect label_for(numbered(999_999_999, "Môreson blok 7", "Klas 1"), 33)
+    == "33 quartile Môreson blok 7:Klas 1:20270108:999999999"
+}
+
+test "a numbered label is read in any turn, and when it's wet" {
+  carton = numbered(4711)
+  label = Smudged { carton, level: :high, sampled: encode(carton, 33).grid() }
+  expect label.outcome() == "repaired 0/0, unsure 0/0, spare 11"
+  expect label.unsure((11, 13), (1, 29)).outcome() == "repaired 0/0, unsure 87/20, spare 3"
+  expect label.unsure((11, 17), (1, 29)).outcome() == "unreadable"
+}
+
+test "a sound symbol with a bad number isn't a record" {
+  ending = each(":", ":0", ":12A", ":1000000000")
+  written = writer.write("D1234-07:1A:20270108{ending}", 33) else panic("it fits")
+  expect scan_of(written.grids[0]) fails :not_a_record
+}
+
+test "a number that looks like a date isn't taken for one" {
+  expect label_for(numbered(20_270_109), 33) == "29 high D1234-07:1A:20270108:020270109"
+
+  lookalike = Record {
+    ..carton_from("D1234-07:1A", "20270108"),
+    packed: record.Date { ..packing_day, day: 9 },
+  }
+
+  expect label_for(lookalike, 33) == "29 high D1234-07:1A:20270108:20270109"
+}
