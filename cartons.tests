@@ -455,3 +455,17 @@ test "a number that looks like a date isn't taken for one" {
 
   expect label_for(lookalike, 33) == "29 high D1234-07:1A:20270108:20270109"
 }
+
+// This orchard was solved for, so that its drawing with the lowest penalty is within the capacity
+// of a numbered label when it's turned. That drawing was its label before there were numbers.
+test "an unnumbered label is never written so that it reads as a numbered one too" {
+  carton = carton_from("nmuxyjyafmbljljdmgqdiuiutudsxdeulc|vb~wxh}xauwebbbgv}}jsg~qxgx`thc`|r")
+  written = writer.write(carton.text(), 33) else panic("it fits")
+  expect reader.read(written.grids[0]).map(reading => reading.text)
+    == [carton.text(), numbered(7, "A", "1").text()]
+  expect scan_of(written.grids[0]) fails :ambiguous
+
+  symbol = encode(carton, 33)
+  expect symbol.grid() == written.grids[1]
+  expect scan_of(scuffs.turned_clockwise(symbol.grid(), each(0..4))).record == carton
+}
