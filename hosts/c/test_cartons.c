@@ -326,6 +326,13 @@ static bool same_bytes(cartons_U8List a, cartons_U8List b) {
   return a.size == b.size && memcmp(a.data, b.data, a.size) == 0;
 }
 
+static bool looks_like_date(int number) {
+  int year = number / 10000, month = number / 100 % 100, day = number % 100;
+  bool is_leap = year % 4 == 0 && (year % 100 != 0 || year % 400 == 0);
+  int days[12] = {31, 28 + is_leap, 31, 30, 31, 30, 31, 31, 30, 31, 30, 31};
+  return 1000 <= year && year <= 9999 && 1 <= month && month <= 12 && 1 <= day && day <= days[month - 1];
+}
+
 static Text text_of(const cartons_Record *carton) {
   Text text = {0};
   for (size_t at = 0; at < carton->orchard.size; at++) append(&text, carton->orchard.data[at]);
@@ -336,7 +343,20 @@ static Text text_of(const cartons_Record *carton) {
   cartons_Date packed = carton->packed;
   snprintf(date, sizeof date, ":%04d%02d%02d", (int)packed.year, (int)packed.month, (int)packed.day);
   for (const char *digit = date; *digit != 0; digit++) append(&text, *digit);
+  if (carton->number == 0) return text;
+
+  char number[40];
+  snprintf(number, sizeof number, looks_like_date((int)carton->number) ? ":0%d" : ":%d", (int)carton->number);
+  for (const char *digit = number; *digit != 0; digit++) append(&text, *digit);
   return text;
+}
+
+// This has any count of digits, and is often a date or nearly one.
+static int some_number(void) {
+  if (below(4) == 0) return 10000 * (1 + below(10999)) + 100 * below(14) + below(33);
+  int limit = 10;
+  for (int digits = below(9); digits > 0; digits--) limit *= 10;
+  return 1 + below(limit - 1);
 }
 
 static int repaired_counts[4][4], refused_counts[4][4];
@@ -369,6 +389,7 @@ static void try_label(const cartons_Record *carton, const Text *text, const cart
   EXPECT(damage.is_within_capacity);
   EXPECT(same_bytes(scan->record.orchard, carton->orchard) && same_bytes(scan->record.grade, carton->grade));
   EXPECT(memcmp(&scan->record.packed, &carton->packed, sizeof carton->packed) == 0);
+  EXPECT(scan->record.number == carton->number);
   EXPECT(scan->text.size == (size_t)text->size && memcmp(scan->text.data, text->bytes, text->size) == 0);
   EXPECT(scan->level == symbol->level && scan->quarter_turns == quarter_turns);
   EXPECT(scan->repaired_squares == damage.wrong_squares && scan->repaired_codewords == damage.wrong_codewords);
@@ -378,7 +399,7 @@ static void try_label(const cartons_Record *carton, const Text *text, const cart
   cartons_drop_Scan(scan);
 }
 
-static void test_scuffed_labels(int count, int kind_count) {
+static void test_scuffed_labels(int count, int kind_count, bool are_numbered) {
   memset(repaired_counts, 0, sizeof repaired_counts);
   memset(refused_counts, 0, sizeof refused_counts);
 
@@ -390,6 +411,7 @@ static void test_scuffed_labels(int count, int kind_count) {
     const char *alphabet = alphabets[below(5)];
     for (size_t at = 0; at < size; at++) orchard[at] = alphabet[below(strlen(alphabet))];
     cartons_Record carton = {{orchard, size, 0}, {grade, 1 + below(2), 0}, {below(10000), 1 + below(12), 1 + below(28)}, 0};
+    if (are_numbered) carton.number = some_number();
 
     int permitted_side = 21 + below(16);
     Text text = text_of(&carton);
@@ -447,6 +469,13 @@ static void test_bad_arguments_fail_without_aborting(void) {
   written = cartons_encode(&carton, 33);
   EXPECT(written.kind == cartons_SymbolOrEncodeError_failed && written.failed == cartons_EncodeError_bad_date);
 
+  carton.packed = (cartons_Date){2027, 1, 8};
+  for (int end = 0; end < 2; end++) {
+    carton.number = end == 0 ? INT64_MIN : INT64_MAX;
+    written = cartons_encode(&carton, 33);
+    EXPECT(written.kind == cartons_SymbolOrEncodeError_failed && written.failed == cartons_EncodeError_bad_number);
+  }
+
   cartons_ScanOrDecodeError read = cartons_decode((cartons_Bytes){NULL, 0}, INT64_MIN);
   EXPECT(read.kind == cartons_ScanOrDecodeError_failed && read.failed == cartons_DecodeError_bad_size);
 }
@@ -475,11 +504,13 @@ static void test_huge_input_takes_no_memory(void) {
 
   EXPECT(memory_to_refuse((cartons_Record){huge, small, day, 0}, 33, cartons_EncodeError_too_long) == 0);
   EXPECT(memory_to_refuse((cartons_Record){small, huge, day, 0}, 33, cartons_EncodeError_too_long) == 0);
+  EXPECT(memory_to_refuse((cartons_Record){huge, small, day, 20270109}, 33, cartons_EncodeError_too_long) == 0);
 
   // Every other error comes before too_long.
   EXPECT(memory_to_refuse((cartons_Record){empty, huge, day, 0}, 33, cartons_EncodeError_no_orchard) == 0);
   EXPECT(memory_to_refuse((cartons_Record){huge, empty, day, 0}, 33, cartons_EncodeError_no_grade) == 0);
   EXPECT(memory_to_refuse((cartons_Record){huge, small, no_day, 0}, 33, cartons_EncodeError_bad_date) == 0);
+  EXPECT(memory_to_refuse((cartons_Record){huge, small, day, -1}, 33, cartons_EncodeError_bad_number) == 0);
   EXPECT(memory_to_refuse((cartons_Record){huge, small, day, 0}, 20, cartons_EncodeError_side_too_small) == 0);
   huge.data[size - 1] = ':';
   EXPECT(memory_to_refuse((cartons_Record){small, huge, day, 0}, 33, cartons_EncodeError_colon_in_grade) == 0);
@@ -492,13 +523,13 @@ static void test_huge_input_takes_no_memory(void) {
 }
 
 // The costliest records are those that are just short enough to be spelled in bits.
-static void test_memory_is_bounded_at_every_length(void) {
+static void test_memory_is_bounded_at_every_length(int number) {
   uint8_t orchard[2 * MAX_TEXT];
   for (const char *character = "7Kk"; *character != 0; character++) {
     memset(orchard, *character, sizeof orchard);
     for (size_t size = 1; size <= sizeof orchard; size++) {
       bytes_asked = 0;
-      cartons_Record carton = {{orchard, size, 0}, {orchard, 1, 0}, {2027, 1, 8}, 0};
+      cartons_Record carton = {{orchard, size, 0}, {orchard, 1, 0}, {2027, 1, 8}, number};
       cartons_SymbolOrEncodeError written = cartons_encode(&carton, 33);
       EXPECT(bytes_asked <= MAX_BYTES_ASKED);
       if (written.kind == cartons_SymbolOrEncodeError_ok) cartons_drop_Symbol(&written.ok);
@@ -509,9 +540,11 @@ static void test_memory_is_bounded_at_every_length(void) {
 int main(void) {
   cartons_use_allocator(&counted);
   test_huge_input_takes_no_memory();
-  test_memory_is_bounded_at_every_length();
-  test_scuffed_labels(4000, SPECKLED + 1);
-  test_scuffed_labels(4000, KIND_COUNT);
+  test_memory_is_bounded_at_every_length(0);
+  test_memory_is_bounded_at_every_length(999999999);
+  test_scuffed_labels(4000, SPECKLED + 1, false);
+  test_scuffed_labels(4000, KIND_COUNT, false);
+  test_scuffed_labels(4000, KIND_COUNT, true);
   test_unnumbered_labels_never_change();
   test_bad_arguments_fail_without_aborting();
   return 0;
