@@ -1,7 +1,7 @@
 // A small caller of the library. Text stands in for the printer and the camera: a grid is a line for
 // each row, with # for black and . for white. A grid that's read may also have ? for unsure.
 //
-//   label write ORCHARD GRADE YYYY-MM-DD [PERMITTED_SIDE]
+//   label write ORCHARD GRADE YYYY-MM-DD [PERMITTED_SIDE [NUMBER]]
 //   label read < GRID
 #include <errno.h>
 #include <inttypes.h>
@@ -24,7 +24,7 @@ static const char *const level_names[] = {
 };
 
 static int usage(void) {
-  fputs("usage: label write ORCHARD GRADE YYYY-MM-DD [PERMITTED_SIDE]\n"
+  fputs("usage: label write ORCHARD GRADE YYYY-MM-DD [PERMITTED_SIDE [NUMBER]]\n"
         "       label read < GRID\n",
         stderr);
   return BAD_USAGE;
@@ -62,6 +62,13 @@ static bool parse_number(const char *text, int64_t *number) {
   errno = 0;
   *number = strtoll(text, &end, 10);
   return errno == 0 && end != text && *end == '\0';
+}
+
+// A whole number that overflows isn't a usage error. strtoll gives its limit, which the library refuses.
+static bool parse_carton_number(const char *text, int64_t *number) {
+  const char *digits = text + (*text == '-' || *text == '+');
+  *number = strtoll(text, NULL, 10);
+  return *digits != '\0' && digits[strspn(digits, "0123456789")] == '\0';
 }
 
 static int write_label(const cartons_Record *carton, int64_t permitted_side) {
@@ -131,6 +138,7 @@ static int read_label(void) {
   print_field("orchard", scan->record.orchard);
   print_field("grade", scan->record.grade);
   printf("packed   %04" PRId64 "-%02" PRId64 "-%02" PRId64 "\n", packed.year, packed.month, packed.day);
+  if (scan->record.number != 0) printf("carton   %" PRId64 "\n", scan->record.number);
   printf("level    %s\n", level_names[scan->level]);
   printf("turned   %" PRId64 " degrees\n", 90 * scan->quarter_turns);
   printf("repaired %" PRId64 " squares, %" PRId64 " codewords\n", scan->repaired_squares,
@@ -145,11 +153,12 @@ static int read_label(void) {
 int main(int argc, char **argv) {
   setlocale(LC_CTYPE, "");
   if (argc == 2 && strcmp(argv[1], "read") == 0) return read_label();
-  if ((argc != 5 && argc != 6) || strcmp(argv[1], "write") != 0) return usage();
+  if (argc < 5 || argc > 7 || strcmp(argv[1], "write") != 0) return usage();
 
   cartons_Record carton = {.orchard = lend(argv[2]), .grade = lend(argv[3])};
   int64_t permitted_side = cartons_max_side;
   if (!parse_date(argv[4], &carton.packed)) return usage();
-  if (argc == 6 && !parse_number(argv[5], &permitted_side)) return usage();
+  if (argc >= 6 && !parse_number(argv[5], &permitted_side)) return usage();
+  if (argc == 7 && !parse_carton_number(argv[6], &carton.number)) return usage();
   return write_label(&carton, permitted_side);
 }

@@ -63,6 +63,35 @@ for place in $(seq 1 10); do
   done
 done
 
+expect "$("$label" write D1234-07 1A 2027-01-08 33 4711 | outcome read)" "orchard  D1234-07
+grade    1A
+packed   2027-01-08
+carton   4711
+level    H
+turned   0 degrees
+repaired 0 squares, 0 codewords
+unsure   0 squares, 0 codewords
+spare    11 codewords
+exit 0"
+expect "$("$label" write D1234-07 1A 2027-01-08 33 0)" "$grid"
+expect "$("$label" write D1234-07 1A 2027-01-08 21 4711 | "$label" read | sed -n 4,5p)" "carton   4711
+level    L"
+expect "$("$label" write D1234-07 1A 2027-01-08 33 20270109 | "$label" read | sed -n 4p)" "carton   20270109"
+
+for number in -1 1000000000 4294967297 99999999999999999999 -99999999999999999999; do
+  expect "$(outcome write D1234-07 1A 2027-01-08 33 $number)" "label: the carton number isn't from 0 to 999,999,999
+exit 1"
+done
+
+usage="usage: label write ORCHARD GRADE YYYY-MM-DD [PERMITTED_SIDE [NUMBER]]
+       label read < GRID
+exit 2"
+for number in 12A '' ' 12' '12 ' - --1 1.5 0x10; do
+  expect "$(outcome write D1234-07 1A 2027-01-08 33 "$number")" "$usage"
+done
+expect "$(outcome write D1234-07 1A 2027-01-08 wide 4711)" "$usage"
+expect "$(outcome write D1234-07 1A 2027-01-08 33 4711 1)" "$usage"
+
 # Prints how an orchard is shown in a locale. The orchard is given with printf's escapes.
 shown() {
   "$label" write "$(printf "$2")" 1 2027-01-08 | LC_ALL=$1 "$label" read | sed -n '1s/^orchard  //p'
