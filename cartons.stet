@@ -74,6 +74,10 @@ export fn encode(carton: Record, permitted_side: Int) -> Symbol fails EncodeErro
     result.side <= permitted_side and result.squares.size == result.side * result.side
   }
 
+  // No label has a number that's out of range, and no number in range is refused as that.
+  claim if succeeds { 0 <= carton.number <= 999_999_999 }
+  claim if fails :bad_number { carton.number < 0 or carton.number > 999_999_999 }
+
   // No square of a label is unsure.
   claim if succeeds {
     every square in result.squares { square <= 1 }
@@ -150,6 +154,8 @@ export fn decode(squares: [u8], side: Int) -> Scan fails DecodeError {
   claim if succeeds {
     result.record.flaw() is none and result.record.text() == result.text
   }
+
+  claim if succeeds { 0 <= result.record.number <= 999_999_999 }
 
   // The text comes from a Reading, and so from blocks that have passed the parity check.
   claim if succeeds {

@@ -2,6 +2,8 @@
 // colon and the digits are in QR's compact alphanumeric set. The text is read from the right, so an
 // orchard may have colons too.
 
+part proofs/record
+
 import time
 
 const separator: u8 = ':'
@@ -56,6 +58,10 @@ pub fn parse(text: [u8]) -> Record? {
 }
 
 fn parse_unnumbered(text: [u8]) -> Record? {
+  claim if result is some(record) {
+    record.number == 0 and record.flaw() is none and record.text() == text
+  }
+
   date_separator = text.size - date_size - 1
   if date_separator < 0 or text[date_separator] != separator { return none }
   grade_separator = try text[..date_separator].find_last(separator)
@@ -72,12 +78,16 @@ fn parse_unnumbered(text: [u8]) -> Record? {
 }
 
 fn parse_numbered(text: [u8]) -> Record? {
+  claim if result is some(record) { record.flaw() is none and record.text() == text }
+
   number_separator = try text.find_last(separator)
   digits = text[number_separator + 1..]
   number = try digits.parse_digits_max(10, max_number)
-  if number == 0 or digits != number_digits(number) { return none }
+  if number == 0 or digits.size != number_size(number) { return none }
+  proof one_spelling(digits, number)
 
   unnumbered = try parse_unnumbered(text[..number_separator])
+  prove text == text[..number_separator] + [separator] + digits
   Record { ..unnumbered, number }
 }
 
@@ -85,11 +95,40 @@ fn parse_numbered(text: [u8]) -> Record? {
 pub proof fn text_reads_back(record: Record) {
   require record.flaw() is none
   claim parse(record.text()) == record
+
+  unnumbered = Record { ..record, number: 0 }
+  prove parse_unnumbered(unnumbered.text()) == unnumbered
+  if record.number != 0 {
+    digits = number_digits(record.number)
+    text = record.text()
+    prove text == unnumbered.text() + [separator] + digits
+    prove text.find_last(separator) == unnumbered.text().size
+    prove text[unnumbered.text().size + 1..] == digits
+    prove text[..unnumbered.text().size] == unnumbered.text()
+    prove parse_unnumbered(text) is none
+    prove parse_numbered(text) == record
+  }
+}
+
+// A numbered text is the text without the number, then a colon, and then the number in decimal.
+pub proof fn number_follows_text(record: Record) {
+  require record.flaw() is none, record.number != 0
+  claim if record.text() returns text and Record { ..record, number: 0 }.text() returns unnumbered {
+    text.size > unnumbered.size
+      and text[..unnumbered.size] == unnumbered
+      and text[unnumbered.size] == ':'
+      and text[unnumbered.size + 1..].parse_digits(10) == record.number
+  }
 }
 
 fn number_digits(number: Int) -> List<u8> {
   require 1 <= number <= max_number
+  claim result.size == number_size(number)
+  claim every digit in result { digit.is_digit() }
+  claim result.parse_digits(10) == number
+  claim if result.size == date_size { not date_of(result).exists() }
 
+  proof number_reads_back(number, number_size(number))
   number.zero_pad(number_size(number)).into_bytes()
 }
 
