@@ -1,8 +1,8 @@
 # Carton Code Squares
-A library for the C program on a citrus packing line. It writes a carton's orchard, grade and packing
-date as a small QR symbol. It reads a sampled grid back in any quarter turn, repairs the damaged
-squares, and says how many there were. It can repair more if it's told which squares the camera isn't
-sure of. The line program keeps the camera, sampling and printer.
+A library for the C program on a citrus packing line. It writes a carton's orchard, grade, packing
+date and any number as a small QR symbol. It reads a sampled grid back in any quarter turn, repairs the
+damaged squares, and says how many there were. It can repair more if it's told which squares the camera
+isn't sure of. The line program keeps the camera, sampling and printer.
 
 ## Build it and try it
     stet release cartons.stet --lib c -o out
@@ -28,6 +28,37 @@ If the camera knows that those rows are wet, it marks their squares with `?`, an
     unsure   75 squares, 17 codewords
     spare    4 codewords
 
+## Numbered labels
+A record may have a carton `number` from 1 to 999,999,999, and 0 means that it has none. Any other is
+refused as `bad_number`. The small caller takes it after the permitted size:
+
+    $ out/label write D1234-07 1A 2027-01-08 33 4711 | out/label read
+    orchard  D1234-07
+    grade    1A
+    packed   2027-01-08
+    carton   4711
+    level    H
+    turned   0 degrees
+    repaired 0 squares, 0 codewords
+    unsure   0 squares, 0 codewords
+    spare    11 codewords
+
+That label's text, which is what an ordinary scanner shows, is `D1234-07:1A:20270108:4711`.
+
+**A number whose eight digits are a date gets a leading zero,** so carton 20270109 is written as
+`D1234-07:1A:20270108:020270109`. Without it, that's the text of a record with no number, from the
+orchard `D1234-07:1A`. A scan's `number` is 20270109 as usual.
+
+A number takes a character for its colon and one for each digit, so 2 to 10 of those in the table
+under "How much damage it can take". That may weaken the level, enlarge the label or make the record
+`too_long`, so try the largest number that the line will reach. The record above gets these labels:
+
+| Number | 21 permitted | 25 permitted | 29 or 33 permitted |
+|-|-|-|-|
+| None | 21 M | 25 H | 25 H |
+| 1 to 9,999 | 21 L | 25 Q | 29 H |
+| 10,000 to 999,999,999 | Too long | 25 Q | 29 H |
+
 ## Call it from C
 ```c
 #include <stdio.h>
@@ -39,6 +70,7 @@ int main(void) {
       .orchard = {.data = (uint8_t *)"D1234-07", .size = 8, .capacity = 0},
       .grade = {.data = (uint8_t *)"1A", .size = 2, .capacity = 0},
       .packed = {.year = 2027, .month = 1, .day = 8},
+      .number = 4711,  // Leave this out for a label with no number.
   };
 
   // The label has room for 25 squares a side.
@@ -51,7 +83,7 @@ int main(void) {
   if (read.kind == cartons_ScanOrDecodeError_failed) return 1;
 
   printf("%.*s, %d repairs\n", (int)read.ok.text.size, (char *)read.ok.text.data,
-         (int)read.ok.repaired_squares);  // D1234-07:1A:20270108, 0 repairs
+         (int)read.ok.repaired_squares);  // D1234-07:1A:20270108:4711, 0 repairs
   cartons_drop_Scan(&read.ok);
 }
 ```
@@ -90,7 +122,7 @@ above, or if U + 2W is at most this limit:
 | 33 | 17 | 15 in each of 2 | 23 in each of 2 | 13 in each of 4 |
 
 That's the block's parity codewords less three, which are kept back to guard against a wrong record.
-The label above is 25 H, with a capacity of 14 and a limit of 25. Its three wet rows make 17 codewords
+The first label above is 25 H, with a capacity of 14 and a limit of 25. Its three wet rows make 17 codewords
 unsure, so it can take 4 wrong ones as well, since 17 + 2 × 4 = 25. Seven wet rows make 25 unsure, and
 it's still read if no other codeword is wrong.
 
@@ -133,6 +165,10 @@ cover grids with unsure squares too.
   than permitted. A valid record is refused only if no permitted symbol could hold it, however its
   text were cut into numeric, alphanumeric and byte segments, or if its label can't be read back under
   any of the eight masks.
+- **No label is written with a number outside the range, and no scan gives one.** A number in the range
+  is never refused as `bad_number`.
+- **A numbered text is the text without the number, a colon, and digits whose value is the number.** No
+  two records have the same text, so a number is never taken for a date, nor a date for a number.
 - No record and no grid makes either call panic or run forever. That doesn't cover a machine with
   too little memory left for an ordinary call, where the program would abort.
 
@@ -146,18 +182,23 @@ squares that it returns give back their record.
 ## What's only tested
 - **The symbols are standard QR.** The proofs share the code's tables: the block sizes and capacities,
   the patterns, the order of the squares, the masks, the format marks, the alphabet and the field's
-  polynomial. A wrong entry could leave them all true. So a C test checks every square of 8,000 labels,
+  polynomial. A wrong entry could leave them all true. So a C test checks every square of 12,000 labels,
   in every size and mask, by its own account of the standard. It also works out the level and size
-  that each should have, scuffs it, and judges the scan. Half of them may get unsure squares too. One
-  symbol of 21 a side matches the standard's worked example square for square. The account and the
-  example were both written from memory, and no outside scanner has read a label yet.
+  that each should have, scuffs it, and judges the scan. Two thirds may get unsure squares too, and a
+  third have numbers. One symbol of 21 a side matches the standard's worked example square for square.
+  The account and the example were both written from memory, and no outside scanner has read a label yet.
+- **A record with no number gets the label that it always had.** The C test compares 1,200 records with
+  a checksum from before there were numbers. The exception is an orchard that's solved for, so that its
+  old label is within the capacity of a numbered one too. That label is now refused as `ambiguous`, and
+  the record is written under another mask. cartons.tests has one.
 - **The bound on memory.** The C test counts what the library asks for in each of those scans, and for
   orchards of every length up to 510 bytes. An orchard, a grade or a grid of 500 MB is refused with none.
 - **How rare `ambiguous` is.** No random scuff in the tests meets it. Grids that were solved for do,
   and one of them is a label with a single wrong square (see cartons.tests). We know of no record that
   `encode` refuses as `ambiguous`, so no test reaches that error.
-- The choice of mask, the padding after the text, the spelling of a record, which dates exist, and
-  which error is given for a bad record or for a grid that isn't within any record's capacity.
+- The choice of mask, the padding after the text, the spelling of a record before its number, which
+  numbers get a leading zero, which dates exist, and which error is given for a bad record or for a
+  grid that isn't within any record's capacity.
 - The C interface and the small caller.
 
 Damage beyond the capacity is almost always refused. As with any Reed-Solomon code, damage that
