@@ -145,21 +145,26 @@ A scan has these figures:
 
 ## What's proved
 These are about `encode` and `decode` themselves, for every record and every grid. promise.stet has
-the first two, and qr/damage.stet says what "within its capacity" means, by comparing squares. They
+the first three, and qr/damage.stet says what "within its capacity" means, by comparing squares. They
 cover grids with unsure squares too.
 
-- **A label that's damaged within its capacity gives back its exact text, record and level,** in any
-  quarter turn, whatever has happened to its finders and to one copy of its format marks. There's one
-  exception: a grid that's also within the capacity of a different record's label is refused as
-  `ambiguous`. So such a label never gives a wrong record, and is never refused for another reason.
-- **Its turn and all five figures are exact,** unless the grid is also within the capacity of the
-  same record's label in another turn or under another mask. They may then be that label's, but the
-  count of repaired squares is never more than the true one.
-- **A scan is never made up.** Whatever the grid, a scan's text, level, turn and figures all belong to
-  one whole label, and the grid is within that label's capacity. Its record is what its text spells.
-- **A grid of only 0s and 1s has just the standard's capacity:** the first table's figure in each block,
-  and three wrong squares in a copy of the format marks. Every square that differs counts as wrong.
-- **The writer's squares are a whole label** for the record's text, at the level that it reports: the
+A *sound symbol* here is any QR symbol of our sizes whose parity is right and whose text can be read.
+It needn't be one that `encode` would write.
+
+- **A label that's damaged within its capacity never gives a wrong record,** in any quarter turn, so long
+  as one copy of its format marks is readable. Its finders and the other copy may have any damage.
+- **Such a label gives back its exact text, record and level,** with one exception. If the grid is also
+  within the capacity of a sound symbol for a different record, it's refused as `ambiguous`.
+- **Its turn and all five figures are exact,** unless the grid is also within the capacity of a sound
+  symbol for the same record, in another turn or under another mask. They may then be that symbol's,
+  but the count of repaired squares is never more than the true one.
+- **Every scan is true of some sound symbol.** Whatever the grid, it's within that symbol's capacity, and
+  the scan has that symbol's text, level, turn and figures. Its record is what its text spells. With
+  more damage than the first rule allows, that symbol may not be the label that was printed.
+- **A grid of only 0s and 1s has just the standard's capacity:** the figure in the table of capacities for
+  each block, and three wrong squares in a copy of the format marks. Every square that differs counts as
+  wrong.
+- **The writer's squares are a sound symbol** for the record's text, at the level that it reports: the
   patterns, both copies of the format marks, the data and parity that passes the check. None is unsure.
 - **It uses the strongest level that fits,** and the smallest symbol at that level, and is never larger
   than permitted. A valid record is refused only if no permitted symbol could hold it, however its
@@ -171,6 +176,12 @@ cover grids with unsure squares too.
   two records have the same text, so a number is never taken for a date, nor a date for a number.
 - No record and no grid makes either call panic or run forever. That doesn't cover a machine with
   too little memory left for an ordinary call, where the program would abort.
+
+**These rules don't stop scuffed format marks from spoiling an ordinary label.** For about 1 in 1,900
+of the records that a review tried, four or five wrong squares in one copy make the label look like
+another record's, at a weaker level. It's then refused as `ambiguous`, though its data is undamaged.
+**If the other copy is unreadable too, the scan gives the wrong record,** such as carton 4042 for
+carton 4. REVIEWS.md has examples.
 
 ## What's checked on every call
 Every block goes through a final parity check after its repair. It's proved that no text is returned
@@ -193,12 +204,14 @@ squares that it returns give back their record.
   the record is written under another mask. cartons.tests has one.
 - **The bound on memory.** The C test counts what the library asks for in each of those scans, and for
   orchards of every length up to 510 bytes. An orchard, a grade or a grid of 500 MB is refused with none.
-- **How rare `ambiguous` is.** No random scuff in the tests meets it. Grids that were solved for do,
-  and one of them is a label with a single wrong square (see cartons.tests). We know of no record that
-  `encode` refuses as `ambiguous`, so no test reaches that error.
+- **How rare `ambiguous` is.** No random scuff in the tests meets it, but scuffed format marks can, as
+  above. So do grids that were solved for, and one of them is a label with a single wrong square (see
+  cartons.tests). We know of no record that `encode` refuses as `ambiguous`, so no test reaches that error.
+- **Which records are valid.** The proofs take the code's word for which orchards, grades and dates are
+  allowed.
 - The choice of mask, the padding after the text, the spelling of a record before its number, which
-  numbers get a leading zero, which dates exist, and which error is given for a bad record or for a
-  grid that isn't within any record's capacity.
+  numbers get a leading zero, and which error is given for a bad record or for a grid that isn't within
+  any record's capacity.
 - The C interface and the small caller.
 
 Damage beyond the capacity is almost always refused. As with any Reed-Solomon code, damage that
