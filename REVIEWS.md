@@ -80,3 +80,99 @@ I tried the gaps that README.md and NOTES.md name. These could hurt a user:
   for one that fits took at most 1 ms.
 - The small caller with signs, zeros and overflow in its numbers, and with CRLF, no last newline, no
   grid, two grids and a mirror image.
+
+## 2027-01-09, second review, at 5f81ed4
+The code hasn't changed, so bugs 1 and 2 are still there. I found three more, all of them less serious.
+Bugs 3 and 5 take the same damage to the format marks as bugs 1 and 2, so check a fix against all four.
+
+### Bug 3: a symbol that isn't a record is read as a carton, though it's within its capacity
+This is a sound 21 Q symbol for `D23:1A:20271114:`, which ends in a bare colon, as in the ticket's case 8.
+As it stands, it's refused as `not_a_record`. The `sed` washes four squares of one copy of its format
+marks. The other copy is perfect, and so is every codeword.
+
+    $ printf '%s\n' \
+        '#######.###...#######' '#.....#.#.##..#.....#' '#.###.#.###.#.#.###.#' \
+        '#.###.#.#.##..#.###.#' '#.###.#.##.#..#.###.#' '#.....#...#.#.#.....#' \
+        '#######.#.#.#.#######' '........##.##........' '.##.#.##.###..#.#####' \
+        '###......#..#..###..#' '#.#..##...##.#..###..' '####...##.#######..#.' \
+        '#....##.#####.#.#..##' '........#..#.#.#...##' '#######.##..#.#.#...#' \
+        '#.....#...##.###.#.#.' '#.###.#.#....#..#.#..' '#.###.#..#.#.##.#.##.' \
+        '#.###.#.##..#.##.##.#' '#.....#.####......###' '#######..#..##.#.#..#' |
+        sed -E '9s/.{7}$/..#..#./' | label read
+    orchard  D23
+    grade    1A
+    packed   2027-11-14
+    carton   509
+    level    M
+    turned   0 degrees
+    repaired 10 squares, 0 codewords
+    unsure   0 squares, 0 codewords
+    spare    4 codewords
+
+**The right answer** is a refusal. NOTES.md says that a readable symbol whose text isn't a record is
+refused as `not_a_record`, and SPEC.md lets a symbol within its capacity give only its exact text.
+
+**The program** exits 0 with carton 509, a number that was never printed. Unlike bug 1, this needs no
+damage to the second copy. It does need a symbol from some other writer, and I searched for this one:
+at least 13 of 30,240 texts of that shape are affected.
+
+### Bug 4: a carton can be refused as too long when a larger number fits
+README.md says to "try the largest number that the line will reach". A line that does so, with a largest
+number of eight digits, can still be refused labels partway through its count.
+
+| `label write 'Kirkwood Noord' 'KLAS 1' 2027-01-08 25 …` | Answer |
+|-|-|
+| `10000100`, `20000000` or `99999999` | A 25 L label |
+| `10000101` | Exit 1, "the record doesn't fit the permitted size" |
+
+**The right answer** is a label. The ticket's text for carton 10000101 has eight digits, and fits as its
+neighbor's does. If the owner accepts the leading zero (the first open question in NOTES.md), then it's
+README.md's advice that's wrong. Neither file says that a smaller number can need a larger label.
+
+**The program** does this for each number that looks like a date, which is 1 in 27 of those with eight
+digits. Of 4,545 ordinary pairs of a record and a size that fit with carton 20000000, carton 10000101
+was refused in 50, got a weaker level in 155, and got a larger label in 36. A line that stays below ten
+million never meets it.
+
+### Bug 5: scuffed format marks can give too high a repair count, and the wrong level and spare
+This is README.md's first label, which is 25 H. Four squares of one copy of the marks are washed, and
+seven of the other are unsure.
+
+    $ label write D1234-07 1A 2027-01-08 | sed -E '9s/.{5}$/...../; 9s/^.{8}/????????/' | label read | tail -n 5
+    level    M
+    turned   0 degrees
+    repaired 8 squares, 0 codewords
+    unsure   8 squares, 0 codewords
+    spare    8 codewords
+
+**The right answer** is a refusal, or level H with 4 repaired squares and a spare of 14. Rule 4 in
+NOTES.md says that the repair count is the true one, and is never higher.
+
+**The program** gives the right record, with the figures of a symbol that wasn't printed. README.md's
+"What's proved" allows that, but rule 4 doesn't. It's the damage of bug 1, but it isn't confined to 1
+label in 1,900: 15,131 of 40,000 ordinary labels can be read at a weaker level in this way. It came by
+chance in 10 of 3 million random scuffs, and the count was too high in 7 of those.
+
+### For the owner to decide
+The first review's three points stand. I too had no outside scanner.
+- **Leaving out the permitted size loses the carton's number, with no warning.**
+  `label write D1234-07 1A 2027-01-08 4711` takes 4711 as the size, which NOTES.md allows, and writes a
+  label with no number.
+
+### What I tried that was right
+- The C test and the small caller's test, against the release's library. The gate runs them on `stet build`'s.
+- 40,000 labels under all 31 wrong format marks, dry and with a wet band. Only a weaker level with the
+  label's own mask was ever read, so a wrong mask or a stronger level adds nothing to these bugs.
+- 120,000 labels, each torn across a nearby carton's, overprinted with it, with dead printer dots, with a
+  slipped row, shifted, mirrored and in negative. None gave a third record, and none within capacity was
+  refused. One with dead dots was read though it was past its capacity, with the right record.
+- 400,000 labels with all of row 9 or of column 9, which hold the format marks, white or black.
+- 739 symbols from a writer of my own, in every size, level and mask, with odd and empty segments. It too
+  was written from memory. ECI, FNC1 and structured append were refused. 1,500 of the library's labels
+  had the mask with the lowest penalty by my own scoring.
+- Every date in the years -2 to 10,001, with months and days out of range, and dates and numbers that
+  would be valid if cut to 32 bits.
+- From C: read-only input at the edge of a page, sizes past 4 GB, writing a scan's record again, using a
+  scan after its grid is gone, a thread with 32 KB of stack, C++ and valgrind.
+- 300,000 grids of noise with format marks drawn on in each turn. None was read, and none took more
+  than 0.4 ms or 37 KB.
