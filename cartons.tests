@@ -469,3 +469,32 @@ test "an unnumbered label is never written so that it reads as a numbered one to
   expect symbol.grid() == written.grids[1]
   expect scan_of(scuffs.turned_clockwise(symbol.grid(), each(0..4))).record == carton
 }
+
+// This orchard was solved for. After a half turn, its drawing with the lowest penalty is within the
+// capacity of another record's symbol at level M, whose data squares are sound at level Q too.
+fn neighbor_of_pair() -> Record {
+  halves = [
+    "909dc0ae969984e09f8482858cb0f188cfeb8bfc96faa2f3dcc1e9f6b5b9d09dd3c5c8",
+    "eda1c1d7cac6c2938981f081d1e9bfeca584e0dedaeca9ae989887afb0a3fab58cbf",
+  ]
+  carton_from(codec.from_hex(halves.join("")) else panic("it's hex"))
+}
+
+test "a label's mask passes over a drawing that's near the weaker of a pair" {
+  carton = neighbor_of_pair()
+  written = writer.write(carton.text(), 33) else panic("it fits")
+  expect reader.read(written.grids[0]).map(reading => (reading.text, reading.blocks.layout.level))
+    == [(carton.text(), :low), (carton_from("A").text(), :medium)]
+  expect encode(carton, 33).grid() == written.grids[1]
+}
+
+// This orchard was solved for, so that its label passes level M's parity check. That level's data
+// ends in the middle of the date, so it has no text, and isn't a sound symbol.
+test "a stronger level's parity alone doesn't cost a record its label" {
+  carton = carton_from("holdkmm", "a")
+  expect label_for(carton, 21) == "21 low holdkmm:a:20270108"
+
+  [reading] = reader.read(encode(carton, 21).grid()) else panic("there's one reading")
+  content = reading.blocks.codewords()
+  expect codewords.with_parity(content[..16], Layout { version: 1, level: :medium }) == content
+}

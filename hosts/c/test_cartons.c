@@ -437,8 +437,7 @@ static void test_scuffed_labels(int count, int kind_count, bool are_numbered) {
   }
 }
 
-// The checksum is from the library as it was before records had numbers.
-static void test_unnumbered_labels_never_change(void) {
+static uint64_t checksum_of_labels(bool are_numbered) {
   static const char *const formats[] = {"D%d-07", "%d", "M\xC3\xB4reson blok %d", "A:1:20270108:%d"};
   static const char *const grades[] = {"1A", "Klas 1", "20270108"};
   uint64_t checksum = 0;
@@ -448,7 +447,8 @@ static void test_unnumbered_labels_never_change(void) {
     const char *grade = grades[count % 3];
     cartons_Record carton = {.orchard = {(uint8_t *)orchard, size, 0},
                              .grade = {(uint8_t *)grade, strlen(grade), 0},
-                             .packed = {2027, 1 + count % 11, 1 + count % 28}};
+                             .packed = {2027, 1 + count % 11, 1 + count % 28},
+                             .number = are_numbered ? 1 + count * count * count / 2 : 0};
 
     cartons_SymbolOrEncodeError written = cartons_encode(&carton, 21 + count % 13);
     checksum = 31 * checksum + (written.kind == cartons_SymbolOrEncodeError_ok);
@@ -456,7 +456,14 @@ static void test_unnumbered_labels_never_change(void) {
     for (size_t at = 0; at < written.ok.squares.size; at++) checksum = 31 * checksum + written.ok.squares.data[at];
     cartons_drop_Symbol(&written.ok);
   }
-  EXPECT(checksum == 0xD9F4BC9ABE295903u);
+  return checksum;
+}
+
+// The first checksum is from the library as it was before records had numbers, and the second is from
+// the first that had them.
+static void test_labels_never_change(void) {
+  EXPECT(checksum_of_labels(false) == 0xD9F4BC9ABE295903u);
+  EXPECT(checksum_of_labels(true) == 0xE1C8C6451BFDA314u);
 }
 
 static void test_bad_arguments_fail_without_aborting(void) {
@@ -545,7 +552,7 @@ int main(void) {
   test_scuffed_labels(4000, SPECKLED + 1, false);
   test_scuffed_labels(4000, KIND_COUNT, false);
   test_scuffed_labels(4000, KIND_COUNT, true);
-  test_unnumbered_labels_never_change();
+  test_labels_never_change();
   test_bad_arguments_fail_without_aborting();
   return 0;
 }
