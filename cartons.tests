@@ -21,6 +21,10 @@ fn scan_of(sampled: Grid) -> Scan {
   decode(sampled.squares().map(square => u8(Int(square))), sampled.side())
 }
 
+fn grid_from(picture: Str, side: Int) -> Grid {
+  to_grid(picture.replace("\n", "").bytes.map(square => u8(Int(square == '#'))), side)
+}
+
 test "a clean label gives back its record" {
   carton = carton_from("D1234-07")
   symbol = encode(carton, 25)
@@ -100,8 +104,7 @@ test "a copy of the format marks that's damaged into another format misleads nob
     for level in Level.all {
       for mask in 0..8 {
         var sampled = symbol.grid()
-        marks = format_marks.encode(Format { level, mask })
-        for index, at in positions { sampled.set(at, (marks >> (14 - index)) & 1 == 1) }
+        scuffs.set_marks(edit sampled, positions, Format { level, mask })
 
         scan = scan_of(sampled)
         expect scan.record == carton and scan.level == :high
@@ -185,7 +188,7 @@ test "a grid that's within the capacity of two records is refused" {
     ..#.###...###.########.#.
     #.#...#...#.#.#......#.##
     """
-  sampled = to_grid(picture.replace("\n", "").bytes.map(square => u8(Int(square == '#'))), 25)
+  sampled = grid_from(picture, 25)
 
   expect reader.read(sampled).map(reading => reading.quarter_turns) == [0, 1]
   expect scan_of(scuffs.turned_clockwise(sampled, each(0..4))) fails :ambiguous
@@ -260,7 +263,10 @@ test "a label that one wrong square makes ambiguous is refused" {
 type Smudged { carton: Record, level: Level, sampled: Grid }
 
 fn printed(orchard: Str, grade: Str, permitted_side: Int, side: Int, level: Level) -> Smudged {
-  carton = carton_from(orchard, grade)
+  printed_for(carton_from(orchard, grade), permitted_side, side, level)
+}
+
+fn printed_for(carton: Record, permitted_side: Int, side: Int, level: Level) -> Smudged {
   symbol = encode(carton, permitted_side)
   expect (symbol.side, symbol.level) == (side, level)
   Smudged { carton, level, sampled: symbol.grid() }
@@ -497,4 +503,113 @@ test "a stronger level's parity alone doesn't cost a record its label" {
   [reading] = reader.read(encode(carton, 21).grid()) else panic("there's one reading")
   content = reading.blocks.codewords()
   expect codewords.with_parity(content[..16], Layout { version: 1, level: :medium }) == content
+}
+
+// Row 9 starts with part of one copy of the format marks, and ends with part of the other.
+fn Smudged.marks_end_with(take self, ending: Str) -> Smudged {
+  for at, square in ending.bytes {
+    @sampled.set(Position { row: 8, column: @sampled.side() - ending.size + at }, square == '#')
+  }
+
+  self
+}
+
+fn Smudged.left_copy_wet(take self) -> Smudged { @unsure((9, 9), (1, 8)) }
+
+fn packed_on(month: Int, day: Int, take carton: Record) -> Record {
+  Record { ..carton, packed: record.Date { year: 2027, month, day } }
+}
+
+fn carton_4_scuffed() -> Smudged {
+  printed_for(packed_on(3, 20, numbered(4, "K7")), 21, 21, :quartile).marks_end_with("..#..#.")
+}
+
+test "marks that are scuffed into a weaker level's don't give another carton" {
+  expect carton_4_scuffed().left_copy_wet().outcome() == "unreadable"
+}
+
+test "marks that are scuffed into a weaker level's don't make a label ambiguous" {
+  expect carton_4_scuffed().outcome() == "repaired 4/0, unsure 0/0, spare 6"
+}
+
+test "scuffed marks don't change the number or the grade of a label with two blocks" {
+  carton = each(
+    packed_on(4, 22, numbered(9_037_177, "D26", "1")),
+    packed_on(2, 12, carton_from("KIRKWOOD 9410", "Klas 1")),
+  )
+  scuffed = printed_for(carton, 33, 29, :high).marks_end_with("..##...#")
+  expect scuffed.outcome() == "repaired 5/0, unsure 0/0, spare 11"
+  expect scuffed.left_copy_wet().outcome() == "unreadable"
+}
+
+test "scuffed marks don't give a carton that's two levels weaker" {
+  var scuffed = printed_for(numbered(16_297, grade: "CAT 1"), 25, 25, :quartile)
+  for row in [0, 1, 3, 4] { scuffed.sampled.set(Position { row, column: 8 }, false) }
+  expect scuffed.outcome() == "repaired 4/0, unsure 0/0, spare 11"
+  expect scuffed.unsure((9, 9), (18, 25)).outcome() == "unreadable"
+}
+
+test "scuffed marks don't give the right record with a false level and figures" {
+  scuffed = label_a().marks_end_with(".....")
+  expect scuffed.outcome() == "repaired 4/0, unsure 0/0, spare 14"
+  expect scuffed.left_copy_wet().outcome() == "unreadable"
+}
+
+test "scuffed marks don't make a carton of a symbol that isn't a record" {
+  // This holds D23:1A:20271114: at level Q.
+  picture = """
+    #######.###...#######
+    #.....#.#.##..#.....#
+    #.###.#.###.#.#.###.#
+    #.###.#.#.##..#.###.#
+    #.###.#.##.#..#.###.#
+    #.....#...#.#.#.....#
+    #######.#.#.#.#######
+    ........##.##........
+    .##.#.##.###..#.#####
+    ###......#..#..###..#
+    #.#..##...##.#..###..
+    ####...##.#######..#.
+    #....##.#####.#.#..##
+    ........#..#.#.#...##
+    #######.##..#.#.#...#
+    #.....#...##.###.#.#.
+    #.###.#.#....#..#.#..
+    #.###.#..#.#.##.#.##.
+    #.###.#.##..#.##.##.#
+    #.....#.####......###
+    #######..#..##.#.#..#
+    """
+  clean = Smudged { carton: numbered(0), level: :quartile, sampled: grid_from(picture, 21) }
+  scuffed = clean.marks_end_with("..#..#.")
+  expect clean.outcome() == "not_a_record"
+  expect scuffed.outcome() == "not_a_record"
+  expect scuffed.left_copy_wet().outcome() == "unreadable"
+}
+
+// This orchard was solved for. Its data squares at level M with no number are also those at level L
+// with the number 4.
+const paired_orchard = "870495nw"
+
+test "of two records with the same data squares, only the stronger is read" {
+  var label = printed(paired_orchard, "a", 21, 21, :medium)
+  expect label.outcome() == "repaired 0/0, unsure 0/0, spare 4"
+
+  weaker = writer.write(numbered(4, paired_orchard, "a").text(), 21) else panic("it fits")
+  twin =
+    weaker.grids.min_by(drawing => drawing.count_wrong(label.sampled)) else panic("there are 8")
+  copies = patterns.format_positions(1)
+  first = each(0, 1)
+  for at in copies[first] { label.sampled.set(at, twin.is_black(at)) }
+  expect label.outcome() == "repaired 8/0, unsure 0/0, spare 4"
+
+  for at in copies[1 - first] { label.sampled.set(at, twin.is_black(at)) }
+  expect label.sampled == twin
+  expect label.outcome() == "unreadable"
+}
+
+test "a record whose label would be the weaker of a pair is refused" {
+  carton = numbered(4, paired_orchard, "a")
+  expect label_for(carton, 21) == "ambiguous"
+  expect label_for(carton, 25) == "25 quartile 870495nw:a:20270108:4"
 }

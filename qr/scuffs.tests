@@ -1,6 +1,7 @@
 // Ways for tests to damage and turn a symbol.
 
 import random
+import ./format_marks { Format }
 import ./grid { Grid, Position }
 import ./layout { Layout }
 import ./patterns
@@ -56,6 +57,12 @@ pub fn spoil_format(edit symbol: Grid, edit rng: random.Rng) -> Int {
   rng.shuffle(edit copies)
   rng.shuffle(edit copies[0])
   flip_bits(edit symbol, copies[0], 0b111) + flip_bits(edit symbol, copies[1], rng.below(1 << 15))
+}
+
+// Turns one copy of the format marks into those of a format.
+pub fn set_marks(edit symbol: Grid, positions: [Position], format: Format) {
+  marks = format_marks.encode(format)
+  for index, at in positions { symbol.set(at, (marks >> (14 - index)) & 1 == 1) }
 }
 
 // Flips the squares whose bits are set, with the highest bit first, and returns how many there are.
