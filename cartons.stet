@@ -11,6 +11,7 @@ part promise, proofs/cartons
 import ./qr/damage
 import ./qr/grid { Grid, Position, Square }
 import ./qr/layout { Layout, Level }
+import ./qr/pairs
 import ./qr/reader { Reading }
 import ./qr/segments
 import ./qr/writer { Label }
@@ -84,8 +85,9 @@ export fn encode(carton: Record, permitted_side: Int) -> Symbol fails EncodeErro
   }
 
   // The squares are a whole symbol, at the level that's reported, and it holds the record's text.
+  // It's never the weaker of a pair.
   claim if succeeds {
-    writer.is_symbol_for(to_grid(result.squares, result.side), carton.text(), result.level)
+    is_label_for(to_grid(result.squares, result.side), carton.text(), result.level)
   }
 
   // No permitted symbol that could hold the text is stronger, or is as strong and smaller.
@@ -179,6 +181,11 @@ export fn decode(squares: [u8], side: Int) -> Scan fails DecodeError {
         }
       }
     }
+  }
+
+  // Only labels decide why a grid is refused, so the weaker of a pair has no say in it.
+  claim if to_grid(squares, side) returns sampled and not could_be_some_record(sampled) {
+    if could_be_some_label(sampled) { fails :not_a_record } else { fails :unreadable }
   }
 
   sampled = to_grid(squares, side)

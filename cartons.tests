@@ -613,3 +613,52 @@ test "a record whose label would be the weaker of a pair is refused" {
   expect label_for(carton, 21) == "ambiguous"
   expect label_for(carton, 25) == "25 quartile 870495nw:a:20270108:4"
 }
+
+// Gives a scan's text and level, or the reason that there's none.
+fn answer_for(sampled: Grid) -> Text {
+  scan = scan_of(sampled) catch e { return "{e.name}" }
+  "{codec.hex(scan.text)} {scan.level.name}"
+}
+
+// This is a symbol that any writer could have drawn. Its text may not be a record, and may fill its
+// data, so that a weaker level reads on into its parity.
+fn any_symbol(edit rng: random.Rng, shape: Layout, mask: masks.Mask) -> Grid {
+  ending =
+    rng.choice([":1:20270108", ":1:20270108:", ":1:20270108:4", "7"]) else panic("there are 4")
+  var text = copy ending.bytes[max(0, ending.size - shape.data_size())..]
+  for _ in 0..rng.below(2 * shape.data_size()) {
+    longer = [u8('A' + rng.below(26))] + text
+    if segments.encode(longer).size > 8 * shape.data_size() { break }
+    text = longer
+  }
+
+  data = segments.to_codewords(segments.encode(text), shape.data_size())
+  writer.draw(codewords.with_parity(data, shape), shape, mask)
+}
+
+test "false format marks never change what a symbol says" (
+  shape: Layout,
+  mask: masks.Mask,
+  quarter_turns: Turns,
+  seed: u64,
+) {
+  var rng = random.new(seed)
+  var sampled = any_symbol(edit rng, shape, mask)
+  answer = answer_for(sampled)
+  expect answer == "not_a_record" or answer.ends_with(shape.level.name)
+
+  _ = scuffs.spoil_codewords(edit sampled, edit rng, shape, rng.below(shape.blocks().capacity + 1))
+  var copies = patterns.format_positions(shape.version)
+  rng.shuffle(edit copies)
+  for level in Level.all.filter(other => other != shape.level) {
+    var scuffed = copy sampled
+    scuffs.set_marks(edit scuffed, copies[0], Format { level, mask })
+    expect answer_for(scuffs.turned_clockwise(scuffed, quarter_turns)) == answer
+
+    scuffs.set_marks(edit scuffed, copies[1], Format { level, mask })
+    expect answer_for(scuffs.turned_clockwise(scuffed, quarter_turns)) == "unreadable"
+
+    scuffs.make_unsure(edit scuffed, copies[1])
+    expect answer_for(scuffs.turned_clockwise(scuffed, quarter_turns)) == "unreadable"
+  }
+}

@@ -52,7 +52,7 @@ pub proof fn counts_are_exact(
   quarter_turns: reader.QuarterTurns,
 ) {
   claim if to_grid(squares, side) returns sampled
-      and reader.could_be(sampled.turned_back_by(quarter_turns), label)
+      and could_be_label(sampled.turned_back_by(quarter_turns), label)
       and not could_be_other_drawing(sampled, label, quarter_turns)
       and decode(squares, side) returns scan
       and scan.text == label.text
@@ -66,10 +66,25 @@ pub proof fn counts_are_exact(
   }
 }
 
+// Says that a grid is within the capacity of a sound symbol that isn't the weaker of a pair.
+spec fn could_be_label(upright: Grid, label: Label) -> Bool {
+  reader.could_be(upright, label) and not pairs.is_weaker(label)
+}
+
+spec fn is_label_for(symbol: Grid, text: [u8], level: Level) -> Bool {
+  any label: Label {
+    label.is_well_formed()
+      and not pairs.is_weaker(label)
+      and label.symbol == symbol
+      and label.text == text
+      and label.shape.level == level
+  }
+}
+
 spec fn Scan.is_true_of(self, sampled: Grid) -> Bool {
   upright = sampled.turned_back_by(@quarter_turns)
   0 <= @quarter_turns < 4 and any label: Label {
-    reader.could_be(upright, label)
+    could_be_label(upright, label)
       and @text == label.text
       and @level == label.shape.level
       and @has_figures_of(label, upright)
@@ -88,7 +103,7 @@ spec fn Scan.overstates_nothing(self, sampled: Grid) -> Bool {
   every quarter_turns in 0..4 {
     upright = sampled.turned_back_by(quarter_turns)
     every label: Label {
-      if reader.could_be(upright, label) and label.text == @text and label.shape.level == @level {
+      if could_be_label(upright, label) and label.text == @text and label.shape.level == @level {
         @repaired_squares <= damage.wrong_squares(upright, label.symbol)
       }
     }
@@ -96,8 +111,16 @@ spec fn Scan.overstates_nothing(self, sampled: Grid) -> Bool {
 }
 
 spec fn could_be_in_some_turn(sampled: Grid, label: Label) -> Bool {
-  any quarter_turns in 0..4 {
-    reader.could_be(sampled.turned_back_by(quarter_turns), label)
+  any quarter_turns in 0..4 { could_be_label(sampled.turned_back_by(quarter_turns), label) }
+}
+
+spec fn could_be_some_label(sampled: Grid) -> Bool {
+  any label: Label { could_be_in_some_turn(sampled, label) }
+}
+
+spec fn could_be_some_record(sampled: Grid) -> Bool {
+  any label: Label {
+    could_be_in_some_turn(sampled, label) and is_record(label.text)
   }
 }
 
@@ -110,7 +133,7 @@ spec fn could_be_other_record(sampled: Grid, text: [u8]) -> Bool {
 spec fn could_be_other_drawing(sampled: Grid, label: Label, quarter_turns: Int) -> Bool {
   any other: Label {
     other.text == label.text and other.shape == label.shape and any turns in 0..4 {
-      reader.could_be(sampled.turned_back_by(turns), other)
+      could_be_label(sampled.turned_back_by(turns), other)
         and (turns != quarter_turns or other.mask != label.mask)
     }
   }
