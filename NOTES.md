@@ -1,21 +1,13 @@
 # Notes
 
 ## Open questions about the spec
-Carton numbers clash with rule 1 in two places. The rule is kept in both, until the owner says otherwise.
-- **Is a leading zero all right on a number that looks like a date?** An orchard may have colons, so
-  `D1234-07:1A:20270108:20270109` is already the text of orchard `D1234-07:1A`, grade `20270108`, with
-  no number. It still is. So a number whose eight digits are a date that exists is written with a zero
-  in front, as `:020270109`. The first such number is 10,000,101.
-- **May a solved-for orchard lose its old label?** A record with no number should get the label that it
-  always had. But an orchard can be solved for so that this label, when turned, is within the capacity
-  of a numbered record's too. That grid is now refused as `ambiguous`, even if it's already printed, and
-  the record is written under its next mask. We haven't met one by chance.
+There are none.
 
 ## Rules that must always hold
 1. A label whose format marks are readable, and whose blocks are all within capacity, gives back
    exactly what was written on it, whichever quarter turn it is in. The one exception is a grid that's
    within the capacity of another record too, which is refused even if one of the two is nearer. An
-   undamaged label of ours is always read.
+   undamaged label of ours is always read. Rule 11 says which symbols count as labels.
    - A codeword is *unsure* if any of its squares is, and *wrong* if it has a wrong square and no
      unsure one.
    - A block with U unsure and W wrong codewords is within capacity if U + W is at most the QR
@@ -34,10 +26,20 @@ Carton numbers clash with rule 1 in two places. The rule is kept in both, until 
    where more effort could read it.
 8. In a grid of only 0s and 1s, a block's capacity is just the standard's, and a copy of the format
    marks may have three wrong squares.
-9. A record with no number gets the same label as before there were numbers, square for square, except
-   where rule 1 would refuse that label (see the open questions).
+9. A record gets the label that it always had, square for square, unless that's the weaker of a pair
+   (rule 11). The owner accepts one more exception: an orchard with no number that's solved for, so that
+   its label from before there were numbers is within the capacity of a numbered symbol too. That
+   record is written under its next mask.
 10. No label is written with a carton number outside 1 to 999,999,999, and no scan gives one. A number
     of 0 means that the record has none.
+11. Where the same data squares, in one turn and under one mask, make a sound symbol at two levels, only
+    the stronger counts as a label. That goes for the squares after repair, whatever the format marks
+    say, and whether or not either text is a record.
+    - A symbol is *sound* if its parity is right and its text can be read. Parity alone isn't enough.
+    - The weaker is never returned, and never makes a grid `ambiguous` or `not_a_record`.
+    - The stronger is read only if the grid is within its capacity, format marks included.
+    - A record whose own label would be the weaker is refused as `ambiguous`. It doesn't get another
+      level or size instead.
 
 ## Other rules
 - The sizes are QR versions 1 to 4: 21, 25, 29 and 33 squares a side.
@@ -51,8 +53,9 @@ Carton numbers clash with rule 1 in two places. The rule is kept in both, until 
   bytes are kept as they are, and the symbol doesn't say what encoding they're in.
 - A packing date has to exist, in the years 0 to 9999. It isn't compared with today's.
 - Once the level is chosen, the symbol is the smallest that holds the record at that level.
-- The mask is the one with the lowest penalty among those whose label reads back. If there's none, the
-  record is refused as `ambiguous`.
+- The mask is the one with the lowest penalty among those whose label isn't within the capacity of a
+  sound symbol for another record. If there's none, the record is refused as `ambiguous`. Here the weaker
+  of a pair counts too, or some records' labels would change, against rule 9.
 - A permitted size between two of ours allows the smaller one, and one above 33 allows all four.
 - The repair count includes wrong squares in the finders, the other patterns and the format marks,
   and so does the count of unsure squares. Those don't use up any block's capacity.
@@ -62,7 +65,8 @@ Carton numbers clash with rule 1 in two places. The rule is kept in both, until 
 - If a grid is within the capacity of two labels for the same record, the stronger level is reported.
   At one level, the turn and the counts are those of the label with fewer wrong squares.
 - A mirror image is refused as unreadable, and so is a symbol with a kanji, ECI or other special segment.
-- A readable QR symbol whose text isn't a carton record is refused as `not_a_record`.
+- Another writer's symbol is read whatever its level, segments and padding, subject to rule 11. If its
+  text isn't a carton record, it's refused as `not_a_record`.
 - A square is 0, 1 or 2 for unsure. Any other is refused, so that gray levels aren't taken for a grid.
 - `label read` takes `?` for an unsure square, and always prints its `unsure` and `spare` lines.
 - `label write` takes a number after the permitted size. Anything there but digits, with or without a

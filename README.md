@@ -143,33 +143,57 @@ A scan has these figures:
 | `unsure_codewords` | The unsure codewords |
 | `spare` | The most further wrong codewords that the worst block could take and stay within capacity. It ignores the format marks. If it keeps falling, the printer may be failing |
 
+## When the same squares are sound at two levels
+A *sound symbol* is any QR symbol of our sizes whose parity is right and whose text can be read. It
+needn't be one that `encode` would write.
+
+A label's data squares are often sound at a weaker level too, which takes some of their parity for text.
+Only the format marks tell the two apart, and four wrong squares can tip those. So **where the same data
+squares, in one turn and under one mask, are sound at two levels, only the stronger counts as a label.**
+That goes for the squares after repair, and whether or not either text is a record. If the marks are
+readable only as the weaker level's, the grid is `unreadable`.
+
+**The limit is that a record whose own label would be the weaker of such a pair is refused as
+`ambiguous`.** If such a symbol is already printed, by this library or another writer, it isn't read.
+It takes parity that passes a stronger level's check by chance. With 21 squares a side, that's at most
+about 1 record in 17 million, and in the larger sizes it's under 1 in 10^14. We know of only one, whose
+orchard was solved for:
+
+    $ out/label write 870495nw a 2027-01-08 21 4
+    label: the record's label could be read as a different record
+
+It gets a label with 25 permitted. On a line that has no room for that, skip the carton's number.
+
 ## What's proved
 These are about `encode` and `decode` themselves, for every record and every grid. promise.stet has
 the first three, and qr/damage.stet says what "within its capacity" means, by comparing squares. They
 cover grids with unsure squares too.
 
-A *sound symbol* here is any QR symbol of our sizes whose parity is right and whose text can be read.
-It needn't be one that `encode` would write.
+A *label* here is any sound symbol that isn't the weaker of a pair, whoever wrote it. qr/pairs.stet says
+what that means, also by comparing squares.
 
 - **A label that's damaged within its capacity never gives a wrong record,** in any quarter turn, so long
   as one copy of its format marks is readable. Its finders and the other copy may have any damage.
 - **Such a label gives back its exact text, record and level,** with one exception. If the grid is also
-  within the capacity of a sound symbol for a different record, it's refused as `ambiguous`.
-- **Its turn and all five figures are exact,** unless the grid is also within the capacity of a sound
-  symbol for the same record, in another turn or under another mask. They may then be that symbol's,
+  within the capacity of a label for a different record, it's refused as `ambiguous`.
+- **Its turn and all five figures are exact,** unless the grid is also within the capacity of a label
+  for the same record, in another turn or under another mask. They may then be that label's,
   but the count of repaired squares is never more than the true one.
-- **Every scan is true of some sound symbol.** Whatever the grid, it's within that symbol's capacity, and
-  the scan has that symbol's text, level, turn and figures. Its record is what its text spells. With
-  more damage than the first rule allows, that symbol may not be the label that was printed.
+- **Every scan is true of some label.** Whatever the grid, it's within that label's capacity, and the
+  scan has that label's text, level, turn and figures. Its record is what its text spells. With more
+  damage than the first rule allows, that may not be the label that was printed.
+- **Whatever happens to the format marks, no scan is of a symbol whose data squares are sound at a
+  stronger level too.** Nor does such a symbol decide a refusal. A grid that's within no label's capacity
+  is `unreadable`, and one whose labels hold no record is `not_a_record`.
 - **A grid of only 0s and 1s has just the standard's capacity:** the figure in the table of capacities for
   each block, and three wrong squares in a copy of the format marks. Every square that differs counts as
   wrong.
-- **The writer's squares are a sound symbol** for the record's text, at the level that it reports: the
+- **The writer's squares are a label** for the record's text, at the level that it reports: the
   patterns, both copies of the format marks, the data and parity that passes the check. None is unsure.
 - **It uses the strongest level that fits,** and the smallest symbol at that level, and is never larger
   than permitted. A valid record is refused only if no permitted symbol could hold it, however its
-  text were cut into numeric, alphanumeric and byte segments, or if its label can't be read back under
-  any of the eight masks.
+  text were cut into numeric, alphanumeric and byte segments, or if under each of the eight masks its
+  symbol is the weaker of a pair or is within the capacity of a sound symbol for another record.
 - **No label is written with a number outside the range, and no scan gives one.** A number in the range
   is never refused as `bad_number`.
 - **A numbered text is the text without the number, a colon, and digits whose value is the number.** No
@@ -177,18 +201,15 @@ It needn't be one that `encode` would write.
 - No record and no grid makes either call panic or run forever. That doesn't cover a machine with
   too little memory left for an ordinary call, where the program would abort.
 
-**These rules don't stop scuffed format marks from spoiling an ordinary label.** For about 1 in 1,900
-of the records that a review tried, four or five wrong squares in one copy make the label look like
-another record's, at a weaker level. It's then refused as `ambiguous`, though its data is undamaged.
-**If the other copy is unreadable too, the scan gives the wrong record,** such as carton 4042 for
-carton 4. REVIEWS.md has examples.
-
 ## What's checked on every call
 Every block goes through a final parity check after its repair. It's proved that no text is returned
 except from blocks that passed, and that damage within the capacity is repaired so that it passes.
 
-`encode` reads each label back, and moves on to the next mask if that fails. It's proved that the
-squares that it returns give back their record.
+Each repaired symbol, and each that `encode` draws, is tried at every stronger level. It's proved that
+this finds just the weaker of each pair.
+
+`encode` reads each label back, and moves on to the next mask if it could be another record's symbol.
+It's proved that the squares that it returns give back their record.
 
 ## What's only tested
 - **The symbols are standard QR.** The proofs share the code's tables: the block sizes and capacities,
@@ -198,20 +219,26 @@ squares that it returns give back their record.
   that each should have, scuffs it, and judges the scan. Two thirds may get unsure squares too, and a
   third have numbers. One symbol of 21 a side matches the standard's worked example square for square.
   The account and the example were both written from memory, and no outside scanner has read a label yet.
-- **A record with no number gets the label that it always had.** The C test compares 1,200 records with
-  a checksum from before there were numbers. The exception is an orchard that's solved for, so that its
-  old label is within the capacity of a numbered one too. That label is now refused as `ambiguous`, and
-  the record is written under another mask. cartons.tests has one.
+- **A record gets the label that it always had,** unless that's the weaker of a pair. The C test compares
+  1,200 records with a checksum from before there were numbers, and 1,200 numbered ones with a later one.
+  The other exception is an orchard that's solved for, so that its label from before there were numbers
+  is within the capacity of a numbered one too. That label is refused as `ambiguous`, and the record is
+  written under another mask. cartons.tests has one.
+- **False format marks don't change what a symbol says.** A test gives symbols of any size, level and
+  mask each other level's marks. With one true copy left, the answer is the same, and with none it's
+  `unreadable`.
 - **The bound on memory.** The C test counts what the library asks for in each of those scans, and for
   orchards of every length up to 510 bytes. An orchard, a grade or a grid of 500 MB is refused with none.
-- **How rare `ambiguous` is.** No random scuff in the tests meets it, but scuffed format marks can, as
-  above. So do grids that were solved for, and one of them is a label with a single wrong square (see
-  cartons.tests). We know of no record that `encode` refuses as `ambiguous`, so no test reaches that error.
+- **How rare `ambiguous` is.** No random scuff or record in the tests meets it. Grids that were solved for
+  do, and one of them is a label with a single wrong square (see cartons.tests). The odds of a record being
+  the weaker of a pair weren't measured. They come from the stronger level's extra parity, which is at
+  least three codewords with 21 squares a side, and six in the larger sizes. We know of no record that's
+  near another's symbol under all eight masks, so no test reaches that refusal.
 - **Which records are valid.** The proofs take the code's word for which orchards, grades and dates are
   allowed.
 - The choice of mask, the padding after the text, the spelling of a record before its number, which
-  numbers get a leading zero, and which error is given for a bad record or for a grid that isn't within
-  any record's capacity.
+  numbers get a leading zero, and which error is given for a bad record, or for a grid of a bad size or
+  with a bad square.
 - The C interface and the small caller.
 
 Damage beyond the capacity is almost always refused. As with any Reed-Solomon code, damage that

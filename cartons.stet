@@ -67,8 +67,8 @@ export fn EncodeError.message(self) -> Str { @words }
 export fn DecodeError.message(self) -> Str { @words }
 
 // Writes a record at the strongest correction level that fits in `permitted_side` squares a side,
-// and in the smallest symbol that holds it at that level. It takes the best mask whose label reads
-// back.
+// and in the smallest symbol that holds it at that level. It takes the best mask whose label can't
+// be taken for another record's.
 export fn encode(carton: Record, permitted_side: Int) -> Symbol fails EncodeError {
   claim terminates
   claim if succeeds {
@@ -114,10 +114,19 @@ export fn encode(carton: Record, permitted_side: Int) -> Symbol fails EncodeErro
     }
   }
 
-  // A record that fits is only refused if its label can't be read under any of the masks.
+  // A clean label isn't within the capacity of any sound symbol for another record.
+  claim if succeeds {
+    not is_near_other_record(to_grid(result.squares, result.side), carton.text())
+  }
+
+  // A record that fits is only refused if its label is the weaker of a pair, or is near another
+  // record's symbol, under each of the masks.
   claim if fails :ambiguous {
     writer.write(carton.text(), permitted_side) is some(drawings)
-      and every drawing in drawings.grids { decode(to_squares(drawing), drawing.side()) fails _ }
+      and every drawing in drawings.grids {
+        is_weaker_symbol(drawing, drawings.shape)
+          or is_near_other_record(to_grid(to_squares(drawing), drawing.side()), carton.text())
+      }
   }
 
   if carton.flaw() is some(flaw) { fail error_for(flaw) }
@@ -128,22 +137,27 @@ export fn encode(carton: Record, permitted_side: Int) -> Symbol fails EncodeErro
   if carton.text_size() > segments.max_text_size { fail :too_long }
 
   written = writer.write(carton.text(), permitted_side) else fail :too_long
-  chosen = written.grids.first_where(is_readable) else fail :ambiguous
+  if pairs.is_sound_at_stronger_level(written.content, written.shape) { fail :ambiguous }
+  chosen = written.grids.first_where(drawing => is_unmistakable(drawing, carton.text()))
+    else fail :ambiguous
   squares = to_squares(chosen)
   proof writer.copy_is_symbol(
     to_grid(squares, chosen.side()),
     chosen,
     carton.text(),
-    written.shape.level,
+    written.content,
+    written.shape,
   )
   Symbol { side: chosen.side(), level: written.shape.level, squares }
 }
 
 // An orchard can be chosen so that a drawing is within the capacity of another record's, when
-// turned.
-fn is_readable(drawing: Grid) -> Bool {
-  _ = decode(to_squares(drawing), drawing.side()) catch _ { return false }
-  true
+// turned. Here the weaker of a pair counts too, since a record's mask must never change.
+fn is_unmistakable(drawing: Grid, text: [u8]) -> Bool {
+  claim result == not is_near_other_record(to_grid(to_squares(drawing), drawing.side()), text)
+
+  printed = to_grid(to_squares(drawing), drawing.side()) catch _ { never }
+  reader.read(printed).all(reading => reading.text == text or record.parse(reading.text) is none)
 }
 
 fn to_squares(drawing: Grid) -> List<u8> {
@@ -189,7 +203,7 @@ export fn decode(squares: [u8], side: Int) -> Scan fails DecodeError {
   }
 
   sampled = to_grid(squares, side)
-  readings = reader.read(sampled)
+  readings = reader.read(sampled).filter(reading => not reading.is_weaker)
   proof readings_are_the_labels(sampled, readings)
   choose_scan(readings)
 }
@@ -251,11 +265,14 @@ fn choose_scan(readings: [Reading]) -> Scan fails DecodeError {
     }
   }
 
+  claim if not readings.any(reading => is_record(reading.text)) {
+    if readings.is_empty() { fails :unreadable } else { fails :not_a_record }
+  }
+
   if readings.is_empty() { fail :unreadable }
 
-  // A block that passes a strong level's parity check passes the weaker ones too. So if damaged
-  // format marks suggest a second level for the same text, the stronger one is right. If it reads
-  // in two ways at one level, we take the one that needs less repair.
+  // If one text reads in two ways, we take the stronger level, and then the one that needs less
+  // repair.
   scans = readings.filter_map(to_scan)
   best = scans.max_by(scan => (Int(scan.level), -scan.repaired_squares)) else fail :not_a_record
   if scans.any(scan => scan.text != best.text) { fail :ambiguous }

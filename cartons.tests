@@ -492,6 +492,9 @@ test "a label's mask passes over a drawing that's near the weaker of a pair" {
   expect reader.read(written.grids[0]).map(reading => (reading.text, reading.blocks.layout.level))
     == [(carton.text(), :low), (carton_from("A").text(), :medium)]
   expect encode(carton, 33).grid() == written.grids[1]
+
+  // That symbol isn't a label, so the drawing would be read.
+  expect scan_of(scuffs.turned_clockwise(written.grids[0], each(0..4))).record == carton
 }
 
 // This orchard was solved for, so that its label passes level M's parity check. That level's data

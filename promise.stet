@@ -81,6 +81,24 @@ spec fn is_label_for(symbol: Grid, text: [u8], level: Level) -> Bool {
   }
 }
 
+spec fn is_weaker_symbol(symbol: Grid, shape: Layout) -> Bool {
+  any label: Label {
+    label.is_well_formed()
+      and pairs.is_weaker(label)
+      and label.symbol == symbol
+      and label.shape == shape
+  }
+}
+
+// Unlike `could_be_other_record`, this counts the weaker of a pair.
+spec fn is_near_other_record(sampled: Grid, text: [u8]) -> Bool {
+  any other: Label {
+    is_record(other.text)
+      and other.text != text
+      and any turns in 0..4 { reader.could_be(sampled.turned_back_by(turns), other) }
+  }
+}
+
 spec fn Scan.is_true_of(self, sampled: Grid) -> Bool {
   upright = sampled.turned_back_by(@quarter_turns)
   0 <= @quarter_turns < 4 and any label: Label {

@@ -4,11 +4,15 @@ part of cartons
 
 proof fn readings_are_the_labels(sampled: Grid, readings: [Reading]) {
   require every reading in readings {
-    reading.is_true_of(sampled.turned_back_by(reading.quarter_turns))
+    not reading.is_weaker and reading.is_true_of(sampled.turned_back_by(reading.quarter_turns))
   }
 
   require every turns in 0..4 {
-    reader.misses_no_label(readings, sampled.turned_back_by(turns))
+    every label: Label {
+      if could_be_label(sampled.turned_back_by(turns), label) {
+        any reading in readings { reading.is_of(label, sampled.turned_back_by(turns)) }
+      }
+    }
   }
 
   claim every label: Label {

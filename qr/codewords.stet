@@ -174,6 +174,22 @@ pub fn repair(codewords: [u8], unsure: [Bool], layout: Layout) -> Repaired? {
   repaired
 }
 
+// Returns the blocks of some codewords as they stand, or none if any fails the parity check.
+pub fn check(content: [u8], layout: Layout) -> Repaired? {
+  require content.size == layout.blocks().count * layout.blocks().block_size()
+  claim (result is not none) == has_parity(content, layout)
+  claim if result is some(checked) { checked.layout == layout and checked.content() == content }
+
+  shape = layout.blocks()
+  blocks = List.filled_by(shape.count, index => pick_block(content, layout, index))
+  if not blocks.all(block => reed_solomon.is_intact(block, shape.parity_size)) { return none }
+
+  checked = Repaired { layout, blocks }
+  proof blocks_come_apart(checked.content(), checked.blocks, layout)
+  proof blocks_cover_all(checked.content(), content, layout)
+  checked
+}
+
 // Returns the most further wrong codewords that the worst block could take.
 pub fn least_spare(received: [u8], unsure: [Bool], content: [u8], layout: Layout) -> Int {
   require received.size == layout.blocks().count * layout.blocks().block_size()

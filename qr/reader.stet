@@ -13,6 +13,7 @@ import ./format_marks { Format }
 import ./grid { Grid, Position }
 import ./layout { Layout }
 import ./masks { Mask }
+import ./pairs
 import ./patterns
 import ./reed_solomon
 import ./segments
@@ -31,6 +32,8 @@ pub type Reading {
   pub readonly unsure_squares: Size,
   pub readonly unsure_codewords: Size,
   pub readonly spare: Int,
+  // This is set if the repaired symbol is the weaker of a pair, and so isn't a label.
+  pub readonly is_weaker: Bool,
 }
   // The text only ever comes from blocks that have passed the parity check.
   claim segments.decode(@blocks.data()) == @text
@@ -53,6 +56,7 @@ pub spec fn Reading.is_of(self, label: Label, upright: Grid) -> Bool {
     and @unsure_squares == damage.unsure_squares(upright)
     and @unsure_codewords == damage.unsure_codewords(upright)
     and damage.is_spare(upright, label.symbol, label.shape.level, @spare)
+    and @is_weaker == pairs.is_weaker(label)
 }
 
 pub spec fn misses_no_label(readings: [Reading], upright: Grid) -> Bool {
@@ -154,6 +158,7 @@ fn read_as(upright: Grid, format: Format, quarter_turns: QuarterTurns) -> Readin
     unsure_squares: upright.count_unsure(),
     unsure_codewords: unsure.count(is_unsure => is_unsure),
     spare: codewords.least_spare(received, unsure, written, shape),
+    is_weaker: pairs.is_sound_at_stronger_level(written, shape),
   }
 
   spec found = Label { symbol, shape, mask: format.mask, content: written, text: reading.text }

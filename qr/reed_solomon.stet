@@ -188,8 +188,18 @@ pub fn repair(
   proof degree_limits_wrong(wrong_roots, block, unsure, repaired)
 
   // This is the final parity check. Damage beyond the capacity can get this far.
-  if syndromes_of(repaired, parity_count).any(syndrome => syndrome != 0) { return none }
+  if not is_intact(repaired, parity_count) { return none }
   repaired
+}
+
+pub fn is_intact(block: [u8], parity_count: ParityCount) -> Bool {
+  claim result == passes_parity(block, parity_count)
+
+  for i in 0..parity_count {
+    if field.evaluate(block, field.power_of_two(i)) != 0 { return false }
+  }
+
+  true
 }
 
 pub fn count_wrong(block: [u8], unsure: [Bool], written: [u8]) -> Size {

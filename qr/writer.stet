@@ -12,7 +12,7 @@ import ./patterns
 import ./segments
 
 // This is one symbol under each of the masks, from the lowest penalty to the highest.
-pub data Drawings { shape: Layout, grids: List<Grid> }
+pub data Drawings { shape: Layout, content: List<u8>, grids: List<Grid> }
 
 // An undamaged symbol, and all that went into it. Only claims use this.
 pub data Label { symbol: Grid, shape: Layout, mask: Mask, content: List<u8>, text: List<u8> }
@@ -27,12 +27,13 @@ pub spec fn Label.is_well_formed(self) -> Bool {
 
 pub spec fn Label.format(self) -> Format { Format { level: @shape.level, mask: @mask } }
 
-pub spec fn is_symbol_for(symbol: Grid, text: [u8], level: layout.Level) -> Bool {
+pub spec fn is_symbol_for(symbol: Grid, text: [u8], content: [u8], shape: Layout) -> Bool {
   any label: Label {
     label.is_well_formed()
       and label.symbol == symbol
       and label.text == text
-      and label.shape.level == level
+      and label.content == content
+      and label.shape == shape
   }
 }
 
@@ -86,10 +87,11 @@ spec fn shows_data(symbol: Grid, positions: [Position], content: [u8], mask: Mas
 pub fn write(text: [u8], permitted_side: Int) -> Drawings? {
   claim if result is some(written) {
     layout.side_of(written.shape.version) <= permitted_side
+      and written.content.size == written.shape.content_size()
       and has_every_mask(written.grids, written.shape)
       and every drawing in written.grids {
         drawing.version == written.shape.version
-          and is_symbol_for(drawing, text, written.shape.level)
+          and is_symbol_for(drawing, text, written.content, written.shape)
       }
   }
 
@@ -98,6 +100,14 @@ pub fn write(text: [u8], permitted_side: Int) -> Drawings? {
       result is some(written)
         and Int(written.shape.level) >= Int(other.level)
         and (written.shape.level != other.level or written.shape.version <= other.version)
+    }
+  }
+
+  claim if text.size <= segments.max_text_size {
+    every other: Layout {
+      if layout.fits(other, segments.encode(text).size, permitted_side) {
+        result is some(written) and Int(written.shape.level) >= Int(other.level)
+      }
     }
   }
 
@@ -116,19 +126,20 @@ pub fn write(text: [u8], permitted_side: Int) -> Drawings? {
   content = codewords.with_parity(data, chosen)
   grids = draw_with_every_mask(content, chosen)
   proof segments.text_reads_back(spelled, text, data)
-  prove every symbol in grids { is_symbol_for(symbol, text, chosen.level) } by {
+  prove every symbol in grids { is_symbol_for(symbol, text, content, chosen) } by {
     prove every mask in 0..masks.mask_count {
-      if shows(symbol, content, chosen, mask) { is_symbol_for(symbol, text, chosen.level) }
+      if shows(symbol, content, chosen, mask) { is_symbol_for(symbol, text, content, chosen) }
     } by {
       prove Label { symbol, shape: chosen, mask, content, text }.is_well_formed()
     }
   }
 
-  Drawings { shape: chosen, grids }
+  Drawings { shape: chosen, content, grids }
 }
 
 // Draws a symbol from its interleaved codewords.
 pub fn draw(content: [u8], shape: Layout, mask: Mask) -> Grid {
+  proved require content.size == shape.content_size()
   claim result.version == shape.version
   claim shows(result, content, shape, mask)
 
@@ -187,6 +198,7 @@ pub fn draw(content: [u8], shape: Layout, mask: Mask) -> Grid {
 }
 
 fn draw_with_every_mask(content: [u8], shape: Layout) -> List<Grid> {
+  proved require content.size == shape.content_size()
   claim has_every_mask(result, shape)
   claim every drawing in result {
     any mask in 0..masks.mask_count { shows(drawing, content, shape, mask) }

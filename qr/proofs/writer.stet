@@ -21,16 +21,17 @@ pub proof fn room_is_limited(shape: Layout, text: [u8]) {
   }
 }
 
-pub proof fn copy_is_symbol(printed: Grid, symbol: Grid, text: [u8], level: layout.Level) {
-  require is_symbol_for(symbol, text, level), printed.looks_like(symbol)
-  claim is_symbol_for(printed, text, level)
+pub proof fn copy_is_symbol(printed: Grid, symbol: Grid, text: [u8], content: [u8], shape: Layout) {
+  require is_symbol_for(symbol, text, content, shape), printed.looks_like(symbol)
+  claim is_symbol_for(printed, text, content, shape)
 
   prove every label: Label {
     if label.is_well_formed()
         and label.symbol == symbol
         and label.text == text
-        and label.shape.level == level {
-      is_symbol_for(printed, text, level)
+        and label.content == content
+        and label.shape == shape {
+      is_symbol_for(printed, text, content, shape)
     }
   } by {
     copy_shows_same(printed, symbol, label.content, label.shape, label.mask)
