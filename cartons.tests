@@ -665,3 +665,25 @@ test "false format marks never change what a symbol says" (
     expect answer_for(scuffs.turned_clockwise(scuffed, quarter_turns)) == "unreadable"
   }
 }
+
+// This is the number that README.md tells a line to try, before it counts up to `last`.
+fn number_to_try(last: Int) -> Int { last }
+
+// Gives a label's size and level, or the reason that there's none.
+fn size_for(carton: Record, permitted_side: Int) -> Text {
+  symbol = encode(carton, permitted_side) catch e { return "{e.name}" }
+  "{symbol.side} {symbol.level.name}"
+}
+
+fn kirkwood_size(number: Int) -> Text { size_for(numbered(number, "Kirkwood Noord", "KLAS 1"), 25) }
+
+test kirkwood_size {
+  10_000_100  => "25 low"
+  99_999_999  => "25 low"
+  10_000_101  => "too_long"
+  999_999_999 => "too_long"
+}
+
+test "the advised trial warns a line that a number like a date won't fit" {
+  expect kirkwood_size(number_to_try(99_999_999)) == "too_long"
+}
