@@ -687,3 +687,29 @@ test kirkwood_size {
 test "the advised trial warns a line that a number like a date won't fit" {
   expect kirkwood_size(number_to_try(99_999_999)) == "too_long"
 }
+
+// These are the numbers at which a spelling gets longer or shorter, with their neighbors.
+const turning_numbers = [
+  1, 9, 10, 99, 100, 999, 1000, 9999, 10_000, 99_999, 100_000, 999_999, 1_000_000, 9_999_999,
+  10_000_000, 10_000_100, 10_000_101, 10_000_132, 99_991_231, 99_999_999, 100_000_000, 999_999_999,
+]
+
+type CartonNumber = Int where 1 <= it <= 999_999_999
+
+// A label's level and size, and whether it fits at all, depend only on this.
+fn bits_for(carton: Record) -> Int { segments.encode(carton.text()).size }
+
+test "no carton in a line's count takes more room than the advised trial" (
+  orchard: Orchard,
+  drawn: [CartonNumber; 2],
+) {
+  carton = carton_from(orchard)
+  numbers = turning_numbers[..] + drawn[..]
+  rooms = numbers.map(number => bits_for(Record { ..carton, number }))
+  for last in numbers {
+    trial = bits_for(Record { ..carton, number: number_to_try(last) })
+    for at, number in numbers {
+      if number <= last { expect rooms[at] <= trial }
+    }
+  }
+}
