@@ -51,7 +51,12 @@ orchard `D1234-07:1A`. A scan's `number` is 20270109 as usual.
 
 A number takes a character for its colon and one for each digit, so 2 to 10 of those in the table
 under "How much damage it can take". That may weaken the level, enlarge the label or make the record
-`too_long`, so try the largest number that the line will reach. The record above gets these labels:
+`too_long`. A number that looks like a date takes the room of nine digits, and the first is 10,000,101.
+So **a line that will reach 10,000,101 should try 999,999,999,** and any other should try the largest
+number that it will reach. If that fits, none of its cartons is `too_long`. One may still be refused as
+`ambiguous`, very rarely (see "When the same squares are sound at two levels").
+
+The record above gets these labels:
 
 | Number | 21 permitted | 25 permitted | 29 or 33 permitted |
 |-|-|-|-|
@@ -162,7 +167,7 @@ orchard was solved for:
     $ out/label write 870495nw a 2027-01-08 21 4
     label: the record's label could be read as a different record
 
-It gets a label with 25 permitted. On a line that has no room for that, skip the carton's number.
+It gets a label with 25 permitted. On a line that has no room for that, give the carton another number.
 
 ## What's proved
 These are about `encode` and `decode` themselves, for every record and every grid. promise.stet has
@@ -227,6 +232,7 @@ It's proved that the squares that it returns give back their record.
 - **False format marks don't change what a symbol says.** A test gives symbols of any size, level and
   mask each other level's marks. With one true copy left, the answer is the same, and with none it's
   `unreadable`.
+- **The advice on which number to try.** For drawn orchards, no smaller number takes more room.
 - **The bound on memory.** The C test counts what the library asks for in each of those scans, and for
   orchards of every length up to 510 bytes. An orchard, a grade or a grid of 500 MB is refused with none.
 - **How rare `ambiguous` is.** No random scuff or record in the tests meets it. Grids that were solved for
