@@ -131,3 +131,14 @@ expect "$(echo "$grid" | without_output read)" "label: can't write the output
 exit 1"
 expect "$(outcome read <&-)" "label: can't read the input
 exit 1"
+
+# A line is only squares, and then perhaps one carriage return.
+small=$("$label" write D1234-07 1A 2027-01-08 21)
+bad_rows="label: a grid is up to 33 equal rows of #, . and ?
+exit 1"
+for edit in '3s/$/\rjunk/' '3s/$/\x00junk/' '3s/$/\n\rjunk/' '3s/$/\n\x00junk/' '3s/$/\r\r/'; do
+  expect "$edit: $(echo "$small" | sed "$edit" | outcome read)" "$edit: $bad_rows"
+done
+for edit in 's/$/\r/' G 's/$/\r/; G'; do
+  expect "$edit: $(echo "$small" | sed "$edit" | outcome read)" "$edit: $(echo "$small" | outcome read)"
+done
