@@ -142,3 +142,30 @@ done
 for edit in 's/$/\r/' G 's/$/\r/; G'; do
   expect "$edit: $(echo "$small" | sed "$edit" | outcome read)" "$edit: $(echo "$small" | outcome read)"
 done
+
+# Reads a grid with more bytes at its start, after its third row, and in place of its last newline.
+# The bytes are given as r for a carriage return, n for a newline, 0 for a zero byte, and x for junk.
+expect_only_line_endings() {
+  rows=$1 clean=$2 extra=$3
+  bytes=$(echo "$extra" | sed 's/r/\\r/g; s/n/\\n/g; s/0/\\000/g')
+  case $extra in *0* | *x* | *rr*) answer=$bad_rows ;; *) answer=$clean ;; esac
+  front=$(echo "$rows" | sed 3q) back=$(echo "$rows" | sed 1,3d)
+  expect "$extra: $(printf "%s$bytes\n%s\n" "$front" "$back" | outcome read)" "$extra: $answer"
+  expect "$extra: $(printf "%s$bytes" "$rows" | outcome read)" "$extra: $answer"
+
+  case $extra in *r) answer=$bad_rows ;; esac
+  expect "$extra: $(printf "$bytes%s\n" "$rows" | outcome read)" "$extra: $answer"
+}
+
+# This tries every string of up to three of those, with the narrowest rows and the widest.
+for rows in "$small" "$("$label" write 'Môreson blok 7' 'Klas 1' 2027-01-08)"; do
+  clean=$(echo "$rows" | outcome read)
+  expect "$(echo "$clean" | tail -n 1)" "exit 0"
+  expect_only_line_endings "$rows" "$clean" ''
+  for first in r n 0 x; do
+    expect_only_line_endings "$rows" "$clean" $first
+    for second in r n 0 x; do
+      for third in '' r n 0 x; do expect_only_line_endings "$rows" "$clean" $first$second$third; done
+    done
+  done
+done
