@@ -69,6 +69,8 @@ There are none.
   text isn't a carton record, it's refused as `not_a_record`.
 - A square is 0, 1 or 2 for unsure. Any other is refused, so that gray levels aren't taken for a grid.
 - `label read` takes `?` for an unsure square, and always prints its `unsure` and `spare` lines.
+- A line that `label read` takes is only `#`, `.` and `?`, and then at most one carriage return. Empty lines
+  are skipped, and the last newline may be missing. Anything else gets the message about a grid's rows.
 - `label write` takes a number after the permitted size. Anything there but digits, with or without a
   sign, is a usage error. A whole number that's out of range, however long, is refused as `bad_number`.
 - `label read` prints a `carton` line after `packed`, only if the label has a number.

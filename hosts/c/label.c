@@ -106,6 +106,22 @@ static void print_field(const char *name, cartons_U8List value) {
   putchar('\n');
 }
 
+// Reads a line without its ending, and returns false if there's none. Unlike fgets it gives the width,
+// so a zero byte can't pass for the end. A line that doesn't fit is given a width of `room`, which is
+// more than `line` holds of it.
+static bool read_line(char *line, size_t room, size_t *width) {
+  size_t size = 0;
+  int byte;
+  while ((byte = getchar()) != EOF && byte != '\n' && size < room - 1) line[size++] = (char)byte;
+  if (byte == EOF && (size == 0 || ferror(stdin))) return false;
+
+  bool fits = byte == EOF || byte == '\n';
+  if (size > 0 && line[size - 1] == '\r') size--;
+  line[size] = '\0';
+  *width = fits ? size : room;
+  return true;
+}
+
 static int read_label(void) {
   // These stand for the squares 0, 1 and 2.
   static const char marks[] = ".#?";
@@ -113,8 +129,7 @@ static int read_label(void) {
   size_t count = 0;
   int64_t side = 0;
   char line[cartons_max_side + sizeof "\r\n"];
-  while (fgets(line, sizeof line, stdin)) {
-    size_t width = strcspn(line, "\r\n");
+  for (size_t width; read_line(line, sizeof line, &width);) {
     if (width == 0) continue;
     if (side == 0) side = (int64_t)width;
     if (width != (size_t)side || strspn(line, marks) != width || count + width > sizeof squares) {

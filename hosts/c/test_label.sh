@@ -47,6 +47,8 @@ expect "$(echo "$grid" | sed '$d' | outcome read)" "label: the grid isn't 21, 25
 exit 1"
 expect "$(yes '#####' | outcome read)" "label: a grid is up to 33 equal rows of #, . and ?
 exit 1"
+expect "$(yes '#' | tr -d '\n' | outcome read)" "label: a grid is up to 33 equal rows of #, . and ?
+exit 1"
 expect "$(outcome write D1234-07 1A 2027-02-29)" "label: the packing date doesn't exist
 exit 1"
 expect "$(outcome write Sondagsriviervallei 1A 2027-01-08 21)" "label: the record doesn't fit the permitted size
