@@ -23,10 +23,25 @@ pub proof fn label_reads_back(
   }
 
   if carton.flaw() is none { record.text_reads_back(carton) }
-  prove every label: Label {
-    if label.is_well_formed() { writer.has_room(label.shape, label.text) }
-  } by {
-    writer.label_has_room(label)
+
+  // What `encode` wrote is one of the labels that `decode`'s claims are about.
+  if encode(carton, permitted_side) returns symbol
+      and to_grid(symbol.squares, symbol.side) returns printed
+      and to_grid(squares, symbol.side) returns sampled
+      and damage.is_within_capacity(sampled.turned_back_by(quarter_turns), printed, symbol.level) {
+    prove any label: Label {
+      could_be_in_some_turn(sampled, label)
+        and label.text == carton.text()
+        and label.shape.level == symbol.level
+    }
+  }
+
+  // A scan's level has room for its text, so it's no stronger than the one that `encode` chose.
+  if encode(carton, permitted_side) returns symbol
+      and to_grid(squares, symbol.side) returns sampled
+      and decode(squares, symbol.side) returns scan {
+    scan_has_room(scan, sampled)
+    prove if scan.text == carton.text() { Int(scan.level) <= Int(symbol.level) }
   }
 }
 

@@ -59,3 +59,14 @@ proof fn long_record_has_no_room(carton: Record) {
     }
   }
 }
+
+proof fn scan_has_room(scan: Scan, sampled: Grid) {
+  require scan.is_true_of(sampled)
+  claim writer.has_room(Layout { version: sampled.version, level: scan.level }, scan.text)
+
+  prove every label: Label {
+    if label.is_well_formed() { writer.has_room(label.shape, label.text) }
+  } by {
+    writer.label_has_room(label)
+  }
+}

@@ -184,10 +184,7 @@ pub fn check(content: [u8], layout: Layout) -> Repaired? {
   blocks = List.filled_by(shape.count, index => pick_block(content, layout, index))
   if not blocks.all(block => reed_solomon.is_intact(block, shape.parity_size)) { return none }
 
-  checked = Repaired { layout, blocks }
-  proof blocks_come_apart(checked.content(), checked.blocks, layout)
-  proof blocks_cover_all(checked.content(), content, layout)
-  checked
+  Repaired { layout, blocks }
 }
 
 // Returns the most further wrong codewords that the worst block could take.

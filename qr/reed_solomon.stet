@@ -244,8 +244,10 @@ fn with_unsure_roots(polynomial: [u8], unsure: [Bool]) -> List<u8> {
 
   var product = copy polynomial
   for at, is_unsure in unsure {
-    // The product has gained one degree and one root for each unsure codeword so far.
+    // The product has gained one degree for each unsure codeword so far.
     invariant product.size == polynomial.size + unsure_count(unsure[..at])
+
+    // Its roots are the polynomial's and those codewords' positions, and no others.
     invariant product[0] == polynomial[0] and adds_roots(product, polynomial, unsure, at)
 
     if not is_unsure { continue }

@@ -167,7 +167,6 @@ pub fn draw(content: [u8], shape: Layout, mask: Mask) -> Grid {
     invariant every i in 0..15 * done { symbol.is_black(both[i]) == spelled[i % 15] }
 
     for index, at in positions {
-      invariant symbol.version == shape.version and shows_patterns(symbol, shape.version)
       invariant every i in 0..15 * done + index { symbol.is_black(both[i]) == spelled[i % 15] }
 
       symbol.set(at, (marks >> (positions.size - 1 - index)) & 1 == 1)

@@ -277,8 +277,6 @@ proof fn syndromes_are_of_errors(block: [u8], written: [u8], parity_count: Parit
   claim every i in 0..parity_count {
     syndrome(errors_in(block, written), i) == syndrome(block, i)
   } by {
-    prove every at in 0..block.size { field.multiply(written[at], 1) == written[at] }
-
     field.values_add(errors_in(block, written), block, written, 1, field.power_of_two(i))
     field.zero_and_one(1)
   }

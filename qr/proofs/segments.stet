@@ -39,11 +39,6 @@ proof fn group_reads_back(mode: Mode, group: [u8]) {
   }
 }
 
-proof fn group_fits(mode: Mode, group: [u8]) {
-  require group.size <= mode.group_size
-  claim number_for(mode, group) < 1 << width_for(mode, group.size)
-}
-
 proof fn characters_read_back(mode: Mode, characters: [u8], rest: [Bool]) {
   require can_hold(mode, characters)
   decreases characters.size
@@ -53,7 +48,6 @@ proof fn characters_read_back(mode: Mode, characters: [u8], rest: [Bool]) {
     size = min(characters.size, Int(mode.group_size))
     width = width_for(mode, size)
     number = number_for(mode, characters[..size])
-    group_fits(mode, characters[..size])
     bits.number_reads_back(number, width)
     group_reads_back(mode, characters[..size])
     characters_read_back(mode, characters[size..], rest)
