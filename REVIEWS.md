@@ -1,4 +1,6 @@
 # Reviews
+Each is about the commit that it names. Bugs 1 to 5 have since been fixed, and the owner has accepted
+the leading zero and the loss of a solved-for orchard's old label.
 
 ## 2027-01-09, at 1219bab
 I found two bugs, which show on the same labels. `label` is the small caller, built as README.md says.
