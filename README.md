@@ -159,8 +159,10 @@ That goes for the squares after repair, and whether or not either text is a reco
 readable only as the weaker level's, the grid is `unreadable`.
 
 **The limit is that a record whose own label would be the weaker of such a pair is refused as
-`ambiguous`.** If such a symbol is already printed, by this library or another writer, it isn't read.
-It takes parity that passes a stronger level's check by chance. With 21 squares a side, that's at most
+`ambiguous`.** If such a symbol is already printed, by this library or another writer, it's `unreadable`,
+or is taken for the stronger if its marks are scuffed into that one's.
+
+That takes parity that passes a stronger level's check by chance. With 21 squares a side, it's at most
 about 1 record in 17 million, and in the larger sizes it's under 1 in 10^14. We know of only one, whose
 orchard was solved for:
 
