@@ -1,5 +1,6 @@
 import codec
 import random
+import ./qr/bits
 import ./qr/codewords
 import ./qr/format_marks { Format }
 import ./qr/masks
@@ -134,11 +135,48 @@ test "a grid that isn't one of ours is refused" {
   expect decode(List.filled(37 * 37, u8(0)), 37) fails :bad_size
   expect decode(List.filled(441, u8(255)), 21) fails :bad_square
   expect decode(List.filled(441, u8(3)), 21) fails :bad_square
+  expect decode(List.filled(441, u8(3)), 25) fails :bad_size
   expect decode(List.filled(441, u8(0)), 21) fails :unreadable
   expect decode(List.filled(625, u8(2)), 25) fails :unreadable
 
   advert = writer.write("EAT MORE ORANGES", 21) else panic("it fits")
   expect scan_of(advert.grids[0]) fails :not_a_record
+}
+
+const low_25 = Layout { version: 2, level: :low }
+
+// Spells the usual record as one byte segment, which isn't how `encode` would.
+fn byte_segment() -> List<Bool> {
+  text = "D1234-07:1A:20270108"
+  var stream = List<Bool>()
+  bits.append(edit stream, 0b0100, 4)
+  bits.append(edit stream, text.size, 8)
+  stream + bits.from_bytes(text)
+}
+
+fn drawn_from(data: [u8], mask: masks.Mask) -> Grid {
+  writer.draw(codewords.with_parity(data, low_25), low_25, mask)
+}
+
+test "another writer's segments and padding are read" {
+  var stream = byte_segment()
+  stream.grow_to(8 * low_25.data_size(), false)
+
+  scan = scan_of(drawn_from(bits.to_bytes(stream), each(0..8)))
+  expect scan.record == carton_from("D1234-07", "1A")
+  expect (scan.level, scan.repaired_squares, scan.repaired_codewords, scan.spare) == (:low, 0, 0, 4)
+}
+
+test "a symbol with an ECI segment is unreadable" {
+  var eci = List<Bool>()
+  bits.append(edit eci, 0b0111_00011010, 12)
+  data = segments.to_codewords(eci + byte_segment(), low_25.data_size())
+  expect scan_of(drawn_from(data, each(0..8))) fails :unreadable
+}
+
+test "a symbol with no segments isn't a record" {
+  data = segments.to_codewords([], low_25.data_size())
+  expect scan_of(drawn_from(data, each(0..8))) fails :not_a_record
 }
 
 test "a mirror image is refused" {

@@ -94,6 +94,69 @@ done
 expect "$(outcome write D1234-07 1A 2027-01-08 wide 4711)" "$usage"
 expect "$(outcome write D1234-07 1A 2027-01-08 33 4711 1)" "$usage"
 
+# The first flaw decides the message.
+expect_refusal() {
+  why=$1
+  shift
+  expect "$(outcome write "$@")" "label: $why
+exit 1"
+}
+
+expect_refusal "the orchard is empty" '' '' 2027-02-29 20 -1
+expect_refusal "the grade is empty" Sondagsriviervallei '' 2027-02-29 20 -1
+expect_refusal "the grade has a colon in it" Sondagsriviervallei 1:A 2027-02-29 20 -1
+expect_refusal "the packing date doesn't exist" Sondagsriviervallei 1A 2027-02-29 20 -1
+expect_refusal "the carton number isn't from 0 to 999,999,999" Sondagsriviervallei 1A 2027-01-08 20 -1
+expect_refusal "no symbol is as small as the permitted size" Sondagsriviervallei 1A 2027-01-08 20 1
+expect_refusal "the record doesn't fit the permitted size" Sondagsriviervallei 1A 2027-01-08 21 1
+
+numbered_25=$("$label" write D1234-07 1A 2027-01-08 25 4711)
+for side in ' 25' +25 025; do
+  expect "$("$label" write D1234-07 1A 2027-01-08 "$side" 4711)" "$numbered_25"
+done
+for side in '25 ' '' 99999999999999999999; do
+  expect "$(outcome write D1234-07 1A 2027-01-08 "$side")" "$usage"
+done
+expect_refusal "no symbol is as small as the permitted size" D1234-07 1A 2027-01-08 -5
+
+numbered=$("$label" write D1234-07 1A 2027-01-08 33 4711)
+for number in +4711 004711; do
+  expect "$("$label" write D1234-07 1A 2027-01-08 33 $number)" "$numbered"
+done
+expect "$("$label" write D1234-07 1A 2027-01-08 33 -0)" "$grid"
+
+for date in 0000-02-29 9999-12-31; do
+  expect "$("$label" write D1234-07 1A $date | "$label" read | sed -n '3,4p;$p')" "packed   $date
+level    H
+spare    14 codewords"
+done
+
+turn_clockwise() {
+  awk '{ for (at = 1; at <= length($0); at++) rows[at] = substr($0, at, 1) rows[at] }
+       END { for (at = 1; at <= NR; at++) print rows[at] }'
+}
+
+level_turn_and_spare() {
+  "$label" read | grep -E '^(level|turned|spare) '
+}
+
+expect "$("$label" write D1234-07 1A 2027-01-08 21 | tac | rev | level_turn_and_spare)" "level    M
+turned   180 degrees
+spare    4 codewords"
+
+turned=$numbered_25
+for degrees in 0 90 180 270; do
+  expect "$(echo "$turned" | level_turn_and_spare)" "level    Q
+turned   $degrees degrees
+spare    11 codewords"
+  turned=$(echo "$turned" | turn_clockwise)
+done
+
+for input in '' '\n\n'; do
+  expect "$(printf "$input" | outcome read)" "label: the grid isn't 21, 25, 29 or 33 squares a side
+exit 1"
+done
+
 # Prints how an orchard is shown in a locale. The orchard is given with printf's escapes.
 shown() {
   "$label" write "$(printf "$2")" 1 2027-01-08 | LC_ALL=$1 "$label" read | sed -n '1s/^orchard  //p'
