@@ -10,7 +10,7 @@ part promise, proofs/cartons
 
 import ./qr/damage
 import ./qr/grid { Grid, Position, Square }
-import ./qr/layout { Layout, Level }
+import ./qr/layouts { Layout, Level }
 import ./qr/pairs
 import ./qr/reader { Reading }
 import ./qr/segments
@@ -18,8 +18,8 @@ import ./qr/writer { Label }
 import ./record { Record }
 
 // Symbols are 21, 25, 29 or 33 squares a side.
-export const min_side = layout.min_side
-export const max_side = layout.max_side
+export const min_side = layouts.min_side
+export const max_side = layouts.max_side
 
 pub data Symbol { side: Int, level: Level, squares: List<u8> }
 
@@ -93,10 +93,10 @@ export fn encode(carton: Record, permitted_side: Int) -> Symbol fails EncodeErro
   // No permitted symbol that could hold the text is stronger, or is as strong and smaller.
   claim if carton.flaw() is none and carton.text() returns text {
     every other: Layout {
-      if writer.has_room(other, text) and layout.side_of(other.version) <= permitted_side {
+      if writer.has_room(other, text) and layouts.side_of(other.version) <= permitted_side {
         if succeeds {
           Int(result.level) >= Int(other.level)
-            and (result.level != other.level or result.side <= layout.side_of(other.version))
+            and (result.level != other.level or result.side <= layouts.side_of(other.version))
         } else {
           fails :ambiguous
         }
@@ -108,7 +108,7 @@ export fn encode(carton: Record, permitted_side: Int) -> Symbol fails EncodeErro
       and carton.text() returns text
       and text.size <= segments.max_text_size {
     every other: Layout {
-      if layout.fits(other, segments.encode(text).size, permitted_side) {
+      if layouts.fits(other, segments.encode(text).size, permitted_side) {
         if succeeds { Int(result.level) >= Int(other.level) } else { fails :ambiguous }
       }
     }
@@ -124,7 +124,7 @@ export fn encode(carton: Record, permitted_side: Int) -> Symbol fails EncodeErro
   claim if fails :ambiguous {
     writer.write(carton.text(), permitted_side) is some(drawings)
       and every drawing in drawings.grids {
-        is_weaker_symbol(drawing, drawings.shape)
+        is_weaker_symbol(drawing, drawings.layout)
           or is_near_other_record(to_grid(to_squares(drawing), drawing.side()), carton.text())
       }
   }
@@ -137,7 +137,7 @@ export fn encode(carton: Record, permitted_side: Int) -> Symbol fails EncodeErro
   if carton.text_size() > segments.max_text_size { fail :too_long }
 
   written = writer.write(carton.text(), permitted_side) else fail :too_long
-  if pairs.is_sound_at_stronger_level(written.content, written.shape) { fail :ambiguous }
+  if pairs.is_sound_at_stronger_level(written.content, written.layout) { fail :ambiguous }
   chosen = written.grids.first_where(drawing => is_unmistakable(drawing, carton.text()))
     else fail :ambiguous
   squares = to_squares(chosen)
@@ -146,9 +146,9 @@ export fn encode(carton: Record, permitted_side: Int) -> Symbol fails EncodeErro
     chosen,
     carton.text(),
     written.content,
-    written.shape,
+    written.layout,
   )
-  Symbol { side: chosen.side(), level: written.shape.level, squares }
+  Symbol { side: chosen.side(), level: written.layout.level, squares }
 }
 
 // An orchard can be chosen so that a drawing is within the capacity of another record's, when
@@ -191,7 +191,7 @@ export fn decode(squares: [u8], side: Int) -> Scan fails DecodeError {
         if could_be_other_record(sampled, label.text) {
           fails :ambiguous
         } else {
-          succeeds and result.text == label.text and Int(result.level) >= Int(label.shape.level)
+          succeeds and result.text == label.text and Int(result.level) >= Int(label.layout.level)
         }
       }
     }
@@ -223,7 +223,7 @@ fn to_grid(squares: [u8], side: Int) -> Grid fails DecodeError {
     }
   }
 
-  version = layout.version_with_side(side) else fail :bad_size
+  version = layouts.version_with_side(side) else fail :bad_size
   if squares.size != side * side { fail :bad_size }
   if squares.any(square => square > 2) { fail :bad_square }
   Grid.of(version, squares.map(to_square))

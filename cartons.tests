@@ -77,8 +77,8 @@ test "a label that's damaged to its capacity gives back its record" (
     }
 
     var sampled = symbol.grid()
-    shape = Layout { version: sampled.version, level: symbol.level }
-    flipped = scuffs.spoil_codewords(edit sampled, edit rng, shape, shape.blocks().capacity)
+    layout = Layout { version: sampled.version, level: symbol.level }
+    flipped = scuffs.spoil_codewords(edit sampled, edit rng, layout, layout.blocks().capacity)
       + scuffs.spoil_patterns(edit sampled, edit rng)
       + scuffs.spoil_format(edit sampled, edit rng)
 
@@ -88,7 +88,7 @@ test "a label that's damaged to its capacity gives back its record" (
       level: symbol.level,
       quarter_turns,
       repaired_squares: flipped,
-      repaired_codewords: shape.blocks().count * shape.blocks().capacity,
+      repaired_codewords: layout.blocks().count * layout.blocks().capacity,
       unsure_squares: 0,
       unsure_codewords: 0,
       spare: 0,
@@ -181,8 +181,8 @@ test "a symbol with no segments isn't a record" {
 
 test "a mirror image is refused" {
   version = each(1..5)
-  symbol = encode(carton_from("D1234-07".repeat(version)), layout.side_of(version))
-  expect symbol.side == layout.side_of(version)
+  symbol = encode(carton_from("D1234-07".repeat(version)), layouts.side_of(version))
+  expect symbol.side == layouts.side_of(version)
 
   mirrored = symbol.squares.chunks(symbol.side).map(row => row.reversed()).flat_map(row => copy row)
   expect scan_of(
@@ -190,9 +190,9 @@ test "a mirror image is refused" {
   ) fails :unreadable
 }
 
-test "noise is refused" (version: layout.Version, seed: u64) {
+test "noise is refused" (version: layouts.Version, seed: u64) {
   var rng = random.new(seed)
-  side = layout.side_of(version)
+  side = layouts.side_of(version)
   expect decode(List.filled_by(side * side, _ => u8(rng.below(2))), side) fails :unreadable
 }
 
@@ -251,9 +251,9 @@ test "a clean drawing that's within the capacity of another record is refused" {
 
 // Draws the largest symbol at the weakest level, under a mask of the test's choice.
 fn drawn_with_mask(carton: Record, mask: masks.Mask) -> Grid {
-  shape = Layout { version: 4, level: :low }
-  data = segments.to_codewords(segments.encode(carton.text()), shape.data_size())
-  writer.draw(codewords.with_parity(data, shape), shape, mask)
+  layout = Layout { version: 4, level: :low }
+  data = segments.to_codewords(segments.encode(carton.text()), layout.data_size())
+  writer.draw(codewords.with_parity(data, layout), layout, mask)
 }
 
 // This orchard was solved for, so that its data squares look much the same after a half turn.
@@ -427,9 +427,9 @@ test "a wet symbol that isn't a record is refused as that" {
   expect scan_of(sampled) fails :not_a_record
 }
 
-test "noise with unsure squares is refused" (version: layout.Version, seed: u64) {
+test "noise with unsure squares is refused" (version: layouts.Version, seed: u64) {
   var rng = random.new(seed)
-  side = layout.side_of(version)
+  side = layouts.side_of(version)
   rarity = 2 + rng.below(60)
   noise =
     List.filled_by(side * side, _ => u8(if rng.below(rarity) == 0 { 2 } else { rng.below(2) }))
@@ -663,35 +663,40 @@ fn answer_for(sampled: Grid) -> Text {
 
 // This is a symbol that any writer could have drawn. Its text may not be a record, and may fill its
 // data, so that a weaker level reads on into its parity.
-fn any_symbol(edit rng: random.Rng, shape: Layout, mask: masks.Mask) -> Grid {
+fn any_symbol(edit rng: random.Rng, layout: Layout, mask: masks.Mask) -> Grid {
   ending =
     rng.choice([":1:20270108", ":1:20270108:", ":1:20270108:4", "7"]) else panic("there are 4")
-  var text = copy ending.bytes[max(0, ending.size - shape.data_size())..]
-  for _ in 0..rng.below(2 * shape.data_size()) {
+  var text = copy ending.bytes[max(0, ending.size - layout.data_size())..]
+  for _ in 0..rng.below(2 * layout.data_size()) {
     longer = [u8('A' + rng.below(26))] + text
-    if segments.encode(longer).size > 8 * shape.data_size() { break }
+    if segments.encode(longer).size > 8 * layout.data_size() { break }
     text = longer
   }
 
-  data = segments.to_codewords(segments.encode(text), shape.data_size())
-  writer.draw(codewords.with_parity(data, shape), shape, mask)
+  data = segments.to_codewords(segments.encode(text), layout.data_size())
+  writer.draw(codewords.with_parity(data, layout), layout, mask)
 }
 
 test "false format marks never change what a symbol says" (
-  shape: Layout,
+  layout: Layout,
   mask: masks.Mask,
   quarter_turns: Turns,
   seed: u64,
 ) {
   var rng = random.new(seed)
-  var sampled = any_symbol(edit rng, shape, mask)
+  var sampled = any_symbol(edit rng, layout, mask)
   answer = answer_for(sampled)
-  expect answer == "not_a_record" or answer.ends_with(shape.level.name)
+  expect answer == "not_a_record" or answer.ends_with(layout.level.name)
 
-  _ = scuffs.spoil_codewords(edit sampled, edit rng, shape, rng.below(shape.blocks().capacity + 1))
-  var copies = patterns.format_positions(shape.version)
+  _ = scuffs.spoil_codewords(
+    edit sampled,
+    edit rng,
+    layout,
+    rng.below(layout.blocks().capacity + 1),
+  )
+  var copies = patterns.format_positions(layout.version)
   rng.shuffle(edit copies)
-  for level in Level.all.filter(other => other != shape.level) {
+  for level in Level.all.filter(other => other != layout.level) {
     var scuffed = copy sampled
     scuffs.set_marks(edit scuffed, copies[0], Format { level, mask })
     expect answer_for(scuffs.turned_clockwise(scuffed, quarter_turns)) == answer

@@ -32,7 +32,7 @@ pub proof fn label_reads_back(
     prove any label: Label {
       could_be_in_some_turn(sampled, label)
         and label.text == carton.text()
-        and label.shape.level == symbol.level
+        and label.layout.level == symbol.level
     }
   }
 
@@ -71,7 +71,7 @@ pub proof fn counts_are_exact(
       and not could_be_other_drawing(sampled, label, quarter_turns)
       and decode(squares, side) returns scan
       and scan.text == label.text
-      and scan.level == label.shape.level {
+      and scan.level == label.layout.level {
     scan.quarter_turns == quarter_turns
       and scan.has_figures_of(label, sampled.turned_back_by(quarter_turns))
   }
@@ -92,16 +92,16 @@ spec fn is_label_for(symbol: Grid, text: [u8], level: Level) -> Bool {
       and not pairs.is_weaker(label)
       and label.symbol == symbol
       and label.text == text
-      and label.shape.level == level
+      and label.layout.level == level
   }
 }
 
-spec fn is_weaker_symbol(symbol: Grid, shape: Layout) -> Bool {
+spec fn is_weaker_symbol(symbol: Grid, layout: Layout) -> Bool {
   any label: Label {
     label.is_well_formed()
       and pairs.is_weaker(label)
       and label.symbol == symbol
-      and label.shape == shape
+      and label.layout == layout
   }
 }
 
@@ -119,7 +119,7 @@ spec fn Scan.is_true_of(self, sampled: Grid) -> Bool {
   0 <= @quarter_turns < 4 and any label: Label {
     could_be_label(upright, label)
       and @text == label.text
-      and @level == label.shape.level
+      and @level == label.layout.level
       and @has_figures_of(label, upright)
   }
 }
@@ -129,14 +129,14 @@ spec fn Scan.has_figures_of(self, label: Label, upright: Grid) -> Bool {
     and @repaired_codewords == damage.wrong_codewords(upright, label.symbol)
     and @unsure_squares == damage.unsure_squares(upright)
     and @unsure_codewords == damage.unsure_codewords(upright)
-    and damage.is_spare(upright, label.symbol, label.shape.level, @spare)
+    and damage.is_spare(upright, label.symbol, label.layout.level, @spare)
 }
 
 spec fn Scan.overstates_nothing(self, sampled: Grid) -> Bool {
   every quarter_turns in 0..4 {
     upright = sampled.turned_back_by(quarter_turns)
     every label: Label {
-      if could_be_label(upright, label) and label.text == @text and label.shape.level == @level {
+      if could_be_label(upright, label) and label.text == @text and label.layout.level == @level {
         @repaired_squares <= damage.wrong_squares(upright, label.symbol)
       }
     }
@@ -165,7 +165,7 @@ spec fn could_be_other_record(sampled: Grid, text: [u8]) -> Bool {
 
 spec fn could_be_other_drawing(sampled: Grid, label: Label, quarter_turns: Int) -> Bool {
   any other: Label {
-    other.text == label.text and other.shape == label.shape and any turns in 0..4 {
+    other.text == label.text and other.layout == label.layout and any turns in 0..4 {
       could_be_label(sampled.turned_back_by(turns), other)
         and (turns != quarter_turns or other.mask != label.mask)
     }

@@ -18,7 +18,7 @@ proof fn readings_are_the_labels(sampled: Grid, readings: [Reading]) {
   claim every label: Label {
     if could_be_in_some_turn(sampled, label) {
       any reading in readings {
-        reading.text == label.text and reading.blocks.layout == label.shape
+        reading.text == label.text and reading.blocks.layout == label.layout
       }
     }
   }
@@ -37,25 +37,25 @@ proof fn same_format_counts_alike(upright: Grid, label: Label) {
         and damage.wrong_codewords(upright, other.symbol)
           == damage.wrong_codewords(upright, label.symbol)
         and every spare: Int {
-          damage.is_spare(upright, other.symbol, label.shape.level, spare)
-            == damage.is_spare(upright, label.symbol, label.shape.level, spare)
+          damage.is_spare(upright, other.symbol, label.layout.level, spare)
+            == damage.is_spare(upright, label.symbol, label.layout.level, spare)
         }
     }
   } by {
     reader.one_label_per_format(upright, other, label)
-    damage.copies_count_alike(upright, other.symbol, label.symbol, label.shape.level)
+    damage.copies_count_alike(upright, other.symbol, label.symbol, label.layout.level)
   }
 }
 
 proof fn long_record_has_no_room(carton: Record) {
   require carton.flaw() is none
   claim if carton.text_size() > segments.max_text_size and carton.text() returns text {
-    every shape: Layout { not writer.has_room(shape, text) }
+    every layout: Layout { not writer.has_room(layout, text) }
   }
 
   if carton.text_size() > segments.max_text_size and carton.text() returns text {
-    prove every shape: Layout { not writer.has_room(shape, text) } by {
-      if writer.has_room(shape, text) { writer.room_is_limited(shape, text) }
+    prove every layout: Layout { not writer.has_room(layout, text) } by {
+      if writer.has_room(layout, text) { writer.room_is_limited(layout, text) }
     }
   }
 }
@@ -65,7 +65,7 @@ proof fn scan_has_room(scan: Scan, sampled: Grid) {
   claim writer.has_room(Layout { version: sampled.version, level: scan.level }, scan.text)
 
   prove every label: Label {
-    if label.is_well_formed() { writer.has_room(label.shape, label.text) }
+    if label.is_well_formed() { writer.has_room(label.layout, label.text) }
   } by {
     writer.label_has_room(label)
   }

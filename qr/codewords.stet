@@ -3,7 +3,7 @@
 
 part proofs/codewords
 
-import ./layout { Layout }
+import ./layouts { Layout }
 import ./reed_solomon
 
 // A symbol's blocks after repair. There's no way to make one whose parity is wrong.
@@ -107,16 +107,16 @@ pub fn with_parity(data: [u8], layout: Layout) -> List<u8> {
   require data.size == layout.data_size()
   claim has_parity(result, layout) and data_in(result, layout, layout.blocks().count) == data
 
-  shape = layout.blocks()
-  blocks = List.filled_by(shape.count, index => {
-    share = data[index * shape.data_size..(index + 1) * shape.data_size]
-    share + reed_solomon.parity_of(share, shape.parity_size)
+  plan = layout.blocks()
+  blocks = List.filled_by(plan.count, index => {
+    share = data[index * plan.data_size..(index + 1) * plan.data_size]
+    share + reed_solomon.parity_of(share, plan.parity_size)
   })
 
-  content = interleave(blocks, shape.block_size())
+  content = interleave(blocks, plan.block_size())
   proof blocks_come_apart(content, blocks, layout)
-  prove every count in 0..shape.count + 1 {
-    data_in(content, layout, count) == data[..count * shape.data_size]
+  prove every count in 0..plan.count + 1 {
+    data_in(content, layout, count) == data[..count * plan.data_size]
   }
 
   content
@@ -139,14 +139,14 @@ pub fn repair(codewords: [u8], unsure: [Bool], layout: Layout) -> Repaired? {
     }
   }
 
-  shape = layout.blocks()
+  plan = layout.blocks()
   var blocks = List<List<u8>>()
-  for index in 0..shape.count {
+  for index in 0..plan.count {
     invariant blocks.size == index
     invariant every i in 0..index {
       flags = block_in(unsure, layout, i)
       reed_solomon.wrong_count(block_in(codewords, layout, i), flags, blocks[i])
-        <= shape.max_wrong(reed_solomon.unsure_count(flags))
+        <= plan.max_wrong(reed_solomon.unsure_count(flags))
     }
 
     invariant every content: List<u8> {
@@ -157,8 +157,8 @@ pub fn repair(codewords: [u8], unsure: [Bool], layout: Layout) -> Repaired? {
 
     block = pick_block(codewords, layout, index)
     flags = pick_block(unsure, layout, index)
-    max_wrong = try Size.of(shape.max_wrong(flags.count(is_unsure => is_unsure)))
-    blocks.push(try reed_solomon.repair(block, flags, shape.parity_size, max_wrong))
+    max_wrong = try Size.of(plan.max_wrong(flags.count(is_unsure => is_unsure)))
+    blocks.push(try reed_solomon.repair(block, flags, plan.parity_size, max_wrong))
   }
 
   repaired = Repaired { layout, blocks }
@@ -180,9 +180,9 @@ pub fn check(content: [u8], layout: Layout) -> Repaired? {
   claim (result is not none) == has_parity(content, layout)
   claim if result is some(checked) { checked.layout == layout and checked.content() == content }
 
-  shape = layout.blocks()
-  blocks = List.filled_by(shape.count, index => pick_block(content, layout, index))
-  if not blocks.all(block => reed_solomon.is_intact(block, shape.parity_size)) { return none }
+  plan = layout.blocks()
+  blocks = List.filled_by(plan.count, index => pick_block(content, layout, index))
+  if not blocks.all(block => reed_solomon.is_intact(block, plan.parity_size)) { return none }
 
   Repaired { layout, blocks }
 }
@@ -231,8 +231,8 @@ fn pick_block<T: Copy + Owned>(content: [T], layout: Layout, index: Size) -> Lis
   require index < layout.blocks().count
   claim identical(result[..], block_in(content, layout, index))
 
-  shape = layout.blocks()
-  List.filled_by(shape.block_size(), at => content[at * shape.count + index])
+  plan = layout.blocks()
+  List.filled_by(plan.block_size(), at => content[at * plan.count + index])
 }
 
 fn interleave(blocks: [List<u8>], block_size: Size) -> List<u8> {

@@ -11,32 +11,32 @@ test "blocks take turns, with all the data before any parity" {
 }
 
 test "each block has its own capacity" {
-  shape = Layout { version: 4, level: :high }
+  layout = Layout { version: 4, level: :high }
   data = List.filled_by(36, at => u8(at))
-  written = with_parity(data, shape)
+  written = with_parity(data, layout)
 
   sure = List.filled(100, false)
   var received = copy written
   for at in 0..32 { received[at] ^= 0x55 }
-  repaired = repair(received, sure, shape) else panic("each block has eight wrong codewords")
+  repaired = repair(received, sure, layout) else panic("each block has eight wrong codewords")
   expect repaired.data() == data and repaired.codewords() == written
 
   received = copy written
   for at in 0..9 { received[4 * at + 3] ^= 0x55 }
-  expect repair(received, sure, shape) is none
+  expect repair(received, sure, layout) is none
 }
 
 test "an unsure codeword uses the capacity of its own block" {
-  shape = Layout { version: 4, level: :high }
-  written = with_parity(List.filled_by(36, at => u8(at)), shape)
+  layout = Layout { version: 4, level: :high }
+  written = with_parity(List.filled_by(36, at => u8(at)), layout)
   block = each(0..4)
 
   // One block has 13 unsure codewords, and each of the others has eight wrong ones.
   var unsure = List.filled_by(100, at => at % 4 == block and at < 52)
   received = List.filled_by(100, at => written[at] ^ if unsure[at] or at < 32 { 0x55 } else { 0 })
-  expect repair(received, unsure, shape)?.codewords() == written
+  expect repair(received, unsure, layout)?.codewords() == written
 
   // This codeword is right, and the parity could repair it if it weren't.
   unsure[52 + block] = true
-  expect repair(received, unsure, shape) is none
+  expect repair(received, unsure, layout) is none
 }

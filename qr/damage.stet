@@ -2,7 +2,7 @@
 // uses none of the reader's code. `upright` is what was sampled, after it's been turned upright.
 
 import ./grid { Grid, Position }
-import ./layout { Blocks, Layout, Level }
+import ./layouts { Blocks, Layout, Level }
 import ./patterns
 
 // Says that the format marks are readable, and that no block has too many unsure or wrong
@@ -55,7 +55,7 @@ pub spec fn wrong_squares(upright: Grid, printed: Grid) -> Int {
 }
 
 pub spec fn wrong_codewords(upright: Grid, printed: Grid) -> Int {
-  range_list(0, layout.codeword_count(printed.version))
+  range_list(0, layouts.codeword_count(printed.version))
     .count(codeword => is_wrong(upright, printed, codeword))
 }
 
@@ -64,7 +64,7 @@ pub spec fn unsure_squares(upright: Grid) -> Int {
 }
 
 pub spec fn unsure_codewords(upright: Grid) -> Int {
-  range_list(0, layout.codeword_count(upright.version))
+  range_list(0, layouts.codeword_count(upright.version))
     .count(codeword => is_unsure(upright, codeword))
 }
 
@@ -115,7 +115,7 @@ pub proof fn copies_count_alike(upright: Grid, printed: Grid, other: Grid, level
     is_spare(upright, printed, level, spare) == is_spare(upright, other, level, spare)
   }
 
-  prove every codeword in 0..layout.codeword_count(printed.version) {
+  prove every codeword in 0..layouts.codeword_count(printed.version) {
     is_spoiled(upright, printed, codeword) == is_spoiled(upright, other, codeword)
   }
 
@@ -145,12 +145,12 @@ pub proof fn sure_grid_has_standard_capacity(upright: Grid, printed: Grid, level
   claim wrong_squares(upright, printed)
     == grid.positions(printed.version).count(at => upright.is_black(at) != printed.is_black(at))
   claim wrong_codewords(upright, printed)
-    == range_list(0, layout.codeword_count(printed.version))
+    == range_list(0, layouts.codeword_count(printed.version))
       .count(codeword => is_spoiled(upright, printed, codeword))
 
   patterns.listed_squares_are_inside(upright.version)
   sure_squares_count_plainly(upright, printed, grid.positions(printed.version))
-  prove every codeword in 0..layout.codeword_count(upright.version) {
+  prove every codeword in 0..layouts.codeword_count(upright.version) {
     not is_unsure(upright, codeword)
   }
 

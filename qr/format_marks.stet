@@ -1,7 +1,7 @@
 // The format marks give a symbol's correction level and mask. They're five bits and ten of parity,
 // and any two sets of marks differ in at least seven squares.
 
-import ./layout { Level }
+import ./layouts { Level }
 import ./masks { Mask, mask_count }
 
 // A copy of the marks is readable if its unsure squares and twice its wrong ones come to no more.

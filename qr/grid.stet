@@ -1,6 +1,6 @@
 // A printed or sampled grid of squares, of one of our sizes.
 
-import ./layout { Side, Version, max_side }
+import ./layouts { Side, Version, max_side }
 
 pub type Coordinate = Int where 0 <= it < max_side
 
@@ -14,12 +14,12 @@ pub type Square = white | black | unsure
 pub type Grid { pub readonly version: Version, rows: [[Square; max_side]; max_side] }
 
 pub spec fn is_inside(at: Position, version: Version) -> Bool {
-  at.row < layout.side_of(version) and at.column < layout.side_of(version)
+  at.row < layouts.side_of(version) and at.column < layouts.side_of(version)
 }
 
 // This is where a square comes in a list of them that goes row by row.
 pub spec fn index_of(at: Position, version: Version) -> Int {
-  at.row * layout.side_of(version) + at.column
+  at.row * layouts.side_of(version) + at.column
 }
 
 pub fn Grid.white(version: Version) -> Grid {
@@ -28,7 +28,7 @@ pub fn Grid.white(version: Version) -> Grid {
 
 // Takes the squares row by row.
 pub fn Grid.of(version: Version, squares: [Square]) -> Grid {
-  require squares.size == layout.side_of(version) * layout.side_of(version)
+  require squares.size == layouts.side_of(version) * layouts.side_of(version)
   claim result.version == version
   claim every at: Position {
     if is_inside(at, version) { squares.get(index_of(at, version)) == result.square(at) }
@@ -41,7 +41,7 @@ pub fn Grid.of(version: Version, squares: [Square]) -> Grid {
 
 // Lists a version's positions row by row.
 pub fn positions(version: Version) -> List<Position> {
-  claim result.size == layout.side_of(version) * layout.side_of(version)
+  claim result.size == layouts.side_of(version) * layouts.side_of(version)
   claim every at in result { is_inside(at, version) }
   claim every at: Position {
     if is_inside(at, version) { result.get(index_of(at, version)) == at }
@@ -49,11 +49,11 @@ pub fn positions(version: Version) -> List<Position> {
 
   claim every index, at in result { index_of(at, version) == index }
 
-  side = layout.side_of(version)
+  side = layouts.side_of(version)
   List.filled_by(side * side, at => Position { row: at / side, column: at % side })
 }
 
-pub fn Grid.side(self) -> Side { layout.side_of(@version) }
+pub fn Grid.side(self) -> Side { layouts.side_of(@version) }
 
 pub fn Grid.square(self, at: Position) -> Square { @rows[at.row][at.column] }
 

@@ -7,7 +7,7 @@ part proofs/pairs
 import ./bits
 import ./codewords
 import ./grid { Grid }
-import ./layout { Layout, Level }
+import ./layouts { Layout, Level }
 import ./patterns
 import ./segments
 import ./writer { Label }
@@ -16,7 +16,7 @@ import ./writer { Label }
 pub spec fn is_weaker(label: Label) -> Bool {
   any other: Label {
     other.is_well_formed()
-      and Int(other.shape.level) > Int(label.shape.level)
+      and Int(other.layout.level) > Int(label.layout.level)
       and other.mask == label.mask
       and have_same_data(other.symbol, label.symbol)
   }
@@ -28,10 +28,10 @@ pub spec fn have_same_data(a: Grid, b: Grid) -> Bool {
 }
 
 // Takes all of a sound symbol's codewords, and says whether it's the weaker of a pair.
-pub fn is_sound_at_stronger_level(content: [u8], shape: Layout) -> Bool {
-  require content.size == layout.codeword_count(shape.version)
+pub fn is_sound_at_stronger_level(content: [u8], layout: Layout) -> Bool {
+  require content.size == layouts.codeword_count(layout.version)
   claim every label: Label {
-    if label.is_well_formed() and label.content == content and label.shape == shape {
+    if label.is_well_formed() and label.content == content and label.layout == layout {
       result == is_weaker(label)
     }
   } by {
@@ -39,14 +39,14 @@ pub fn is_sound_at_stronger_level(content: [u8], shape: Layout) -> Bool {
   }
 
   Level.all.any(
-    level => Int(level) > Int(shape.level) and is_sound(content, Layout { ..shape, level })
+    level => Int(level) > Int(layout.level) and is_sound(content, Layout { ..layout, level })
   )
 }
 
-fn is_sound(content: [u8], shape: Layout) -> Bool {
-  require content.size == layout.codeword_count(shape.version)
-  claim result == (sound_text(content, shape) is not none)
+fn is_sound(content: [u8], layout: Layout) -> Bool {
+  require content.size == layouts.codeword_count(layout.version)
+  claim result == (sound_text(content, layout) is not none)
 
-  blocks = codewords.check(content, shape) else return false
+  blocks = codewords.check(content, layout) else return false
   segments.decode(blocks.data()) is not none
 }

@@ -1,7 +1,7 @@
 // Says what each square of a symbol is for.
 
 import ./grid { Position }
-import ./layout { Side, Version }
+import ./layouts { Side, Version }
 
 pub const format_width = 15
 
@@ -20,7 +20,7 @@ const data_squares_by_version = [
 pub type Role = fixed(is_black: Bool) | format | data
 
 pub fn role_of(version: Version, at: Position) -> Role {
-  side = layout.side_of(version)
+  side = layouts.side_of(version)
 
   // A finder is rings around a center, and the outermost one separates it from the data.
   for (row, column) in [(3, 3), (3, side - 4), (side - 4, 3)] {
@@ -59,7 +59,7 @@ spec fn has_no_repeats(positions: [Position]) -> Bool {
 pub fn format_positions(version: Version) -> [[Position; format_width]; 2] {
   claim is_list_of(result[0] + result[1], version, :format)
 
-  side = layout.side_of(version)
+  side = layouts.side_of(version)
   var around = [Position { row: 8, column: 8 }; format_width], split = around
   for bit in 0..8 {
     // The first copy steps over the timing patterns, and has its middle bit in the corner.
@@ -76,7 +76,7 @@ pub fn format_positions(version: Version) -> [[Position; format_width]; 2] {
 // Returns the data squares in the order of their bits. That zigzags up and down strips two columns
 // wide, starting at the bottom right.
 pub fn data_positions(version: Version) -> [Position] {
-  claim result.size / 8 == layout.codeword_count(version)
+  claim result.size / 8 == layouts.codeword_count(version)
   claim is_list_of(result, version, :data)
 
   data_squares_by_version[version - 1].positions
@@ -90,7 +90,7 @@ pub proof fn listed_squares_are_inside(version: Version) {
 }
 
 fn list_data_squares(version: Version) -> DataSquares {
-  side = layout.side_of(version)
+  side = layouts.side_of(version)
   var positions = List<Position>(), is_upward = true
   for strip in reverse 0..side / 2 {
     // The strips step over the timing pattern in column 6.
@@ -121,7 +121,7 @@ spec fn lists_up_to(
 ) -> Bool {
   has_no_repeats(positions) and every at: Position {
     column = if at.column <= 6 { at.column } else { at.column - 1 }
-    step = if is_upward { layout.side_of(version) - 1 - at.row } else { at.row }
+    step = if is_upward { layouts.side_of(version) - 1 - at.row } else { at.row }
     is_passed = column / 2 > strip or (column / 2 == strip and 2 * step + 1 - column % 2 < count)
     positions.has(at) == (has_role(at, version, :data) and is_passed)
   }

@@ -11,7 +11,7 @@ import ./codewords { Repaired }
 import ./damage
 import ./format_marks { Format }
 import ./grid { Grid, Position }
-import ./layout { Layout }
+import ./layouts { Layout }
 import ./masks { Mask }
 import ./pairs
 import ./patterns
@@ -40,7 +40,7 @@ pub type Reading {
 
 // Says that a grid is a label that's been damaged within its capacity.
 pub spec fn could_be(upright: Grid, label: Label) -> Bool {
-  label.is_well_formed() and damage.is_within_capacity(upright, label.symbol, label.shape.level)
+  label.is_well_formed() and damage.is_within_capacity(upright, label.symbol, label.layout.level)
 }
 
 // Says that a reading's text, level and counts are all those of one label that the grid could be.
@@ -50,12 +50,12 @@ pub spec fn Reading.is_true_of(self, upright: Grid) -> Bool {
 
 pub spec fn Reading.is_of(self, label: Label, upright: Grid) -> Bool {
   @text == label.text
-    and @blocks.layout == label.shape
+    and @blocks.layout == label.layout
     and @repaired_squares == damage.wrong_squares(upright, label.symbol)
     and @repaired_codewords == damage.wrong_codewords(upright, label.symbol)
     and @unsure_squares == damage.unsure_squares(upright)
     and @unsure_codewords == damage.unsure_codewords(upright)
-    and damage.is_spare(upright, label.symbol, label.shape.level, @spare)
+    and damage.is_spare(upright, label.symbol, label.layout.level, @spare)
     and @is_weaker == pairs.is_weaker(label)
 }
 
@@ -133,22 +133,22 @@ fn read_as(upright: Grid, format: Format, quarter_turns: QuarterTurns) -> Readin
     }
   }
 
-  shape = Layout { version: upright.version, level: format.level }
+  layout = Layout { version: upright.version, level: format.level }
   received = read_codewords(upright, format.mask)
   unsure = flag_unsure_codewords(upright)
   prove every label: Label {
     if could_be(upright, label) and label.format() == format {
-      label.shape == shape and codewords.is_repairable(received, unsure, label.content, shape)
+      label.layout == layout and codewords.is_repairable(received, unsure, label.content, layout)
     }
   } by {
     codewords_show_damage(received, unsure, upright, label)
   }
 
-  blocks = try codewords.repair(received, unsure, shape)
+  blocks = try codewords.repair(received, unsure, layout)
   text = try segments.decode(blocks.data())
 
   written = blocks.codewords()
-  symbol = writer.draw(written, shape, format.mask)
+  symbol = writer.draw(written, layout, format.mask)
   reading = Reading {
     text,
     blocks,
@@ -157,19 +157,19 @@ fn read_as(upright: Grid, format: Format, quarter_turns: QuarterTurns) -> Readin
     repaired_codewords: reed_solomon.count_wrong(received, unsure, written),
     unsure_squares: upright.count_unsure(),
     unsure_codewords: unsure.count(is_unsure => is_unsure),
-    spare: codewords.least_spare(received, unsure, written, shape),
-    is_weaker: pairs.is_sound_at_stronger_level(written, shape),
+    spare: codewords.least_spare(received, unsure, written, layout),
+    is_weaker: pairs.is_sound_at_stronger_level(written, layout),
   }
 
-  spec found = Label { symbol, shape, mask: format.mask, content: written, text: reading.text }
+  spec found = Label { symbol, layout, mask: format.mask, content: written, text: reading.text }
   proof codewords_show_damage(received, unsure, upright, found)
   proof marks_show_damage(upright, symbol, format)
   prove could_be(upright, found)
   prove every label: Label {
     if could_be(upright, label) and label.format() == format { reading.is_of(label, upright) }
   } by {
-    writer.drawings_look_alike(symbol, label.symbol, written, shape, format.mask)
-    damage.copies_count_alike(upright, symbol, label.symbol, shape.level)
+    writer.drawings_look_alike(symbol, label.symbol, written, layout, format.mask)
+    damage.copies_count_alike(upright, symbol, label.symbol, layout.level)
   }
 
   reading
@@ -177,7 +177,7 @@ fn read_as(upright: Grid, format: Format, quarter_turns: QuarterTurns) -> Readin
 
 // An unsure square is read as white. That does no harm, since its codeword is flagged.
 fn read_codewords(upright: Grid, mask: Mask) -> List<u8> {
-  claim result.size == layout.codeword_count(upright.version)
+  claim result.size == layouts.codeword_count(upright.version)
   claim are_read_from(result, upright, mask)
 
   positions = patterns.data_positions(upright.version)
@@ -188,7 +188,7 @@ fn read_codewords(upright: Grid, mask: Mask) -> List<u8> {
 }
 
 fn flag_unsure_codewords(upright: Grid) -> List<Bool> {
-  claim result.size == layout.codeword_count(upright.version)
+  claim result.size == layouts.codeword_count(upright.version)
   claim are_flags_of(result, upright)
 
   positions = patterns.data_positions(upright.version)

@@ -1,27 +1,27 @@
 import random
 import ./scuffs
 
-fn drawn(text: [u8], shape: Layout, mask: Mask) -> Grid {
-  data = segments.to_codewords(segments.encode(text), shape.data_size())
-  writer.draw(codewords.with_parity(data, shape), shape, mask)
+fn drawn(text: [u8], layout: Layout, mask: Mask) -> Grid {
+  data = segments.to_codewords(segments.encode(text), layout.data_size())
+  writer.draw(codewords.with_parity(data, layout), layout, mask)
 }
 
 // Returns as many bytes as the symbol holds.
-fn random_text(edit rng: random.Rng, shape: Layout) -> List<u8> {
-  List.filled_by(shape.data_size() - 2, _ => u8(rng.below(256)))
+fn random_text(edit rng: random.Rng, layout: Layout) -> List<u8> {
+  List.filled_by(layout.data_size() - 2, _ => u8(rng.below(256)))
 }
 
 fn every_layout() -> List<Layout> {
-  List.filled_by(16, at => Layout { version: 1 + at / 4, level: layout.Level.all[at % 4] })
+  List.filled_by(16, at => Layout { version: 1 + at / 4, level: layouts.Level.all[at % 4] })
 }
 
 test "a clean symbol needs no repair, in every layout, mask and turn" {
-  for shape in every_layout() {
+  for layout in every_layout() {
     for mask in 0..8 {
       for quarter_turns in 0..4 {
-        readings = read(scuffs.turned_clockwise(drawn("Navel", shape, mask), quarter_turns))
+        readings = read(scuffs.turned_clockwise(drawn("Navel", layout, mask), quarter_turns))
         expect readings.size == 1
-        expect readings[0].text == "Navel".bytes and readings[0].blocks.layout == shape
+        expect readings[0].text == "Navel".bytes and readings[0].blocks.layout == layout
         expect readings[0].quarter_turns == quarter_turns
         expect readings[0].repaired_squares == 0 and readings[0].repaired_codewords == 0
       }
@@ -35,37 +35,37 @@ test "the worst damage within the capacity is repaired, and counted" (
   seed: u64,
 ) {
   var rng = random.new(seed)
-  for shape in every_layout() {
-    text = random_text(edit rng, shape)
-    var symbol = drawn(text, shape, mask)
-    flipped = scuffs.spoil_codewords(edit symbol, edit rng, shape, shape.blocks().capacity)
+  for layout in every_layout() {
+    text = random_text(edit rng, layout)
+    var symbol = drawn(text, layout, mask)
+    flipped = scuffs.spoil_codewords(edit symbol, edit rng, layout, layout.blocks().capacity)
       + scuffs.spoil_patterns(edit symbol, edit rng)
       + scuffs.spoil_format(edit symbol, edit rng)
 
     readings = read(scuffs.turned_clockwise(symbol, quarter_turns))
-    found = readings.filter(reading => reading.blocks.layout == shape)
+    found = readings.filter(reading => reading.blocks.layout == layout)
     expect found.size == 1
     expect found[0].text == text and found[0].quarter_turns == quarter_turns
     expect found[0].repaired_squares == flipped
-    expect found[0].repaired_codewords == shape.blocks().count * shape.blocks().capacity
+    expect found[0].repaired_codewords == layout.blocks().count * layout.blocks().capacity
   }
 }
 
 test "one codeword beyond the capacity is refused" (mask: Mask, seed: u64) {
   var rng = random.new(seed)
-  for shape in every_layout() {
-    var symbol = drawn(random_text(edit rng, shape), shape, mask)
-    _ = scuffs.spoil_codewords(edit symbol, edit rng, shape, shape.blocks().capacity + 1)
+  for layout in every_layout() {
+    var symbol = drawn(random_text(edit rng, layout), layout, mask)
+    _ = scuffs.spoil_codewords(edit symbol, edit rng, layout, layout.blocks().capacity + 1)
     expect read(symbol).is_empty()
   }
 }
 
 // Makes one square unsure in each of the first `count` codewords of every block.
-fn doubt_codewords(edit symbol: Grid, edit rng: random.Rng, shape: Layout, count: Size) {
-  positions = patterns.data_positions(shape.version)
+fn doubt_codewords(edit symbol: Grid, edit rng: random.Rng, layout: Layout, count: Size) {
+  positions = patterns.data_positions(layout.version)
   scuffs.make_unsure(
     edit symbol,
-    List.filled_by(count * shape.blocks().count, at => positions[8 * at + rng.below(8)]),
+    List.filled_by(count * layout.blocks().count, at => positions[8 * at + rng.below(8)]),
   )
 }
 
@@ -74,13 +74,13 @@ test "every layout is read with as many unsure codewords as it can take, and no 
   seed: u64,
 ) {
   var rng = random.new(seed)
-  for shape in every_layout() {
-    text = random_text(edit rng, shape)
-    var symbol = drawn(text, shape, mask)
-    doubt_codewords(edit symbol, edit rng, shape, shape.blocks().parity_size - 3)
+  for layout in every_layout() {
+    text = random_text(edit rng, layout)
+    var symbol = drawn(text, layout, mask)
+    doubt_codewords(edit symbol, edit rng, layout, layout.blocks().parity_size - 3)
     expect read(symbol).map(reading => (reading.text, reading.repaired_squares)) == [(text, 0)]
 
-    doubt_codewords(edit symbol, edit rng, shape, shape.blocks().parity_size - 2)
+    doubt_codewords(edit symbol, edit rng, layout, layout.blocks().parity_size - 2)
     expect read(symbol).is_empty()
   }
 }

@@ -3,7 +3,7 @@
 import random
 import ./format_marks { Format }
 import ./grid { Grid, Position }
-import ./layout { Layout }
+import ./layouts { Layout }
 import ./patterns
 
 pub fn flip(edit symbol: Grid, at: Position) { symbol.set(at, not symbol.is_black(at)) }
@@ -25,12 +25,17 @@ pub fn turned_clockwise(symbol: Grid, quarter_turns: Size) -> Grid {
 }
 
 // Spoils exactly `count` codewords in each block, and returns how many squares that flipped.
-pub fn spoil_codewords(edit symbol: Grid, edit rng: random.Rng, shape: Layout, count: Size) -> Int {
-  positions = patterns.data_positions(shape.version)
+pub fn spoil_codewords(
+  edit symbol: Grid,
+  edit rng: random.Rng,
+  layout: Layout,
+  count: Size,
+) -> Int {
+  positions = patterns.data_positions(layout.version)
   var flipped = 0
-  for block in 0..shape.blocks().count {
+  for block in 0..layout.blocks().count {
     var starts =
-      List.filled_by(shape.blocks().block_size(), at => 8 * (at * shape.blocks().count + block))
+      List.filled_by(layout.blocks().block_size(), at => 8 * (at * layout.blocks().count + block))
     rng.shuffle(edit starts)
     for start in starts[..count] {
       flipped += flip_bits(edit symbol, positions[start..start + 8], 1 + rng.below(255))

@@ -6,54 +6,55 @@ import ./bits
 import ./codewords
 import ./format_marks { Format }
 import ./grid { Grid, Position }
-import ./layout { Layout }
+import ./layouts { Layout }
 import ./masks { Mask }
 import ./patterns
 import ./segments
 
 // This is one symbol under each of the masks, from the lowest penalty to the highest.
-pub data Drawings { shape: Layout, content: List<u8>, grids: List<Grid> }
+pub data Drawings { layout: Layout, content: List<u8>, grids: List<Grid> }
 
 // An undamaged symbol, and all that went into it. Only claims use this.
-pub data Label { symbol: Grid, shape: Layout, mask: Mask, content: List<u8>, text: List<u8> }
+pub data Label { symbol: Grid, layout: Layout, mask: Mask, content: List<u8>, text: List<u8> }
 
 // Says that a label's squares show its codewords, which pass the parity check and spell its text.
 pub spec fn Label.is_well_formed(self) -> Bool {
-  shows(@symbol, @content, @shape, @mask)
-    and codewords.has_parity(@content, @shape)
-    and segments.text_in(bits.stream_of(codewords.data_in(@content, @shape, @shape.blocks().count)))
-      == @text
+  shows(@symbol, @content, @layout, @mask)
+    and codewords.has_parity(@content, @layout)
+    and segments.text_in(
+      bits.stream_of(codewords.data_in(@content, @layout, @layout.blocks().count))
+    ) == @text
 }
 
-pub spec fn Label.format(self) -> Format { Format { level: @shape.level, mask: @mask } }
+pub spec fn Label.format(self) -> Format { Format { level: @layout.level, mask: @mask } }
 
-pub spec fn is_symbol_for(symbol: Grid, text: [u8], content: [u8], shape: Layout) -> Bool {
+pub spec fn is_symbol_for(symbol: Grid, text: [u8], content: [u8], layout: Layout) -> Bool {
   any label: Label {
     label.is_well_formed()
       and label.symbol == symbol
       and label.text == text
       and label.content == content
-      and label.shape == shape
+      and label.layout == layout
   }
 }
 
 // Says that some segments, however they're cut, fit the text in a layout's data codewords.
-pub spec fn has_room(shape: Layout, text: [u8]) -> Bool {
+pub spec fn has_room(layout: Layout, text: [u8]) -> Bool {
   any data: List<u8> {
-    data.size == shape.data_size() and segments.text_in(bits.stream_of(data)) == text
+    data.size == layout.data_size() and segments.text_in(bits.stream_of(data)) == text
   }
 }
 
 // Says that a grid has the patterns of its size, both copies of its format marks, and its codewords
 // under their mask.
-pub spec fn shows(symbol: Grid, content: [u8], shape: Layout, mask: Mask) -> Bool {
-  symbol.version == shape.version
-    and shows_patterns(symbol, shape.version)
-    and shows_marks(symbol, shape.version, Format { level: shape.level, mask })
-    and shows_data(symbol, patterns.data_positions(shape.version), content, mask)
+pub spec fn shows(symbol: Grid, content: [u8], layout: Layout, mask: Mask) -> Bool {
+  symbol.version == layout.version
+    and shows_patterns(symbol, layout.version)
+    and shows_marks(symbol, layout.version, Format { level: layout.level, mask })
+    and shows_data(symbol, patterns.data_positions(layout.version), content, mask)
 }
 
-spec fn shows_patterns(symbol: Grid, version: layout.Version) -> Bool {
+spec fn shows_patterns(symbol: Grid, version: layouts.Version) -> Bool {
   every at: Position {
     if grid.is_inside(at, version) and patterns.role_of(version, at) is :fixed(is_black) {
       symbol.is_black(at) == is_black
@@ -61,17 +62,17 @@ spec fn shows_patterns(symbol: Grid, version: layout.Version) -> Bool {
   }
 }
 
-pub spec fn shows_marks(symbol: Grid, version: layout.Version, format: Format) -> Bool {
+pub spec fn shows_marks(symbol: Grid, version: layouts.Version, format: Format) -> Bool {
   marks = bits.spelling(format_marks.encode(format), patterns.format_width)
   every positions in patterns.format_positions(version) {
     every index, at in positions { symbol.is_black(at) == marks[index] }
   }
 }
 
-spec fn has_every_mask(grids: [Grid], shape: Layout) -> Bool {
+spec fn has_every_mask(grids: [Grid], layout: Layout) -> Bool {
   every mask in 0..masks.mask_count {
     any drawing in grids {
-      shows_marks(drawing, shape.version, Format { level: shape.level, mask })
+      shows_marks(drawing, layout.version, Format { level: layout.level, mask })
     }
   }
 }
@@ -86,27 +87,27 @@ spec fn shows_data(symbol: Grid, positions: [Position], content: [u8], mask: Mas
 // Returns none if the text doesn't fit the permitted size at any level.
 pub fn write(text: [u8], permitted_side: Int) -> Drawings? {
   claim if result is some(written) {
-    layout.side_of(written.shape.version) <= permitted_side
-      and written.content.size == written.shape.content_size()
-      and has_every_mask(written.grids, written.shape)
+    layouts.side_of(written.layout.version) <= permitted_side
+      and written.content.size == written.layout.content_size()
+      and has_every_mask(written.grids, written.layout)
       and every drawing in written.grids {
-        drawing.version == written.shape.version
-          and is_symbol_for(drawing, text, written.content, written.shape)
+        drawing.version == written.layout.version
+          and is_symbol_for(drawing, text, written.content, written.layout)
       }
   }
 
   claim every other: Layout {
-    if has_room(other, text) and layout.side_of(other.version) <= permitted_side {
+    if has_room(other, text) and layouts.side_of(other.version) <= permitted_side {
       result is some(written)
-        and Int(written.shape.level) >= Int(other.level)
-        and (written.shape.level != other.level or written.shape.version <= other.version)
+        and Int(written.layout.level) >= Int(other.level)
+        and (written.layout.level != other.level or written.layout.version <= other.version)
     }
   }
 
   claim if text.size <= segments.max_text_size {
     every other: Layout {
-      if layout.fits(other, segments.encode(text).size, permitted_side) {
-        result is some(written) and Int(written.shape.level) >= Int(other.level)
+      if layouts.fits(other, segments.encode(text).size, permitted_side) {
+        result is some(written) and Int(written.layout.level) >= Int(other.level)
       }
     }
   }
@@ -120,7 +121,7 @@ pub fn write(text: [u8], permitted_side: Int) -> Drawings? {
   if text.size > segments.max_text_size { return none }
 
   stream = segments.encode(text)
-  chosen = try layout.choose(stream.size, permitted_side)
+  chosen = try layouts.choose(stream.size, permitted_side)
   spec spelled = stream
   data = segments.to_codewords(stream, chosen.data_size())
   content = codewords.with_parity(data, chosen)
@@ -130,40 +131,40 @@ pub fn write(text: [u8], permitted_side: Int) -> Drawings? {
     prove every mask in 0..masks.mask_count {
       if shows(symbol, content, chosen, mask) { is_symbol_for(symbol, text, content, chosen) }
     } by {
-      prove Label { symbol, shape: chosen, mask, content, text }.is_well_formed()
+      prove Label { symbol, layout: chosen, mask, content, text }.is_well_formed()
     }
   }
 
-  Drawings { shape: chosen, content, grids }
+  Drawings { layout: chosen, content, grids }
 }
 
 // Draws a symbol from its interleaved codewords.
-pub fn draw(content: [u8], shape: Layout, mask: Mask) -> Grid {
-  proved require content.size == shape.content_size()
-  claim result.version == shape.version
-  claim shows(result, content, shape, mask)
+pub fn draw(content: [u8], layout: Layout, mask: Mask) -> Grid {
+  proved require content.size == layout.content_size()
+  claim result.version == layout.version
+  claim shows(result, content, layout, mask)
 
-  var symbol = Grid.white(shape.version)
-  for done, at in grid.positions(shape.version) {
-    invariant symbol.version == shape.version
+  var symbol = Grid.white(layout.version)
+  for done, at in grid.positions(layout.version) {
+    invariant symbol.version == layout.version
     invariant every other: Position {
-      if grid.is_inside(other, shape.version)
-          and grid.index_of(other, shape.version) < done
-          and patterns.role_of(shape.version, other) is :fixed(is_black) {
+      if grid.is_inside(other, layout.version)
+          and grid.index_of(other, layout.version) < done
+          and patterns.role_of(layout.version, other) is :fixed(is_black) {
         symbol.is_black(other) == is_black
       }
     }
 
-    if patterns.role_of(shape.version, at) is :fixed(is_black) { symbol.set(at, is_black) }
+    if patterns.role_of(layout.version, at) is :fixed(is_black) { symbol.set(at, is_black) }
   }
 
-  marks = format_marks.encode(Format { level: shape.level, mask })
-  spec copies = patterns.format_positions(shape.version)
+  marks = format_marks.encode(Format { level: layout.level, mask })
+  spec copies = patterns.format_positions(layout.version)
   spec both = copies[0] + copies[1]
   spec spelled = bits.spelling(marks, patterns.format_width)
   proof marks_are_spelled(marks)
-  for done, positions in patterns.format_positions(shape.version) {
-    invariant symbol.version == shape.version and shows_patterns(symbol, shape.version)
+  for done, positions in patterns.format_positions(layout.version) {
+    invariant symbol.version == layout.version and shows_patterns(symbol, layout.version)
     invariant every i in 0..15 * done { symbol.is_black(both[i]) == spelled[i % 15] }
 
     for index, at in positions {
@@ -181,12 +182,12 @@ pub fn draw(content: [u8], shape: Layout, mask: Mask) -> Grid {
   }
 
   stream = bits.from_bytes(content)
-  for index, at in patterns.data_positions(shape.version) {
-    invariant symbol.version == shape.version and shows_patterns(symbol, shape.version)
-    invariant shows_marks(symbol, shape.version, Format { level: shape.level, mask })
-    invariant shows_data(symbol, patterns.data_positions(shape.version)[..index], content, mask)
+  for index, at in patterns.data_positions(layout.version) {
+    invariant symbol.version == layout.version and shows_patterns(symbol, layout.version)
+    invariant shows_marks(symbol, layout.version, Format { level: layout.level, mask })
+    invariant shows_data(symbol, patterns.data_positions(layout.version)[..index], content, mask)
 
-    prove patterns.data_positions(shape.version).has(at)
+    prove patterns.data_positions(layout.version).has(at)
 
     // Versions 2 to 4 have seven squares left over, which hold zeros.
     bit = index < stream.size and stream[index]
@@ -196,14 +197,14 @@ pub fn draw(content: [u8], shape: Layout, mask: Mask) -> Grid {
   symbol
 }
 
-fn draw_with_every_mask(content: [u8], shape: Layout) -> List<Grid> {
-  proved require content.size == shape.content_size()
-  claim has_every_mask(result, shape)
+fn draw_with_every_mask(content: [u8], layout: Layout) -> List<Grid> {
+  proved require content.size == layout.content_size()
+  claim has_every_mask(result, layout)
   claim every drawing in result {
-    any mask in 0..masks.mask_count { shows(drawing, content, shape, mask) }
+    any mask in 0..masks.mask_count { shows(drawing, content, layout, mask) }
   }
 
-  drawings = List.filled_by(masks.mask_count, mask => draw(content, shape, mask))
+  drawings = List.filled_by(masks.mask_count, mask => draw(content, layout, mask))
 
   // A sort would work out the penalties again for each comparison.
   scored = drawings.map(drawing => (masks.penalty(drawing), drawing))

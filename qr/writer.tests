@@ -9,9 +9,9 @@ fn picture_of(symbol: Grid) -> Text {
 }
 
 test "the standard's example symbol, square for square" {
-  shape = Layout { version: 1, level: :medium }
-  content = codewords.with_parity(segments.to_codewords(segments.encode("01234567"), 16), shape)
-  expect picture_of(draw(content, shape, 2)) == """
+  layout = Layout { version: 1, level: :medium }
+  content = codewords.with_parity(segments.to_codewords(segments.encode("01234567"), 16), layout)
+  expect picture_of(draw(content, layout, 2)) == """
     #######..#.##.#######
     #.....#..####.#.....#
     #.###.#.#.....#.###.#
@@ -37,16 +37,16 @@ test "the standard's example symbol, square for square" {
 }
 
 test "the mask with the lowest penalty comes first" {
-  shape = Layout { version: 1, level: :high }
-  content = codewords.with_parity(segments.to_codewords(segments.encode("01234567"), 9), shape)
+  layout = Layout { version: 1, level: :high }
+  content = codewords.with_parity(segments.to_codewords(segments.encode("01234567"), 9), layout)
   written = write("01234567", 21) else panic("it fits")
-  drawings = List.filled_by(8, mask => draw(content, shape, mask))
+  drawings = List.filled_by(8, mask => draw(content, layout, mask))
   expect drawings.has(written.grids[0])
   expect drawings.all(other => masks.penalty(written.grids[0]) <= masks.penalty(other))
 }
 
-fn level_for(character: Str, count: Size, permitted_side: Int) -> layout.Level? {
-  write(character.repeat(count), permitted_side)?.shape.level
+fn level_for(character: Str, count: Size, permitted_side: Int) -> layouts.Level? {
+  write(character.repeat(count), permitted_side)?.layout.level
 }
 
 // These are the edges in the standard's table of how many characters each symbol holds.

@@ -3,16 +3,16 @@
 part of pairs
 
 // This is the text in some codewords, or none if they aren't a sound symbol's.
-spec fn sound_text(content: [u8], shape: Layout) -> [u8]? {
-  if not codewords.has_parity(content, shape) { return none }
-  segments.text_in(bits.stream_of(codewords.data_in(content, shape, shape.blocks().count)))
+spec fn sound_text(content: [u8], layout: Layout) -> [u8]? {
+  if not codewords.has_parity(content, layout) { return none }
+  segments.text_in(bits.stream_of(codewords.data_in(content, layout, layout.blocks().count)))
 }
 
 proof fn codewords_decide(label: Label) {
   require label.is_well_formed()
   claim is_weaker(label) == any level: Level {
-    Int(level) > Int(label.shape.level)
-      and sound_text(label.content, Layout { ..label.shape, level }) is not none
+    Int(level) > Int(label.layout.level)
+      and sound_text(label.content, Layout { ..label.layout, level }) is not none
   }
 
   prove every other: Label {
@@ -20,7 +20,7 @@ proof fn codewords_decide(label: Label) {
         and other.mask == label.mask
         and have_same_data(other.symbol, label.symbol) {
       other.content == label.content
-        and sound_text(label.content, Layout { ..label.shape, level: other.shape.level })
+        and sound_text(label.content, Layout { ..label.layout, level: other.layout.level })
           is not none
     }
   } by {
@@ -28,26 +28,26 @@ proof fn codewords_decide(label: Label) {
   }
 
   prove every level: Level {
-    if Int(level) > Int(label.shape.level)
-        and sound_text(label.content, Layout { ..label.shape, level }) is not none {
+    if Int(level) > Int(label.layout.level)
+        and sound_text(label.content, Layout { ..label.layout, level }) is not none {
       is_weaker(label)
     }
   } by {
-    stronger_can_be_drawn(label, Layout { ..label.shape, level })
+    stronger_can_be_drawn(label, Layout { ..label.layout, level })
   }
 }
 
-proof fn stronger_can_be_drawn(label: Label, shape: Layout) {
-  require label.is_well_formed(), sound_text(label.content, shape) is not none
-  require shape.version == label.shape.version, Int(shape.level) > Int(label.shape.level)
+proof fn stronger_can_be_drawn(label: Label, layout: Layout) {
+  require label.is_well_formed(), sound_text(label.content, layout) is not none
+  require layout.version == label.layout.version, Int(layout.level) > Int(label.layout.level)
   claim is_weaker(label)
 
-  symbol = writer.draw(label.content, shape, label.mask)
-  if sound_text(label.content, shape) is some(text) {
+  symbol = writer.draw(label.content, layout, label.mask)
+  if sound_text(label.content, layout) is some(text) {
     segments.text_takes_room(
-      bits.stream_of(codewords.data_in(label.content, shape, shape.blocks().count))
+      bits.stream_of(codewords.data_in(label.content, layout, layout.blocks().count))
     )
-    other = Label { ..label, symbol, shape, text }
+    other = Label { ..label, symbol, layout, text }
     prove other.is_well_formed() and have_same_data(other.symbol, label.symbol)
   }
 }
@@ -57,7 +57,7 @@ proof fn same_data_same_content(a: Label, b: Label) {
   require a.mask == b.mask, have_same_data(a.symbol, b.symbol)
   claim a.content == b.content
 
-  positions = patterns.data_positions(a.shape.version)
+  positions = patterns.data_positions(a.layout.version)
   prove every index in 0..8 * a.content.size {
     bits.stream_of(a.content)[index] == bits.stream_of(b.content)[index]
   } by {

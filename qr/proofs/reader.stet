@@ -92,14 +92,14 @@ proof fn marks_show_damage(upright: Grid, printed: Grid, format: Format) {
 // Says that these are the codewords in a grid's data squares, with the mask taken off.
 spec fn are_read_from(received: [u8], upright: Grid, mask: Mask) -> Bool {
   positions = patterns.data_positions(upright.version)
-  received.size == layout.codeword_count(upright.version) and every index in 0..8 * received.size {
+  received.size == layouts.codeword_count(upright.version) and every index in 0..8 * received.size {
     bits.stream_of(received)[index]
       == (upright.is_black(positions[index]) != masks.flips(mask, positions[index]))
   }
 }
 
 spec fn are_flags_of(unsure: [Bool], upright: Grid) -> Bool {
-  unsure.size == layout.codeword_count(upright.version)
+  unsure.size == layouts.codeword_count(upright.version)
     and every codeword in 0..unsure.size { unsure[codeword] == damage.is_unsure(upright, codeword) }
 }
 
@@ -137,8 +137,8 @@ proof fn codewords_show_damage(received: [u8], unsure: [Bool], upright: Grid, la
     == reed_solomon.wrong_count(received, unsure, label.content)
   claim damage.unsure_codewords(upright) == reed_solomon.unsure_count(unsure)
   claim every extra: Int {
-    damage.has_spare(upright, label.symbol, label.shape.level, extra)
-      == codewords.has_spare(received, unsure, label.content, label.shape, extra)
+    damage.has_spare(upright, label.symbol, label.layout.level, extra)
+      == codewords.has_spare(received, unsure, label.content, label.layout, extra)
   }
 
   prove every codeword in 0..received.size {
@@ -148,22 +148,22 @@ proof fn codewords_show_damage(received: [u8], unsure: [Bool], upright: Grid, la
     codeword_shows_damage(received, upright, label, codeword)
   }
 
-  blocks = label.shape.blocks()
+  blocks = label.layout.blocks()
   prove every block in 0..blocks.count {
     every extra: Int {
       damage.can_take(
         blocks,
         damage.unsure_in_block(upright, blocks, block),
         damage.wrong_in_block(upright, label.symbol, blocks, block) + extra,
-      ) == (extra <= codewords.spare_in(received, unsure, label.content, label.shape, block))
+      ) == (extra <= codewords.spare_in(received, unsure, label.content, label.layout, block))
     }
   } by {
-    flags = codewords.block_in(unsure, label.shape, block)
+    flags = codewords.block_in(unsure, label.layout, block)
     prove damage.unsure_in_block(upright, blocks, block) == reed_solomon.unsure_count(flags)
     prove damage.wrong_in_block(upright, label.symbol, blocks, block) == reed_solomon.wrong_count(
-      codewords.block_in(received, label.shape, block),
+      codewords.block_in(received, label.layout, block),
       flags,
-      codewords.block_in(label.content, label.shape, block),
+      codewords.block_in(label.content, label.layout, block),
     )
   }
 }
@@ -177,8 +177,8 @@ pub proof fn one_label_per_format(upright: Grid, a: Label, b: Label) {
   unsure = flag_unsure_codewords(upright)
   codewords_show_damage(received, unsure, upright, a)
   codewords_show_damage(received, unsure, upright, b)
-  prove codewords.repair(received, unsure, a.shape) is some(repaired)
+  prove codewords.repair(received, unsure, a.layout) is some(repaired)
     and repaired.content() == a.content
     and repaired.content() == b.content
-  writer.drawings_look_alike(a.symbol, b.symbol, a.content, a.shape, a.mask)
+  writer.drawings_look_alike(a.symbol, b.symbol, a.content, a.layout, a.mask)
 }

@@ -8,12 +8,12 @@ proof fn marks_are_spelled(marks: u16) {
   }
 }
 
-pub proof fn room_is_limited(shape: Layout, text: [u8]) {
-  require has_room(shape, text)
+pub proof fn room_is_limited(layout: Layout, text: [u8]) {
+  require has_room(layout, text)
   claim text.size <= segments.max_text_size
 
   prove every data: List<u8> {
-    if data.size == shape.data_size() and segments.text_in(bits.stream_of(data)) == text {
+    if data.size == layout.data_size() and segments.text_in(bits.stream_of(data)) == text {
       text.size <= segments.max_text_size
     }
   } by {
@@ -21,48 +21,54 @@ pub proof fn room_is_limited(shape: Layout, text: [u8]) {
   }
 }
 
-pub proof fn copy_is_symbol(printed: Grid, symbol: Grid, text: [u8], content: [u8], shape: Layout) {
-  require is_symbol_for(symbol, text, content, shape), printed.looks_like(symbol)
-  claim is_symbol_for(printed, text, content, shape)
+pub proof fn copy_is_symbol(
+  printed: Grid,
+  symbol: Grid,
+  text: [u8],
+  content: [u8],
+  layout: Layout,
+) {
+  require is_symbol_for(symbol, text, content, layout), printed.looks_like(symbol)
+  claim is_symbol_for(printed, text, content, layout)
 
   prove every label: Label {
     if label.is_well_formed()
         and label.symbol == symbol
         and label.text == text
         and label.content == content
-        and label.shape == shape {
-      is_symbol_for(printed, text, content, shape)
+        and label.layout == layout {
+      is_symbol_for(printed, text, content, layout)
     }
   } by {
-    copy_shows_same(printed, symbol, label.content, label.shape, label.mask)
+    copy_shows_same(printed, symbol, label.content, label.layout, label.mask)
     prove Label { ..label, symbol: printed }.is_well_formed()
   }
 }
 
-proof fn copy_shows_same(printed: Grid, symbol: Grid, content: [u8], shape: Layout, mask: Mask) {
-  require shows(symbol, content, shape, mask), printed.looks_like(symbol)
-  claim shows(printed, content, shape, mask)
+proof fn copy_shows_same(printed: Grid, symbol: Grid, content: [u8], layout: Layout, mask: Mask) {
+  require shows(symbol, content, layout, mask), printed.looks_like(symbol)
+  claim shows(printed, content, layout, mask)
 
-  patterns.listed_squares_are_inside(shape.version)
+  patterns.listed_squares_are_inside(layout.version)
 }
 
 pub proof fn label_has_room(label: Label) {
   require label.is_well_formed()
-  claim has_room(label.shape, label.text)
+  claim has_room(label.layout, label.text)
 }
 
 // `shows` leaves no square open.
-pub proof fn drawings_look_alike(a: Grid, b: Grid, content: [u8], shape: Layout, mask: Mask) {
-  require shows(a, content, shape, mask), shows(b, content, shape, mask)
+pub proof fn drawings_look_alike(a: Grid, b: Grid, content: [u8], layout: Layout, mask: Mask) {
+  require shows(a, content, layout, mask), shows(b, content, layout, mask)
   claim a.looks_like(b)
 
-  copies = patterns.format_positions(shape.version)
+  copies = patterns.format_positions(layout.version)
   prove every at: Position {
-    if grid.is_inside(at, shape.version) { a.is_black(at) == b.is_black(at) }
+    if grid.is_inside(at, layout.version) { a.is_black(at) == b.is_black(at) }
   } by {
     // Each square is a format mark, a data square or part of a pattern.
     prove (copies[0] + copies[1]).has(at)
-      or patterns.data_positions(shape.version).has(at)
-      or patterns.role_of(shape.version, at) is :fixed(_)
+      or patterns.data_positions(layout.version).has(at)
+      or patterns.role_of(layout.version, at) is :fixed(_)
   }
 }
