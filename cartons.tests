@@ -78,7 +78,7 @@ test "a label that's damaged to its capacity gives back its record" (
 
     var sampled = symbol.grid()
     layout = Layout { version: sampled.version, level: symbol.level }
-    flipped = scuffs.spoil_codewords(edit sampled, edit rng, layout, layout.blocks().capacity)
+    flipped = scuffs.spoil_codewords(edit sampled, edit rng, layout, layout.block_plan().capacity)
       + scuffs.spoil_patterns(edit sampled, edit rng)
       + scuffs.spoil_format(edit sampled, edit rng)
 
@@ -88,7 +88,7 @@ test "a label that's damaged to its capacity gives back its record" (
       level: symbol.level,
       quarter_turns,
       repaired_squares: flipped,
-      repaired_codewords: layout.blocks().count * layout.blocks().capacity,
+      repaired_codewords: layout.block_plan().count * layout.block_plan().capacity,
       unsure_squares: 0,
       unsure_codewords: 0,
       spare: 0,
@@ -692,7 +692,7 @@ test "false format marks never change what a symbol says" (
     edit sampled,
     edit rng,
     layout,
-    rng.below(layout.blocks().capacity + 1),
+    rng.below(layout.block_plan().capacity + 1),
   )
   var copies = patterns.format_positions(layout.version)
   rng.shuffle(edit copies)

@@ -2,7 +2,7 @@
 // uses none of the reader's code. `upright` is what was sampled, after it's been turned upright.
 
 import ./grid { Grid, Position }
-import ./layouts { Blocks, Layout, Level }
+import ./layouts { BlockPlan, Layout, Level }
 import ./patterns
 
 // Says that the format marks are readable, and that no block has too many unsure or wrong
@@ -21,12 +21,12 @@ pub spec fn has_readable_marks(upright: Grid, printed: Grid) -> Bool {
 
 // Says that every block could have `extra` more wrong codewords, and still be within its capacity.
 pub spec fn has_spare(upright: Grid, printed: Grid, level: Level, extra: Int) -> Bool {
-  blocks = Layout { version: printed.version, level }.blocks()
-  every block in 0..blocks.count {
+  plan = Layout { version: printed.version, level }.block_plan()
+  every block in 0..plan.count {
     can_take(
-      blocks,
-      unsure_in_block(upright, blocks, block),
-      wrong_in_block(upright, printed, blocks, block) + extra,
+      plan,
+      unsure_in_block(upright, plan, block),
+      wrong_in_block(upright, printed, plan, block) + extra,
     )
   }
 }
@@ -37,17 +37,16 @@ pub spec fn is_spare(upright: Grid, printed: Grid, level: Level, spare: Int) -> 
 }
 
 // This is the capacity of one block, in codewords.
-pub spec fn can_take(blocks: Blocks, unsure: Int, wrong: Int) -> Bool {
-  unsure + wrong <= blocks.capacity or unsure + 2 * wrong <= blocks.parity_size - 3
+pub spec fn can_take(plan: BlockPlan, unsure: Int, wrong: Int) -> Bool {
+  unsure + wrong <= plan.capacity or unsure + 2 * wrong <= plan.parity_size - 3
 }
 
-pub spec fn unsure_in_block(upright: Grid, blocks: Blocks, block: Int) -> Int {
-  range_list(0, blocks.block_size()).count(at => is_unsure(upright, at * blocks.count + block))
+pub spec fn unsure_in_block(upright: Grid, plan: BlockPlan, block: Int) -> Int {
+  range_list(0, plan.block_size()).count(at => is_unsure(upright, at * plan.count + block))
 }
 
-pub spec fn wrong_in_block(upright: Grid, printed: Grid, blocks: Blocks, block: Int) -> Int {
-  range_list(0, blocks.block_size())
-    .count(at => is_wrong(upright, printed, at * blocks.count + block))
+pub spec fn wrong_in_block(upright: Grid, printed: Grid, plan: BlockPlan, block: Int) -> Int {
+  range_list(0, plan.block_size()).count(at => is_wrong(upright, printed, at * plan.count + block))
 }
 
 pub spec fn wrong_squares(upright: Grid, printed: Grid) -> Int {
@@ -119,9 +118,9 @@ pub proof fn copies_count_alike(upright: Grid, printed: Grid, other: Grid, level
     is_spoiled(upright, printed, codeword) == is_spoiled(upright, other, codeword)
   }
 
-  blocks = Layout { version: printed.version, level }.blocks()
-  prove every block in 0..blocks.count {
-    wrong_in_block(upright, printed, blocks, block) == wrong_in_block(upright, other, blocks, block)
+  plan = Layout { version: printed.version, level }.block_plan()
+  prove every block in 0..plan.count {
+    wrong_in_block(upright, printed, plan, block) == wrong_in_block(upright, other, plan, block)
   }
 }
 
@@ -130,16 +129,16 @@ pub proof fn copies_count_alike(upright: Grid, printed: Grid, other: Grid, level
 pub proof fn sure_grid_has_standard_capacity(upright: Grid, printed: Grid, level: Level) {
   require is_all_sure(upright), upright.version == printed.version
 
-  spec blocks = Layout { version: printed.version, level }.blocks()
+  spec plan = Layout { version: printed.version, level }.block_plan()
   claim has_readable_marks(upright, printed)
     == any positions in patterns.format_positions(printed.version) {
       positions.count(at => upright.is_black(at) != printed.is_black(at)) <= 3
     }
 
-  claim has_spare(upright, printed, level, 0) == every block in 0..blocks.count {
-    range_list(0, blocks.block_size())
-        .count(at => is_spoiled(upright, printed, at * blocks.count + block))
-      <= blocks.capacity
+  claim has_spare(upright, printed, level, 0) == every block in 0..plan.count {
+    range_list(0, plan.block_size())
+        .count(at => is_spoiled(upright, printed, at * plan.count + block))
+      <= plan.capacity
   }
 
   claim wrong_squares(upright, printed)
@@ -162,12 +161,11 @@ pub proof fn sure_grid_has_standard_capacity(upright: Grid, printed: Grid, level
     sure_squares_count_plainly(upright, printed, positions)
   }
 
-  prove blocks.parity_size - 3 <= 2 * blocks.capacity + 1
-  prove every block in 0..blocks.count {
-    unsure_in_block(upright, blocks, block) == 0
-      and wrong_in_block(upright, printed, blocks, block)
-        == range_list(0, blocks.block_size())
-          .count(at => is_spoiled(upright, printed, at * blocks.count + block))
+  prove plan.parity_size - 3 <= 2 * plan.capacity + 1
+  prove every block in 0..plan.count {
+    unsure_in_block(upright, plan, block) == 0
+      and wrong_in_block(upright, printed, plan, block) == range_list(0, plan.block_size())
+        .count(at => is_spoiled(upright, printed, at * plan.count + block))
   }
 }
 

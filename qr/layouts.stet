@@ -14,8 +14,8 @@ const reserved_parity = 3
 // QR's correction levels L, M, Q and H, from the weakest to the strongest.
 pub type Level = low | medium | quartile | high
 
-// In these versions, all the blocks of a symbol are the same size.
-pub data Blocks {
+// This is how a symbol is cut into blocks. In these versions, they're all the same size.
+pub data BlockPlan {
   count: Int,
   data_size: Int,
   parity_size: Int,
@@ -50,46 +50,46 @@ pub fn version_with_side(side: Int) -> Version? {
   none
 }
 
-pub table blocks_of(version: Version, level: Level) -> Blocks {
-  1 | :low      => Blocks { count: 1, data_size: 19, parity_size: 7, capacity: 2 }
-  1 | :medium   => Blocks { count: 1, data_size: 16, parity_size: 10, capacity: 4 }
-  1 | :quartile => Blocks { count: 1, data_size: 13, parity_size: 13, capacity: 6 }
-  1 | :high     => Blocks { count: 1, data_size: 9, parity_size: 17, capacity: 8 }
-  2 | :low      => Blocks { count: 1, data_size: 34, parity_size: 10, capacity: 4 }
-  2 | :medium   => Blocks { count: 1, data_size: 28, parity_size: 16, capacity: 8 }
-  2 | :quartile => Blocks { count: 1, data_size: 22, parity_size: 22, capacity: 11 }
-  2 | :high     => Blocks { count: 1, data_size: 16, parity_size: 28, capacity: 14 }
-  3 | :low      => Blocks { count: 1, data_size: 55, parity_size: 15, capacity: 7 }
-  3 | :medium   => Blocks { count: 1, data_size: 44, parity_size: 26, capacity: 13 }
-  3 | :quartile => Blocks { count: 2, data_size: 17, parity_size: 18, capacity: 9 }
-  3 | :high     => Blocks { count: 2, data_size: 13, parity_size: 22, capacity: 11 }
-  4 | :low      => Blocks { count: 1, data_size: 80, parity_size: 20, capacity: 10 }
-  4 | :medium   => Blocks { count: 2, data_size: 32, parity_size: 18, capacity: 9 }
-  4 | :quartile => Blocks { count: 2, data_size: 24, parity_size: 26, capacity: 13 }
-  4 | :high     => Blocks { count: 4, data_size: 9, parity_size: 16, capacity: 8 }
+pub table block_plan_of(version: Version, level: Level) -> BlockPlan {
+  1 | :low      => BlockPlan { count: 1, data_size: 19, parity_size: 7, capacity: 2 }
+  1 | :medium   => BlockPlan { count: 1, data_size: 16, parity_size: 10, capacity: 4 }
+  1 | :quartile => BlockPlan { count: 1, data_size: 13, parity_size: 13, capacity: 6 }
+  1 | :high     => BlockPlan { count: 1, data_size: 9, parity_size: 17, capacity: 8 }
+  2 | :low      => BlockPlan { count: 1, data_size: 34, parity_size: 10, capacity: 4 }
+  2 | :medium   => BlockPlan { count: 1, data_size: 28, parity_size: 16, capacity: 8 }
+  2 | :quartile => BlockPlan { count: 1, data_size: 22, parity_size: 22, capacity: 11 }
+  2 | :high     => BlockPlan { count: 1, data_size: 16, parity_size: 28, capacity: 14 }
+  3 | :low      => BlockPlan { count: 1, data_size: 55, parity_size: 15, capacity: 7 }
+  3 | :medium   => BlockPlan { count: 1, data_size: 44, parity_size: 26, capacity: 13 }
+  3 | :quartile => BlockPlan { count: 2, data_size: 17, parity_size: 18, capacity: 9 }
+  3 | :high     => BlockPlan { count: 2, data_size: 13, parity_size: 22, capacity: 11 }
+  4 | :low      => BlockPlan { count: 1, data_size: 80, parity_size: 20, capacity: 10 }
+  4 | :medium   => BlockPlan { count: 2, data_size: 32, parity_size: 18, capacity: 9 }
+  4 | :quartile => BlockPlan { count: 2, data_size: 24, parity_size: 26, capacity: 13 }
+  4 | :high     => BlockPlan { count: 4, data_size: 9, parity_size: 16, capacity: 8 }
 }
 
-pub fn Blocks.block_size(self) -> Size { @data_size + @parity_size }
+pub fn BlockPlan.block_size(self) -> Size { @data_size + @parity_size }
 
 // Returns how many wrong codewords a block can take beside its unsure ones. It's negative if those
 // are too many already.
-pub fn Blocks.max_wrong(self, unsure_count: Size) -> Int {
+pub fn BlockPlan.max_wrong(self, unsure_count: Size) -> Int {
   claim unsure_count + 2 * result <= @parity_size
 
   max(@capacity - unsure_count, (@parity_size - reserved_parity - unsure_count).floor_div(2))
 }
 
-pub fn Layout.blocks(self) -> Blocks {
+pub fn Layout.block_plan(self) -> BlockPlan {
   claim result.count * result.block_size() == codeword_count(@version)
 
-  blocks_of(@version, @level)
+  block_plan_of(@version, @level)
 }
 
 // This is how many codewords the whole symbol has, with its parity.
 pub spec fn Layout.content_size(self) -> Int { codeword_count(@version) }
 
 // Returns how many data codewords the whole symbol has.
-pub fn Layout.data_size(self) -> Size { @blocks().count * @blocks().data_size }
+pub fn Layout.data_size(self) -> Size { @block_plan().count * @block_plan().data_size }
 
 pub spec fn fits(layout: Layout, bit_count: Int, permitted_side: Int) -> Bool {
   bit_count <= 8 * layout.data_size() and 17 + 4 * layout.version <= permitted_side
@@ -123,6 +123,6 @@ pub fn choose(bit_count: Int, permitted_side: Int) -> Layout? {
 // than any weaker level of the same size.
 pub proof fn stronger_repairs_more(version: Version, weaker: Level, stronger: Level) {
   require Int(weaker) < Int(stronger)
-  claim blocks_of(version, weaker).count * blocks_of(version, weaker).capacity
-    < blocks_of(version, stronger).count * blocks_of(version, stronger).capacity
+  claim block_plan_of(version, weaker).count * block_plan_of(version, weaker).capacity
+    < block_plan_of(version, stronger).count * block_plan_of(version, stronger).capacity
 }

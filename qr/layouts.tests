@@ -1,9 +1,8 @@
 test "every level fills its version's codewords" {
   for version in 1..=4 {
     for level in Level.all {
-      blocks = blocks_of(version, level)
-      expect blocks.count * (blocks.data_size + blocks.parity_size)
-        == [26, 44, 70, 100][version - 1]
+      plan = block_plan_of(version, level)
+      expect plan.count * (plan.data_size + plan.parity_size) == [26, 44, 70, 100][version - 1]
     }
   }
 }
@@ -42,7 +41,7 @@ test version_with_side {
 }
 
 fn max_wrong(version: Version, level: Level, unsure_count: Size) -> Int {
-  blocks_of(version, level).max_wrong(unsure_count)
+  block_plan_of(version, level).max_wrong(unsure_count)
 }
 
 test max_wrong {
@@ -60,6 +59,6 @@ test max_wrong {
 }
 
 test "with nothing unsure, a block's capacity is the standard's" {
-  blocks = blocks_of(each(1..5), each(Level.all))
-  expect blocks.max_wrong(0) == blocks.capacity
+  plan = block_plan_of(each(1..5), each(Level.all))
+  expect plan.max_wrong(0) == plan.capacity
 }

@@ -7,7 +7,7 @@
 part proofs/reader
 
 import ./bits
-import ./codewords { Repaired }
+import ./codewords { CheckedBlocks }
 import ./damage
 import ./format_marks { Format }
 import ./grid { Grid, Position }
@@ -23,7 +23,7 @@ pub type QuarterTurns = Int where 0 <= it < 4
 
 pub type Reading {
   pub readonly text: List<u8>,
-  pub readonly blocks: Repaired,
+  pub readonly blocks: CheckedBlocks,
   // This is how far clockwise from upright the symbol lay in the grid.
   pub readonly quarter_turns: QuarterTurns,
   // This counts every sure square that differs from the written symbol, whatever it's for.

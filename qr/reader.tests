@@ -38,7 +38,7 @@ test "the worst damage within the capacity is repaired, and counted" (
   for layout in every_layout() {
     text = random_text(edit rng, layout)
     var symbol = drawn(text, layout, mask)
-    flipped = scuffs.spoil_codewords(edit symbol, edit rng, layout, layout.blocks().capacity)
+    flipped = scuffs.spoil_codewords(edit symbol, edit rng, layout, layout.block_plan().capacity)
       + scuffs.spoil_patterns(edit symbol, edit rng)
       + scuffs.spoil_format(edit symbol, edit rng)
 
@@ -47,7 +47,7 @@ test "the worst damage within the capacity is repaired, and counted" (
     expect found.size == 1
     expect found[0].text == text and found[0].quarter_turns == quarter_turns
     expect found[0].repaired_squares == flipped
-    expect found[0].repaired_codewords == layout.blocks().count * layout.blocks().capacity
+    expect found[0].repaired_codewords == layout.block_plan().count * layout.block_plan().capacity
   }
 }
 
@@ -55,7 +55,7 @@ test "one codeword beyond the capacity is refused" (mask: Mask, seed: u64) {
   var rng = random.new(seed)
   for layout in every_layout() {
     var symbol = drawn(random_text(edit rng, layout), layout, mask)
-    _ = scuffs.spoil_codewords(edit symbol, edit rng, layout, layout.blocks().capacity + 1)
+    _ = scuffs.spoil_codewords(edit symbol, edit rng, layout, layout.block_plan().capacity + 1)
     expect read(symbol).is_empty()
   }
 }
@@ -65,7 +65,7 @@ fn doubt_codewords(edit symbol: Grid, edit rng: random.Rng, layout: Layout, coun
   positions = patterns.data_positions(layout.version)
   scuffs.make_unsure(
     edit symbol,
-    List.filled_by(count * layout.blocks().count, at => positions[8 * at + rng.below(8)]),
+    List.filled_by(count * layout.block_plan().count, at => positions[8 * at + rng.below(8)]),
   )
 }
 
@@ -77,10 +77,10 @@ test "every layout is read with as many unsure codewords as it can take, and no 
   for layout in every_layout() {
     text = random_text(edit rng, layout)
     var symbol = drawn(text, layout, mask)
-    doubt_codewords(edit symbol, edit rng, layout, layout.blocks().parity_size - 3)
+    doubt_codewords(edit symbol, edit rng, layout, layout.block_plan().parity_size - 3)
     expect read(symbol).map(reading => (reading.text, reading.repaired_squares)) == [(text, 0)]
 
-    doubt_codewords(edit symbol, edit rng, layout, layout.blocks().parity_size - 2)
+    doubt_codewords(edit symbol, edit rng, layout, layout.block_plan().parity_size - 2)
     expect read(symbol).is_empty()
   }
 }

@@ -33,9 +33,11 @@ pub fn spoil_codewords(
 ) -> Int {
   positions = patterns.data_positions(layout.version)
   var flipped = 0
-  for block in 0..layout.blocks().count {
-    var starts =
-      List.filled_by(layout.blocks().block_size(), at => 8 * (at * layout.blocks().count + block))
+  for block in 0..layout.block_plan().count {
+    var starts = List.filled_by(
+      layout.block_plan().block_size(),
+      at => 8 * (at * layout.block_plan().count + block),
+    )
     rng.shuffle(edit starts)
     for start in starts[..count] {
       flipped += flip_bits(edit symbol, positions[start..start + 8], 1 + rng.below(255))

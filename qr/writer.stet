@@ -22,7 +22,7 @@ pub spec fn Label.is_well_formed(self) -> Bool {
   shows(@symbol, @content, @layout, @mask)
     and codewords.has_parity(@content, @layout)
     and segments.text_in(
-      bits.stream_of(codewords.data_in(@content, @layout, @layout.blocks().count))
+      bits.stream_of(codewords.data_in(@content, @layout, @layout.block_plan().count))
     ) == @text
 }
 

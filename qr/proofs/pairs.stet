@@ -5,7 +5,7 @@ part of pairs
 // This is the text in some codewords, or none if they aren't a sound symbol's.
 spec fn sound_text(content: [u8], layout: Layout) -> [u8]? {
   if not codewords.has_parity(content, layout) { return none }
-  segments.text_in(bits.stream_of(codewords.data_in(content, layout, layout.blocks().count)))
+  segments.text_in(bits.stream_of(codewords.data_in(content, layout, layout.block_plan().count)))
 }
 
 proof fn codewords_decide(label: Label) {
@@ -45,7 +45,7 @@ proof fn stronger_can_be_drawn(label: Label, layout: Layout) {
   symbol = writer.draw(label.content, layout, label.mask)
   if sound_text(label.content, layout) is some(text) {
     segments.text_takes_room(
-      bits.stream_of(codewords.data_in(label.content, layout, layout.blocks().count))
+      bits.stream_of(codewords.data_in(label.content, layout, layout.block_plan().count))
     )
     other = Label { ..label, symbol, layout, text }
     prove other.is_well_formed() and have_same_data(other.symbol, label.symbol)

@@ -148,19 +148,19 @@ proof fn codewords_show_damage(received: [u8], unsure: [Bool], upright: Grid, la
     codeword_shows_damage(received, upright, label, codeword)
   }
 
-  blocks = label.layout.blocks()
-  prove every block in 0..blocks.count {
+  plan = label.layout.block_plan()
+  prove every block in 0..plan.count {
     every extra: Int {
       damage.can_take(
-        blocks,
-        damage.unsure_in_block(upright, blocks, block),
-        damage.wrong_in_block(upright, label.symbol, blocks, block) + extra,
+        plan,
+        damage.unsure_in_block(upright, plan, block),
+        damage.wrong_in_block(upright, label.symbol, plan, block) + extra,
       ) == (extra <= codewords.spare_in(received, unsure, label.content, label.layout, block))
     }
   } by {
     flags = codewords.block_in(unsure, label.layout, block)
-    prove damage.unsure_in_block(upright, blocks, block) == reed_solomon.unsure_count(flags)
-    prove damage.wrong_in_block(upright, label.symbol, blocks, block) == reed_solomon.wrong_count(
+    prove damage.unsure_in_block(upright, plan, block) == reed_solomon.unsure_count(flags)
+    prove damage.wrong_in_block(upright, label.symbol, plan, block) == reed_solomon.wrong_count(
       codewords.block_in(received, label.layout, block),
       flags,
       codewords.block_in(label.content, label.layout, block),
