@@ -18,7 +18,8 @@ pub type CheckedBlocks { pub readonly layout: Layout, blocks: List<List<u8>> }
 pub spec fn block_in<T: Exact>(content: [T], layout: Layout, index: Int) -> [T] {
   opaque
 
-  require content.size == layout.content_size(), 0 <= index < layout.block_plan().count
+  require content.size == layouts.codeword_count(layout.version),
+    0 <= index < layout.block_plan().count
   claim result.size == layout.block_plan().block_size()
   claim every at in 0..result.size {
     identical(content.get(at * layout.block_plan().count + index), result.get(at))
@@ -30,7 +31,8 @@ pub spec fn block_in<T: Exact>(content: [T], layout: Layout, index: Int) -> [T] 
 
 // This is the data of the first `count` blocks.
 pub spec fn data_in(content: [u8], layout: Layout, count: Int) -> [u8] {
-  require content.size == layout.content_size(), 0 <= count <= layout.block_plan().count
+  require content.size == layouts.codeword_count(layout.version),
+    0 <= count <= layout.block_plan().count
   decreases count
   claim result.size == count * layout.block_plan().data_size
 
@@ -41,9 +43,10 @@ pub spec fn data_in(content: [u8], layout: Layout, count: Int) -> [u8] {
 
 // Says that every block passes the parity check.
 pub spec fn has_parity(content: [u8], layout: Layout) -> Bool {
-  content.size == layout.content_size() and every index in 0..layout.block_plan().count {
-    reed_solomon.passes_parity(block_in(content, layout, index), layout.block_plan().parity_size)
-  }
+  content.size == layouts.codeword_count(layout.version)
+    and every index in 0..layout.block_plan().count {
+      reed_solomon.passes_parity(block_in(content, layout, index), layout.block_plan().parity_size)
+    }
 }
 
 // Says that every block could have `extra` more wrong codewords, and still be within its capacity.
@@ -54,7 +57,7 @@ pub spec fn has_spare(
   layout: Layout,
   extra: Int,
 ) -> Bool {
-  received.size == layout.content_size()
+  received.size == layouts.codeword_count(layout.version)
     and unsure.size == received.size
     and content.size == received.size
     and every index in 0..layout.block_plan().count {
@@ -69,7 +72,8 @@ pub spec fn spare_in(
   layout: Layout,
   index: Int,
 ) -> Int {
-  require received.size == layout.content_size(), 0 <= index < layout.block_plan().count
+  require received.size == layouts.codeword_count(layout.version),
+    0 <= index < layout.block_plan().count
   require unsure.size == received.size, content.size == received.size
 
   flags = block_in(unsure, layout, index)
@@ -89,10 +93,11 @@ pub spec fn is_repairable(received: [u8], unsure: [Bool], content: [u8], layout:
 pub spec fn CheckedBlocks.content(self) -> [u8] {
   opaque
 
-  claim result.size == @layout.content_size()
+  claim result.size == layouts.codeword_count(@layout.version)
   claim interleaves(result, @blocks, @layout.block_plan().block_size()) by { cases @blocks.size }
 
-  range_list(0, @layout.content_size()).map(at => @blocks[at % @blocks.size][at / @blocks.size])
+  range_list(0, layouts.codeword_count(@layout.version))
+    .map(at => @blocks[at % @blocks.size][at / @blocks.size])
 }
 
 spec fn interleaves(content: [u8], blocks: [List<u8>], block_size: Int) -> Bool {
@@ -126,7 +131,7 @@ pub fn with_parity(data: [u8], layout: Layout) -> List<u8> {
 // Takes the codewords in the order in which they're drawn, and a flag for each that's set if it's
 // unsure. Returns none if any block is beyond its capacity.
 pub fn repair(received: [u8], unsure: [Bool], layout: Layout) -> CheckedBlocks? {
-  require received.size == layout.block_plan().count * layout.block_plan().block_size()
+  require received.size == layouts.codeword_count(layout.version)
   require unsure.size == received.size
   claim if result is some(repaired) {
     repaired.layout == layout
@@ -177,7 +182,7 @@ pub fn repair(received: [u8], unsure: [Bool], layout: Layout) -> CheckedBlocks? 
 
 // Returns the blocks of some codewords as they stand, or none if any fails the parity check.
 pub fn check(content: [u8], layout: Layout) -> CheckedBlocks? {
-  require content.size == layout.block_plan().count * layout.block_plan().block_size()
+  require content.size == layouts.codeword_count(layout.version)
   claim (result is not none) == has_parity(content, layout)
   claim if result is some(checked) { checked.layout == layout and checked.content() == content }
 
@@ -190,7 +195,7 @@ pub fn check(content: [u8], layout: Layout) -> CheckedBlocks? {
 
 // Returns the most further wrong codewords that the worst block could take.
 pub fn least_spare(received: [u8], unsure: [Bool], content: [u8], layout: Layout) -> Int {
-  require received.size == layout.block_plan().count * layout.block_plan().block_size()
+  require received.size == layouts.codeword_count(layout.version)
   require unsure.size == received.size, content.size == received.size
   claim has_spare(received, unsure, content, layout, result)
   claim not has_spare(received, unsure, content, layout, result + 1)
@@ -228,7 +233,7 @@ pub fn CheckedBlocks.codewords(self) -> List<u8> {
 }
 
 fn pick_block<T: Copy + Owned>(content: [T], layout: Layout, index: Size) -> List<T> {
-  require content.size == layout.block_plan().count * layout.block_plan().block_size()
+  require content.size == layouts.codeword_count(layout.version)
   require index < layout.block_plan().count
   claim identical(result[..], block_in(content, layout, index))
 

@@ -32,6 +32,7 @@ pub data Layout { version: Version, level: Level }
 
 pub fn side_of(version: Version) -> Side { 17 + 4 * version }
 
+// This is how many codewords a whole symbol has, with its parity.
 pub table codeword_count(version: Version) -> Size {
   1 => 26
   2 => 44
@@ -84,9 +85,6 @@ pub fn Layout.block_plan(self) -> BlockPlan {
 
   block_plan_of(@version, @level)
 }
-
-// This is how many codewords the whole symbol has, with its parity.
-pub spec fn Layout.content_size(self) -> Int { codeword_count(@version) }
 
 // Returns how many data codewords the whole symbol has.
 pub fn Layout.data_size(self) -> Size { @block_plan().count * @block_plan().data_size }

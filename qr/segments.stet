@@ -172,16 +172,16 @@ pub fn encode(text: [u8]) -> List<Bool> {
 }
 
 // Ends a stream, and pads it to fill a symbol's data codewords.
-pub fn to_codewords(take stream: List<Bool>, codeword_count: Size) -> List<u8> {
-  require stream.size <= 8 * codeword_count
-  claim result.size == codeword_count
+pub fn to_codewords(take stream: List<Bool>, data_size: Size) -> List<u8> {
+  require stream.size <= 8 * data_size
+  claim result.size == data_size
   claim is_ended(bits.stream_of(result), old stream)
 
   // The terminator is cut short if there's no room for all of it.
-  terminated_size = min(stream.size + indicator_width, 8 * codeword_count)
+  terminated_size = min(stream.size + indicator_width, 8 * data_size)
   stream.grow_to(terminated_size.round_up(8), false)
   used = bits.to_bytes(stream)
-  padded = used + List.filled_by(codeword_count - used.size, at => pad_codewords[at % 2])
+  padded = used + List.filled_by(data_size - used.size, at => pad_codewords[at % 2])
   proof bits.bytes_keep_bits(padded, stream, stream.size / 8)
   padded
 }

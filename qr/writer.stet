@@ -88,7 +88,7 @@ spec fn shows_data(symbol: Grid, positions: [Position], content: [u8], mask: Mas
 pub fn write(text: [u8], permitted_side: Int) -> Drawings? {
   claim if result is some(written) {
     layouts.side_of(written.layout.version) <= permitted_side
-      and written.content.size == written.layout.content_size()
+      and written.content.size == layouts.codeword_count(written.layout.version)
       and has_every_mask(written.grids, written.layout)
       and every drawing in written.grids {
         drawing.version == written.layout.version
@@ -140,7 +140,7 @@ pub fn write(text: [u8], permitted_side: Int) -> Drawings? {
 
 // Draws a symbol from its interleaved codewords.
 pub fn draw(content: [u8], layout: Layout, mask: Mask) -> Grid {
-  proved require content.size == layout.content_size()
+  proved require content.size == layouts.codeword_count(layout.version)
   claim result.version == layout.version
   claim shows(result, content, layout, mask)
 
@@ -198,7 +198,7 @@ pub fn draw(content: [u8], layout: Layout, mask: Mask) -> Grid {
 }
 
 fn draw_with_every_mask(content: [u8], layout: Layout) -> List<Grid> {
-  proved require content.size == layout.content_size()
+  proved require content.size == layouts.codeword_count(layout.version)
   claim has_every_mask(result, layout)
   claim every drawing in result {
     any mask in 0..masks.mask_count { shows(drawing, content, layout, mask) }

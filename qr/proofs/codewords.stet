@@ -3,7 +3,8 @@
 part of codewords
 
 proof fn blocks_come_apart(content: [u8], blocks: [List<u8>], layout: Layout) {
-  require content.size == layout.content_size(), blocks.size == layout.block_plan().count
+  require content.size == layouts.codeword_count(layout.version),
+    blocks.size == layout.block_plan().count
   require every block in blocks { block.size == layout.block_plan().block_size() }
   require interleaves(content, blocks, layout.block_plan().block_size())
   claim every index in 0..blocks.size { block_in(content, layout, index) == blocks[index] }
@@ -11,7 +12,7 @@ proof fn blocks_come_apart(content: [u8], blocks: [List<u8>], layout: Layout) {
 
 // Codewords are the same if each of their blocks is.
 pub proof fn blocks_cover_all(a: [u8], b: [u8], layout: Layout) {
-  require a.size == layout.content_size(), b.size == a.size
+  require a.size == layouts.codeword_count(layout.version), b.size == a.size
   require every index in 0..layout.block_plan().count {
     block_in(a, layout, index) == block_in(b, layout, index)
   }
