@@ -14,7 +14,7 @@ import ./qr/layouts { Layout, Level }
 import ./qr/pairs
 import ./qr/reader { Reading }
 import ./qr/segments
-import ./qr/writer { Label }
+import ./qr/writer { DrawnSymbol }
 import ./record { Record }
 
 // Symbols are 21, 25, 29 or 33 squares a side.
@@ -116,7 +116,7 @@ export fn encode(carton: Record, permitted_side: Int) -> Symbol fails EncodeErro
 
   // A clean label isn't within the capacity of any sound symbol for another record.
   claim if succeeds {
-    not is_near_other_record(to_grid(result.squares, result.side), carton.text())
+    not could_be_sound_symbol_of_other_record(to_grid(result.squares, result.side), carton.text())
   }
 
   // A record that fits is only refused if its label is the weaker of a pair, or is near another
@@ -125,7 +125,10 @@ export fn encode(carton: Record, permitted_side: Int) -> Symbol fails EncodeErro
     writer.write(carton.text(), permitted_side) is some(drawings)
       and every drawing in drawings.grids {
         is_weaker_symbol(drawing, drawings.layout)
-          or is_near_other_record(to_grid(to_squares(drawing), drawing.side()), carton.text())
+          or could_be_sound_symbol_of_other_record(
+            to_grid(to_squares(drawing), drawing.side()),
+            carton.text(),
+          )
       }
   }
 
@@ -154,7 +157,8 @@ export fn encode(carton: Record, permitted_side: Int) -> Symbol fails EncodeErro
 // An orchard can be chosen so that a drawing is within the capacity of another record's, when
 // turned. Here the weaker of a pair counts too, since a record's mask must never change.
 fn is_unmistakable(drawing: Grid, text: [u8]) -> Bool {
-  claim result == not is_near_other_record(to_grid(to_squares(drawing), drawing.side()), text)
+  claim result
+    == not could_be_sound_symbol_of_other_record(to_grid(to_squares(drawing), drawing.side()), text)
 
   printed = to_grid(to_squares(drawing), drawing.side()) catch _ { never }
   reader.read(printed).all(reading => reading.text == text or record.parse(reading.text) is none)
@@ -186,9 +190,9 @@ export fn decode(squares: [u8], side: Int) -> Scan fails DecodeError {
 
   // Any record's label is read, unless the grid is within the capacity of another record's too.
   claim if to_grid(squares, side) returns sampled {
-    every label: Label {
-      if could_be_in_some_turn(sampled, label) and is_record(label.text) {
-        if could_be_other_record(sampled, label.text) {
+    every label: DrawnSymbol {
+      if could_be_label_in_some_turn(sampled, label) and is_record(label.text) {
+        if could_be_label_of_other_record(sampled, label.text) {
           fails :ambiguous
         } else {
           succeeds and result.text == label.text and Int(result.level) >= Int(label.layout.level)
@@ -198,12 +202,12 @@ export fn decode(squares: [u8], side: Int) -> Scan fails DecodeError {
   }
 
   // Only labels decide why a grid is refused, so the weaker of a pair has no say in it.
-  claim if to_grid(squares, side) returns sampled and not could_be_some_record(sampled) {
+  claim if to_grid(squares, side) returns sampled and not could_be_label_of_some_record(sampled) {
     if could_be_some_label(sampled) { fails :not_a_record } else { fails :unreadable }
   }
 
   sampled = to_grid(squares, side)
-  readings = reader.read(sampled).filter(reading => not reading.is_weaker)
+  readings = reader.read(sampled).filter(reading => reading.is_label)
   proof readings_are_the_labels(sampled, readings)
   choose_scan(readings)
 }

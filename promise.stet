@@ -14,7 +14,7 @@ pub proof fn label_reads_back(
       and to_grid(symbol.squares, symbol.side) returns printed
       and to_grid(squares, symbol.side) returns sampled
       and damage.is_within_capacity(sampled.turned_back_by(quarter_turns), printed, symbol.level) {
-    if could_be_other_record(sampled, carton.text()) {
+    if could_be_label_of_other_record(sampled, carton.text()) {
       decode(squares, symbol.side) fails :ambiguous
     } else {
       scan = decode(squares, symbol.side)
@@ -29,8 +29,8 @@ pub proof fn label_reads_back(
       and to_grid(symbol.squares, symbol.side) returns printed
       and to_grid(squares, symbol.side) returns sampled
       and damage.is_within_capacity(sampled.turned_back_by(quarter_turns), printed, symbol.level) {
-    prove any label: Label {
-      could_be_in_some_turn(sampled, label)
+    prove any label: DrawnSymbol {
+      could_be_label_in_some_turn(sampled, label)
         and label.text == carton.text()
         and label.layout.level == symbol.level
     }
@@ -63,12 +63,12 @@ pub proof fn clean_label_reads_back(carton: Record, permitted_side: Int) {
 pub proof fn counts_are_exact(
   squares: [u8],
   side: Int,
-  label: Label,
+  label: DrawnSymbol,
   quarter_turns: reader.QuarterTurns,
 ) {
   claim if to_grid(squares, side) returns sampled
       and could_be_label(sampled.turned_back_by(quarter_turns), label)
-      and not could_be_other_drawing(sampled, label, quarter_turns)
+      and not could_be_other_label_of_same_text(sampled, label, quarter_turns)
       and decode(squares, side) returns scan
       and scan.text == label.text
       and scan.level == label.layout.level {
@@ -81,42 +81,32 @@ pub proof fn counts_are_exact(
   }
 }
 
-// Says that a grid is within the capacity of a sound symbol that isn't the weaker of a pair.
-spec fn could_be_label(upright: Grid, label: Label) -> Bool {
-  reader.could_be(upright, label) and not pairs.is_weaker(label)
+// A grid "could be" a symbol if it's within that symbol's capacity.
+spec fn could_be_label(upright: Grid, label: DrawnSymbol) -> Bool {
+  reader.could_be_sound_symbol(upright, label) and pairs.is_label(label)
 }
 
-spec fn is_label_for(symbol: Grid, text: [u8], level: Level) -> Bool {
-  any label: Label {
-    label.is_well_formed()
-      and not pairs.is_weaker(label)
-      and label.symbol == symbol
+spec fn is_label_for(printed: Grid, text: [u8], level: Level) -> Bool {
+  any label: DrawnSymbol {
+    pairs.is_label(label)
+      and label.grid == printed
       and label.text == text
       and label.layout.level == level
   }
 }
 
-spec fn is_weaker_symbol(symbol: Grid, layout: Layout) -> Bool {
-  any label: Label {
-    label.is_well_formed()
-      and pairs.is_weaker(label)
-      and label.symbol == symbol
-      and label.layout == layout
-  }
-}
-
-// Unlike `could_be_other_record`, this counts the weaker of a pair.
-spec fn is_near_other_record(sampled: Grid, text: [u8]) -> Bool {
-  any other: Label {
-    is_record(other.text)
-      and other.text != text
-      and any turns in 0..4 { reader.could_be(sampled.turned_back_by(turns), other) }
+spec fn is_weaker_symbol(drawing: Grid, layout: Layout) -> Bool {
+  any symbol: DrawnSymbol {
+    symbol.is_sound()
+      and pairs.is_weaker(symbol)
+      and symbol.grid == drawing
+      and symbol.layout == layout
   }
 }
 
 spec fn Scan.is_true_of(self, sampled: Grid) -> Bool {
   upright = sampled.turned_back_by(@quarter_turns)
-  0 <= @quarter_turns < 4 and any label: Label {
+  0 <= @quarter_turns < 4 and any label: DrawnSymbol {
     could_be_label(upright, label)
       and @text == label.text
       and @level == label.layout.level
@@ -124,47 +114,59 @@ spec fn Scan.is_true_of(self, sampled: Grid) -> Bool {
   }
 }
 
-spec fn Scan.has_figures_of(self, label: Label, upright: Grid) -> Bool {
-  @repaired_squares == damage.wrong_squares(upright, label.symbol)
-    and @repaired_codewords == damage.wrong_codewords(upright, label.symbol)
+spec fn Scan.has_figures_of(self, label: DrawnSymbol, upright: Grid) -> Bool {
+  @repaired_squares == damage.wrong_squares(upright, label.grid)
+    and @repaired_codewords == damage.wrong_codewords(upright, label.grid)
     and @unsure_squares == damage.unsure_squares(upright)
     and @unsure_codewords == damage.unsure_codewords(upright)
-    and damage.is_spare(upright, label.symbol, label.layout.level, @spare)
+    and damage.is_spare(upright, label.grid, label.layout.level, @spare)
 }
 
 spec fn Scan.overstates_nothing(self, sampled: Grid) -> Bool {
   every quarter_turns in 0..4 {
     upright = sampled.turned_back_by(quarter_turns)
-    every label: Label {
+    every label: DrawnSymbol {
       if could_be_label(upright, label) and label.text == @text and label.layout.level == @level {
-        @repaired_squares <= damage.wrong_squares(upright, label.symbol)
+        @repaired_squares <= damage.wrong_squares(upright, label.grid)
       }
     }
   }
 }
 
-spec fn could_be_in_some_turn(sampled: Grid, label: Label) -> Bool {
+spec fn could_be_label_in_some_turn(sampled: Grid, label: DrawnSymbol) -> Bool {
   any quarter_turns in 0..4 { could_be_label(sampled.turned_back_by(quarter_turns), label) }
 }
 
 spec fn could_be_some_label(sampled: Grid) -> Bool {
-  any label: Label { could_be_in_some_turn(sampled, label) }
+  any label: DrawnSymbol { could_be_label_in_some_turn(sampled, label) }
 }
 
-spec fn could_be_some_record(sampled: Grid) -> Bool {
-  any label: Label {
-    could_be_in_some_turn(sampled, label) and is_record(label.text)
+spec fn could_be_label_of_some_record(sampled: Grid) -> Bool {
+  any label: DrawnSymbol {
+    could_be_label_in_some_turn(sampled, label) and is_record(label.text)
   }
 }
 
-spec fn could_be_other_record(sampled: Grid, text: [u8]) -> Bool {
-  any other: Label {
-    could_be_in_some_turn(sampled, other) and is_record(other.text) and other.text != text
+spec fn could_be_label_of_other_record(sampled: Grid, text: [u8]) -> Bool {
+  any other: DrawnSymbol {
+    could_be_label_in_some_turn(sampled, other) and is_record(other.text) and other.text != text
   }
 }
 
-spec fn could_be_other_drawing(sampled: Grid, label: Label, quarter_turns: Int) -> Bool {
-  any other: Label {
+spec fn could_be_sound_symbol_of_other_record(sampled: Grid, text: [u8]) -> Bool {
+  any other: DrawnSymbol {
+    is_record(other.text) and other.text != text and any turns in 0..4 {
+      reader.could_be_sound_symbol(sampled.turned_back_by(turns), other)
+    }
+  }
+}
+
+spec fn could_be_other_label_of_same_text(
+  sampled: Grid,
+  label: DrawnSymbol,
+  quarter_turns: Int,
+) -> Bool {
+  any other: DrawnSymbol {
     other.text == label.text and other.layout == label.layout and any turns in 0..4 {
       could_be_label(sampled.turned_back_by(turns), other)
         and (turns != quarter_turns or other.mask != label.mask)

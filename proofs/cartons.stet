@@ -4,19 +4,19 @@ part of cartons
 
 proof fn readings_are_the_labels(sampled: Grid, readings: [Reading]) {
   require every reading in readings {
-    not reading.is_weaker and reading.is_true_of(sampled.turned_back_by(reading.quarter_turns))
+    reading.is_label and reading.is_true_of(sampled.turned_back_by(reading.quarter_turns))
   }
 
   require every turns in 0..4 {
-    every label: Label {
+    every label: DrawnSymbol {
       if could_be_label(sampled.turned_back_by(turns), label) {
         any reading in readings { reading.is_of(label, sampled.turned_back_by(turns)) }
       }
     }
   }
 
-  claim every label: Label {
-    if could_be_in_some_turn(sampled, label) {
+  claim every label: DrawnSymbol {
+    if could_be_label_in_some_turn(sampled, label) {
       any reading in readings {
         reading.text == label.text and reading.blocks.layout == label.layout
       }
@@ -24,26 +24,31 @@ proof fn readings_are_the_labels(sampled: Grid, readings: [Reading]) {
   }
 
   claim every reading in readings {
-    is_only_record(reading, readings) == not could_be_other_record(sampled, reading.text)
+    could_be_some_label(sampled)
+      and if is_record(reading.text) { could_be_label_of_some_record(sampled) }
+  }
+
+  claim every reading in readings {
+    is_only_record(reading, readings) == not could_be_label_of_other_record(sampled, reading.text)
   }
 }
 
-proof fn same_format_counts_alike(upright: Grid, label: Label) {
-  claim every other: Label {
-    if reader.could_be(upright, label)
-        and reader.could_be(upright, other)
-        and other.format() == label.format() {
-      damage.wrong_squares(upright, other.symbol) == damage.wrong_squares(upright, label.symbol)
-        and damage.wrong_codewords(upright, other.symbol)
-          == damage.wrong_codewords(upright, label.symbol)
+proof fn same_format_counts_alike(upright: Grid, symbol: DrawnSymbol) {
+  claim every other: DrawnSymbol {
+    if reader.could_be_sound_symbol(upright, symbol)
+        and reader.could_be_sound_symbol(upright, other)
+        and other.format() == symbol.format() {
+      damage.wrong_squares(upright, other.grid) == damage.wrong_squares(upright, symbol.grid)
+        and damage.wrong_codewords(upright, other.grid)
+          == damage.wrong_codewords(upright, symbol.grid)
         and every spare: Int {
-          damage.is_spare(upright, other.symbol, label.layout.level, spare)
-            == damage.is_spare(upright, label.symbol, label.layout.level, spare)
+          damage.is_spare(upright, other.grid, symbol.layout.level, spare)
+            == damage.is_spare(upright, symbol.grid, symbol.layout.level, spare)
         }
     }
   } by {
-    reader.one_label_per_format(upright, other, label)
-    damage.copies_count_alike(upright, other.symbol, label.symbol, label.layout.level)
+    reader.one_sound_symbol_per_format(upright, other, symbol)
+    damage.copies_count_alike(upright, other.grid, symbol.grid, symbol.layout.level)
   }
 }
 
@@ -64,9 +69,9 @@ proof fn scan_has_room(scan: Scan, sampled: Grid) {
   require scan.is_true_of(sampled)
   claim writer.has_room(Layout { version: sampled.version, level: scan.level }, scan.text)
 
-  prove every label: Label {
-    if label.is_well_formed() { writer.has_room(label.layout, label.text) }
+  prove every symbol: DrawnSymbol {
+    if symbol.is_sound() { writer.has_room(symbol.layout, symbol.text) }
   } by {
-    writer.label_has_room(label)
+    writer.sound_symbol_has_room(symbol)
   }
 }

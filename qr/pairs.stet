@@ -10,15 +10,18 @@ import ./grid { Grid }
 import ./layouts { Layout, Level }
 import ./patterns
 import ./segments
-import ./writer { Label }
+import ./writer { DrawnSymbol }
+
+// Every claim about a "label" means this, as README.md does.
+pub spec fn is_label(symbol: DrawnSymbol) -> Bool { symbol.is_sound() and not is_weaker(symbol) }
 
 // Says that a symbol's data squares, under the same mask, make a sound symbol at a stronger level.
-pub spec fn is_weaker(label: Label) -> Bool {
-  any other: Label {
-    other.is_well_formed()
-      and Int(other.layout.level) > Int(label.layout.level)
-      and other.mask == label.mask
-      and have_same_data(other.symbol, label.symbol)
+pub spec fn is_weaker(symbol: DrawnSymbol) -> Bool {
+  any other: DrawnSymbol {
+    other.is_sound()
+      and Int(other.layout.level) > Int(symbol.layout.level)
+      and other.mask == symbol.mask
+      and have_same_data(other.grid, symbol.grid)
   }
 }
 
@@ -30,20 +33,20 @@ pub spec fn have_same_data(a: Grid, b: Grid) -> Bool {
 // Takes all of a sound symbol's codewords, and says whether it's the weaker of a pair.
 pub fn is_sound_at_stronger_level(content: [u8], layout: Layout) -> Bool {
   require content.size == layouts.codeword_count(layout.version)
-  claim every label: Label {
-    if label.is_well_formed() and label.content == content and label.layout == layout {
-      result == is_weaker(label)
+  claim every symbol: DrawnSymbol {
+    if symbol.is_sound() and symbol.content == content and symbol.layout == layout {
+      result == is_weaker(symbol)
     }
   } by {
-    codewords_decide(label)
+    codewords_decide(symbol)
   }
 
   Level.all.any(
-    level => Int(level) > Int(layout.level) and is_sound(content, Layout { ..layout, level })
+    level => Int(level) > Int(layout.level) and is_sound_at(content, Layout { ..layout, level })
   )
 }
 
-fn is_sound(content: [u8], layout: Layout) -> Bool {
+fn is_sound_at(content: [u8], layout: Layout) -> Bool {
   require content.size == layouts.codeword_count(layout.version)
   claim result == (sound_text(content, layout) is not none)
 

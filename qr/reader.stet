@@ -17,7 +17,7 @@ import ./pairs
 import ./patterns
 import ./reed_solomon
 import ./segments
-import ./writer { Label }
+import ./writer { DrawnSymbol }
 
 pub type QuarterTurns = Int where 0 <= it < 4
 
@@ -32,49 +32,53 @@ pub type Reading {
   pub readonly unsure_squares: Size,
   pub readonly unsure_codewords: Size,
   pub readonly spare: Int,
-  // This is set if the repaired symbol is the weaker of a pair, and so isn't a label.
-  pub readonly is_weaker: Bool,
+  // This is set unless the repaired symbol is the weaker of a pair.
+  pub readonly is_label: Bool,
 }
   // The text only ever comes from blocks that have passed the parity check.
   claim segments.decode(@blocks.data()) == @text
 
-// Says that a grid is a label that's been damaged within its capacity.
-pub spec fn could_be(upright: Grid, label: Label) -> Bool {
-  label.is_well_formed() and damage.is_within_capacity(upright, label.symbol, label.layout.level)
+// Says that a grid is a sound symbol that's been damaged within its capacity.
+pub spec fn could_be_sound_symbol(upright: Grid, symbol: DrawnSymbol) -> Bool {
+  symbol.is_sound() and damage.is_within_capacity(upright, symbol.grid, symbol.layout.level)
 }
 
-// Says that a reading's text, level and counts are all those of one label that the grid could be.
+// Says that a reading's text, level and counts are all those of one sound symbol that the grid
+// could be.
 pub spec fn Reading.is_true_of(self, upright: Grid) -> Bool {
-  any label: Label { could_be(upright, label) and @is_of(label, upright) }
+  any symbol: DrawnSymbol {
+    could_be_sound_symbol(upright, symbol) and @is_of(symbol, upright)
+  }
 }
 
-pub spec fn Reading.is_of(self, label: Label, upright: Grid) -> Bool {
-  @text == label.text
-    and @blocks.layout == label.layout
-    and @repaired_squares == damage.wrong_squares(upright, label.symbol)
-    and @repaired_codewords == damage.wrong_codewords(upright, label.symbol)
+pub spec fn Reading.is_of(self, symbol: DrawnSymbol, upright: Grid) -> Bool {
+  @text == symbol.text
+    and @blocks.layout == symbol.layout
+    and @repaired_squares == damage.wrong_squares(upright, symbol.grid)
+    and @repaired_codewords == damage.wrong_codewords(upright, symbol.grid)
     and @unsure_squares == damage.unsure_squares(upright)
     and @unsure_codewords == damage.unsure_codewords(upright)
-    and damage.is_spare(upright, label.symbol, label.layout.level, @spare)
-    and @is_weaker == pairs.is_weaker(label)
+    and damage.is_spare(upright, symbol.grid, symbol.layout.level, @spare)
+    and @is_label == pairs.is_label(symbol)
 }
 
-pub spec fn misses_no_label(readings: [Reading], upright: Grid) -> Bool {
-  every label: Label {
-    if could_be(upright, label) {
-      any reading in readings { reading.is_of(label, upright) }
+pub spec fn misses_no_sound_symbol(readings: [Reading], upright: Grid) -> Bool {
+  every symbol: DrawnSymbol {
+    if could_be_sound_symbol(upright, symbol) {
+      any reading in readings { reading.is_of(symbol, upright) }
     }
   }
 }
 
-// Returns every way in which the grid can be read. There's almost never more than one.
+// Returns a reading for each sound symbol that the grid could be, whether or not it's a label.
+// There's almost never more than one.
 pub fn read(sampled: Grid) -> List<Reading> {
   claim every reading in result {
     reading.is_true_of(sampled.turned_back_by(reading.quarter_turns))
   }
 
   claim every quarter_turns in 0..4 {
-    misses_no_label(result, sampled.turned_back_by(quarter_turns))
+    misses_no_sound_symbol(result, sampled.turned_back_by(quarter_turns))
   }
 
   var readings = List<Reading>(), upright = sampled
@@ -82,20 +86,20 @@ pub fn read(sampled: Grid) -> List<Reading> {
     invariant upright == sampled.turned_back_by(quarter_turns)
 
     spec formats = readable_formats(upright)
-    prove every label: Label {
-      if could_be(upright, label) { formats.has(label.format()) }
+    prove every symbol: DrawnSymbol {
+      if could_be_sound_symbol(upright, symbol) { formats.has(symbol.format()) }
     } by {
-      marks_show_damage(upright, label.symbol, label.format())
+      marks_show_damage(upright, symbol.grid, symbol.format())
     }
 
     for tried, format in readable_formats(upright) {
       invariant every turns in 0..quarter_turns {
-        misses_no_label(readings, sampled.turned_back_by(turns))
+        misses_no_sound_symbol(readings, sampled.turned_back_by(turns))
       }
 
-      invariant every label: Label {
-        if could_be(upright, label) and formats[..tried].has(label.format()) {
-          any reading in readings { reading.is_of(label, upright) }
+      invariant every symbol: DrawnSymbol {
+        if could_be_sound_symbol(upright, symbol) and formats[..tried].has(symbol.format()) {
+          any reading in readings { reading.is_of(symbol, upright) }
         }
       }
 
@@ -127,49 +131,58 @@ fn read_as(upright: Grid, format: Format, quarter_turns: QuarterTurns) -> Readin
     reading.quarter_turns == quarter_turns and reading.is_true_of(upright)
   }
 
-  claim every label: Label {
-    if could_be(upright, label) and label.format() == format {
-      result is some(reading) and reading.is_of(label, upright)
+  claim every symbol: DrawnSymbol {
+    if could_be_sound_symbol(upright, symbol) and symbol.format() == format {
+      result is some(reading) and reading.is_of(symbol, upright)
     }
   }
 
   layout = Layout { version: upright.version, level: format.level }
   received = read_codewords(upright, format.mask)
   unsure = flag_unsure_codewords(upright)
-  prove every label: Label {
-    if could_be(upright, label) and label.format() == format {
-      label.layout == layout and codewords.is_repairable(received, unsure, label.content, layout)
+  prove every symbol: DrawnSymbol {
+    if could_be_sound_symbol(upright, symbol) and symbol.format() == format {
+      symbol.layout == layout and codewords.is_repairable(received, unsure, symbol.content, layout)
     }
   } by {
-    codewords_show_damage(received, unsure, upright, label)
+    codewords_show_damage(received, unsure, upright, symbol)
   }
 
   blocks = try codewords.repair(received, unsure, layout)
   text = try segments.decode(blocks.data())
 
   written = blocks.codewords()
-  symbol = writer.draw(written, layout, format.mask)
+  drawing = writer.draw(written, layout, format.mask)
   reading = Reading {
     text,
     blocks,
     quarter_turns,
-    repaired_squares: upright.count_wrong(symbol),
+    repaired_squares: upright.count_wrong(drawing),
     repaired_codewords: reed_solomon.count_wrong(received, unsure, written),
     unsure_squares: upright.count_unsure(),
     unsure_codewords: unsure.count(is_unsure => is_unsure),
     spare: codewords.least_spare(received, unsure, written, layout),
-    is_weaker: pairs.is_sound_at_stronger_level(written, layout),
+    is_label: not pairs.is_sound_at_stronger_level(written, layout),
   }
 
-  spec found = Label { symbol, layout, mask: format.mask, content: written, text: reading.text }
+  spec found = DrawnSymbol {
+    grid: drawing,
+    layout,
+    mask: format.mask,
+    content: written,
+    text: reading.text,
+  }
+
   proof codewords_show_damage(received, unsure, upright, found)
-  proof marks_show_damage(upright, symbol, format)
-  prove could_be(upright, found)
-  prove every label: Label {
-    if could_be(upright, label) and label.format() == format { reading.is_of(label, upright) }
+  proof marks_show_damage(upright, drawing, format)
+  prove could_be_sound_symbol(upright, found)
+  prove every symbol: DrawnSymbol {
+    if could_be_sound_symbol(upright, symbol) and symbol.format() == format {
+      reading.is_of(symbol, upright)
+    }
   } by {
-    writer.drawings_look_alike(symbol, label.symbol, written, layout, format.mask)
-    damage.copies_count_alike(upright, symbol, label.symbol, layout.level)
+    writer.drawings_look_alike(drawing, symbol.grid, written, layout, format.mask)
+    damage.copies_count_alike(upright, drawing, symbol.grid, layout.level)
   }
 
   reading

@@ -14,27 +14,28 @@ import ./segments
 // This is one symbol under each of the masks, from the lowest penalty to the highest.
 pub data Drawings { layout: Layout, content: List<u8>, grids: List<Grid> }
 
-// An undamaged symbol, and all that went into it. Only claims use this.
-pub data Label { symbol: Grid, layout: Layout, mask: Mask, content: List<u8>, text: List<u8> }
+// An undamaged symbol, and all that went into it. It may not be sound, and a sound one may not be a
+// label, which pairs.stet defines.
+pub data DrawnSymbol { grid: Grid, layout: Layout, mask: Mask, content: List<u8>, text: List<u8> }
 
-// Says that a label's squares show its codewords, which pass the parity check and spell its text.
-pub spec fn Label.is_well_formed(self) -> Bool {
-  shows(@symbol, @content, @layout, @mask)
+// Says that a symbol's squares show its codewords, which pass the parity check and spell its text.
+pub spec fn DrawnSymbol.is_sound(self) -> Bool {
+  shows(@grid, @content, @layout, @mask)
     and codewords.has_parity(@content, @layout)
     and segments.text_in(
       bits.stream_of(codewords.data_in(@content, @layout, @layout.block_plan().count))
     ) == @text
 }
 
-pub spec fn Label.format(self) -> Format { Format { level: @layout.level, mask: @mask } }
+pub spec fn DrawnSymbol.format(self) -> Format { Format { level: @layout.level, mask: @mask } }
 
-pub spec fn is_symbol_for(symbol: Grid, text: [u8], content: [u8], layout: Layout) -> Bool {
-  any label: Label {
-    label.is_well_formed()
-      and label.symbol == symbol
-      and label.text == text
-      and label.content == content
-      and label.layout == layout
+pub spec fn is_symbol_for(drawing: Grid, text: [u8], content: [u8], layout: Layout) -> Bool {
+  any symbol: DrawnSymbol {
+    symbol.is_sound()
+      and symbol.grid == drawing
+      and symbol.text == text
+      and symbol.content == content
+      and symbol.layout == layout
   }
 }
 
@@ -47,25 +48,25 @@ pub spec fn has_room(layout: Layout, text: [u8]) -> Bool {
 
 // Says that a grid has the patterns of its size, both copies of its format marks, and its codewords
 // under their mask.
-pub spec fn shows(symbol: Grid, content: [u8], layout: Layout, mask: Mask) -> Bool {
-  symbol.version == layout.version
-    and shows_patterns(symbol, layout.version)
-    and shows_marks(symbol, layout.version, Format { level: layout.level, mask })
-    and shows_data(symbol, patterns.data_positions(layout.version), content, mask)
+pub spec fn shows(drawing: Grid, content: [u8], layout: Layout, mask: Mask) -> Bool {
+  drawing.version == layout.version
+    and shows_patterns(drawing, layout.version)
+    and shows_marks(drawing, layout.version, Format { level: layout.level, mask })
+    and shows_data(drawing, patterns.data_positions(layout.version), content, mask)
 }
 
-spec fn shows_patterns(symbol: Grid, version: layouts.Version) -> Bool {
+spec fn shows_patterns(drawing: Grid, version: layouts.Version) -> Bool {
   every at: Position {
     if grid.is_inside(at, version) and patterns.role_of(version, at) is :fixed(is_black) {
-      symbol.is_black(at) == is_black
+      drawing.is_black(at) == is_black
     }
   }
 }
 
-pub spec fn shows_marks(symbol: Grid, version: layouts.Version, format: Format) -> Bool {
+pub spec fn shows_marks(drawing: Grid, version: layouts.Version, format: Format) -> Bool {
   marks = bits.spelling(format_marks.encode(format), patterns.format_width)
   every positions in patterns.format_positions(version) {
-    every index, at in positions { symbol.is_black(at) == marks[index] }
+    every index, at in positions { drawing.is_black(at) == marks[index] }
   }
 }
 
@@ -77,9 +78,9 @@ spec fn has_every_mask(grids: [Grid], layout: Layout) -> Bool {
   }
 }
 
-spec fn shows_data(symbol: Grid, positions: [Position], content: [u8], mask: Mask) -> Bool {
+spec fn shows_data(drawing: Grid, positions: [Position], content: [u8], mask: Mask) -> Bool {
   every index, at in positions {
-    symbol.is_black(at)
+    drawing.is_black(at)
       == ((bits.stream_of(content).get(index) else false) != masks.flips(mask, at))
   }
 }
@@ -127,11 +128,11 @@ pub fn write(text: [u8], permitted_side: Int) -> Drawings? {
   content = codewords.with_parity(data, chosen)
   grids = draw_with_every_mask(content, chosen)
   proof segments.text_reads_back(spelled, text, data)
-  prove every symbol in grids { is_symbol_for(symbol, text, content, chosen) } by {
+  prove every drawing in grids { is_symbol_for(drawing, text, content, chosen) } by {
     prove every mask in 0..masks.mask_count {
-      if shows(symbol, content, chosen, mask) { is_symbol_for(symbol, text, content, chosen) }
+      if shows(drawing, content, chosen, mask) { is_symbol_for(drawing, text, content, chosen) }
     } by {
-      prove Label { symbol, layout: chosen, mask, content, text }.is_well_formed()
+      prove DrawnSymbol { grid: drawing, layout: chosen, mask, content, text }.is_sound()
     }
   }
 
@@ -144,18 +145,18 @@ pub fn draw(content: [u8], layout: Layout, mask: Mask) -> Grid {
   claim result.version == layout.version
   claim shows(result, content, layout, mask)
 
-  var symbol = Grid.white(layout.version)
+  var drawing = Grid.white(layout.version)
   for done, at in grid.positions(layout.version) {
-    invariant symbol.version == layout.version
+    invariant drawing.version == layout.version
     invariant every other: Position {
       if grid.is_inside(other, layout.version)
           and grid.index_of(other, layout.version) < done
           and patterns.role_of(layout.version, other) is :fixed(is_black) {
-        symbol.is_black(other) == is_black
+        drawing.is_black(other) == is_black
       }
     }
 
-    if patterns.role_of(layout.version, at) is :fixed(is_black) { symbol.set(at, is_black) }
+    if patterns.role_of(layout.version, at) is :fixed(is_black) { drawing.set(at, is_black) }
   }
 
   marks = format_marks.encode(Format { level: layout.level, mask })
@@ -164,13 +165,13 @@ pub fn draw(content: [u8], layout: Layout, mask: Mask) -> Grid {
   spec spelled = bits.spelling(marks, patterns.format_width)
   proof marks_are_spelled(marks)
   for done, positions in patterns.format_positions(layout.version) {
-    invariant symbol.version == layout.version and shows_patterns(symbol, layout.version)
-    invariant every i in 0..15 * done { symbol.is_black(both[i]) == spelled[i % 15] }
+    invariant drawing.version == layout.version and shows_patterns(drawing, layout.version)
+    invariant every i in 0..15 * done { drawing.is_black(both[i]) == spelled[i % 15] }
 
     for index, at in positions {
-      invariant every i in 0..15 * done + index { symbol.is_black(both[i]) == spelled[i % 15] }
+      invariant every i in 0..15 * done + index { drawing.is_black(both[i]) == spelled[i % 15] }
 
-      symbol.set(at, (marks >> (positions.size - 1 - index)) & 1 == 1)
+      drawing.set(at, (marks >> (positions.size - 1 - index)) & 1 == 1)
     }
   }
 
@@ -183,18 +184,18 @@ pub fn draw(content: [u8], layout: Layout, mask: Mask) -> Grid {
 
   stream = bits.from_bytes(content)
   for index, at in patterns.data_positions(layout.version) {
-    invariant symbol.version == layout.version and shows_patterns(symbol, layout.version)
-    invariant shows_marks(symbol, layout.version, Format { level: layout.level, mask })
-    invariant shows_data(symbol, patterns.data_positions(layout.version)[..index], content, mask)
+    invariant drawing.version == layout.version and shows_patterns(drawing, layout.version)
+    invariant shows_marks(drawing, layout.version, Format { level: layout.level, mask })
+    invariant shows_data(drawing, patterns.data_positions(layout.version)[..index], content, mask)
 
     prove patterns.data_positions(layout.version).has(at)
 
     // Versions 2 to 4 have seven squares left over, which hold zeros.
     bit = index < stream.size and stream[index]
-    symbol.set(at, bit != masks.flips(mask, at))
+    drawing.set(at, bit != masks.flips(mask, at))
   }
 
-  symbol
+  drawing
 }
 
 fn draw_with_every_mask(content: [u8], layout: Layout) -> List<Grid> {

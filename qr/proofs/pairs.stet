@@ -8,60 +8,58 @@ spec fn sound_text(content: [u8], layout: Layout) -> [u8]? {
   segments.text_in(bits.stream_of(codewords.data_in(content, layout, layout.block_plan().count)))
 }
 
-proof fn codewords_decide(label: Label) {
-  require label.is_well_formed()
-  claim is_weaker(label) == any level: Level {
-    Int(level) > Int(label.layout.level)
-      and sound_text(label.content, Layout { ..label.layout, level }) is not none
+proof fn codewords_decide(symbol: DrawnSymbol) {
+  require symbol.is_sound()
+  claim is_weaker(symbol) == any level: Level {
+    Int(level) > Int(symbol.layout.level)
+      and sound_text(symbol.content, Layout { ..symbol.layout, level }) is not none
   }
 
-  prove every other: Label {
-    if other.is_well_formed()
-        and other.mask == label.mask
-        and have_same_data(other.symbol, label.symbol) {
-      other.content == label.content
-        and sound_text(label.content, Layout { ..label.layout, level: other.layout.level })
+  prove every other: DrawnSymbol {
+    if other.is_sound() and other.mask == symbol.mask and have_same_data(other.grid, symbol.grid) {
+      other.content == symbol.content
+        and sound_text(symbol.content, Layout { ..symbol.layout, level: other.layout.level })
           is not none
     }
   } by {
-    same_data_same_content(other, label)
+    same_data_same_content(other, symbol)
   }
 
   prove every level: Level {
-    if Int(level) > Int(label.layout.level)
-        and sound_text(label.content, Layout { ..label.layout, level }) is not none {
-      is_weaker(label)
+    if Int(level) > Int(symbol.layout.level)
+        and sound_text(symbol.content, Layout { ..symbol.layout, level }) is not none {
+      is_weaker(symbol)
     }
   } by {
-    stronger_can_be_drawn(label, Layout { ..label.layout, level })
+    stronger_can_be_drawn(symbol, Layout { ..symbol.layout, level })
   }
 }
 
-proof fn stronger_can_be_drawn(label: Label, layout: Layout) {
-  require label.is_well_formed(), sound_text(label.content, layout) is not none
-  require layout.version == label.layout.version, Int(layout.level) > Int(label.layout.level)
-  claim is_weaker(label)
+proof fn stronger_can_be_drawn(symbol: DrawnSymbol, layout: Layout) {
+  require symbol.is_sound(), sound_text(symbol.content, layout) is not none
+  require layout.version == symbol.layout.version, Int(layout.level) > Int(symbol.layout.level)
+  claim is_weaker(symbol)
 
-  symbol = writer.draw(label.content, layout, label.mask)
-  if sound_text(label.content, layout) is some(text) {
+  drawing = writer.draw(symbol.content, layout, symbol.mask)
+  if sound_text(symbol.content, layout) is some(text) {
     segments.text_takes_room(
-      bits.stream_of(codewords.data_in(label.content, layout, layout.block_plan().count))
+      bits.stream_of(codewords.data_in(symbol.content, layout, layout.block_plan().count))
     )
-    other = Label { ..label, symbol, layout, text }
-    prove other.is_well_formed() and have_same_data(other.symbol, label.symbol)
+    other = DrawnSymbol { ..symbol, grid: drawing, layout, text }
+    prove other.is_sound() and have_same_data(other.grid, symbol.grid)
   }
 }
 
-proof fn same_data_same_content(a: Label, b: Label) {
-  require a.is_well_formed(), b.is_well_formed()
-  require a.mask == b.mask, have_same_data(a.symbol, b.symbol)
+proof fn same_data_same_content(a: DrawnSymbol, b: DrawnSymbol) {
+  require a.is_sound(), b.is_sound()
+  require a.mask == b.mask, have_same_data(a.grid, b.grid)
   claim a.content == b.content
 
   positions = patterns.data_positions(a.layout.version)
   prove every index in 0..8 * a.content.size {
     bits.stream_of(a.content)[index] == bits.stream_of(b.content)[index]
   } by {
-    prove a.symbol.is_black(positions[index]) == b.symbol.is_black(positions[index])
+    prove a.grid.is_black(positions[index]) == b.grid.is_black(positions[index])
   }
 
   prove every at in 0..a.content.size { a.content[at] == b.content[at] } by {

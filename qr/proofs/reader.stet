@@ -103,75 +103,77 @@ spec fn are_flags_of(unsure: [Bool], upright: Grid) -> Bool {
     and every codeword in 0..unsure.size { unsure[codeword] == damage.is_unsure(upright, codeword) }
 }
 
-proof fn codeword_shows_damage(received: [u8], upright: Grid, label: Label, codeword: Int) {
-  require are_read_from(received, upright, label.mask), label.is_well_formed()
-  require label.symbol.version == upright.version, 0 <= codeword < received.size
-  claim damage.is_spoiled(upright, label.symbol, codeword)
-    == (received[codeword] != label.content[codeword])
+proof fn codeword_shows_damage(received: [u8], upright: Grid, symbol: DrawnSymbol, codeword: Int) {
+  require are_read_from(received, upright, symbol.mask), symbol.is_sound()
+  require symbol.grid.version == upright.version, 0 <= codeword < received.size
+  claim damage.is_spoiled(upright, symbol.grid, codeword)
+    == (received[codeword] != symbol.content[codeword])
 
   positions = patterns.data_positions(upright.version)
   first = 8 * codeword
   read_bits = bits.stream_of(received)
-  drawn_bits = bits.stream_of(label.content)
+  drawn_bits = bits.stream_of(symbol.content)
   prove every index in first..first + 8 {
-    (upright.is_black(positions[index]) == label.symbol.is_black(positions[index]))
+    (upright.is_black(positions[index]) == symbol.grid.is_black(positions[index]))
       == (read_bits[index] == drawn_bits[index])
   }
 
   bits.each_byte_has_eight(received, codeword)
-  bits.each_byte_has_eight(label.content, codeword)
+  bits.each_byte_has_eight(symbol.content, codeword)
   bits.number_reads_back(received[codeword], 8)
-  bits.number_reads_back(label.content[codeword], 8)
-  if not damage.is_spoiled(upright, label.symbol, codeword) {
+  bits.number_reads_back(symbol.content[codeword], 8)
+  if not damage.is_spoiled(upright, symbol.grid, codeword) {
     prove every index in first..first + 8 {
       positions.get(index) == positions[index] and read_bits[index] == drawn_bits[index]
     }
   }
 }
 
-proof fn codewords_show_damage(received: [u8], unsure: [Bool], upright: Grid, label: Label) {
+proof fn codewords_show_damage(received: [u8], unsure: [Bool], upright: Grid, symbol: DrawnSymbol) {
   require are_flags_of(unsure, upright)
-  require are_read_from(received, upright, label.mask), label.is_well_formed()
-  require label.symbol.version == upright.version
-  claim damage.wrong_codewords(upright, label.symbol)
-    == reed_solomon.wrong_count(received, unsure, label.content)
+  require are_read_from(received, upright, symbol.mask), symbol.is_sound()
+  require symbol.grid.version == upright.version
+  claim damage.wrong_codewords(upright, symbol.grid)
+    == reed_solomon.wrong_count(received, unsure, symbol.content)
   claim damage.unsure_codewords(upright) == reed_solomon.unsure_count(unsure)
   claim every extra: Int {
-    damage.has_spare(upright, label.symbol, label.layout.level, extra)
-      == codewords.has_spare(received, unsure, label.content, label.layout, extra)
+    damage.has_spare(upright, symbol.grid, symbol.layout.level, extra)
+      == codewords.has_spare(received, unsure, symbol.content, symbol.layout, extra)
   }
 
   prove every codeword in 0..received.size {
-    damage.is_spoiled(upright, label.symbol, codeword)
-      == (received[codeword] != label.content[codeword])
+    damage.is_spoiled(upright, symbol.grid, codeword)
+      == (received[codeword] != symbol.content[codeword])
   } by {
-    codeword_shows_damage(received, upright, label, codeword)
+    codeword_shows_damage(received, upright, symbol, codeword)
   }
 
-  plan = label.layout.block_plan()
+  plan = symbol.layout.block_plan()
   prove every block in 0..plan.count {
     every extra: Int {
       damage.can_take(
         plan,
         damage.unsure_in_block(upright, plan, block),
-        damage.wrong_in_block(upright, label.symbol, plan, block) + extra,
-      ) == (extra <= codewords.spare_in(received, unsure, label.content, label.layout, block))
+        damage.wrong_in_block(upright, symbol.grid, plan, block) + extra,
+      ) == (extra <= codewords.spare_in(received, unsure, symbol.content, symbol.layout, block))
     }
   } by {
-    flags = codewords.block_in(unsure, label.layout, block)
+    flags = codewords.block_in(unsure, symbol.layout, block)
     prove damage.unsure_in_block(upright, plan, block) == reed_solomon.unsure_count(flags)
-    prove damage.wrong_in_block(upright, label.symbol, plan, block) == reed_solomon.wrong_count(
-      codewords.block_in(received, label.layout, block),
+    prove damage.wrong_in_block(upright, symbol.grid, plan, block) == reed_solomon.wrong_count(
+      codewords.block_in(received, symbol.layout, block),
       flags,
-      codewords.block_in(label.content, label.layout, block),
+      codewords.block_in(symbol.content, symbol.layout, block),
     )
   }
 }
 
-// In one turn and one format, a grid is never within the capacity of two labels.
-pub proof fn one_label_per_format(upright: Grid, a: Label, b: Label) {
-  require could_be(upright, a), could_be(upright, b), a.format() == b.format()
-  claim a.content == b.content and a.symbol.looks_like(b.symbol)
+// In one turn and one format, a grid is never within the capacity of two sound symbols.
+pub proof fn one_sound_symbol_per_format(upright: Grid, a: DrawnSymbol, b: DrawnSymbol) {
+  require could_be_sound_symbol(upright, a),
+    could_be_sound_symbol(upright, b),
+    a.format() == b.format()
+  claim a.content == b.content and a.grid.looks_like(b.grid)
 
   received = read_codewords(upright, a.mask)
   unsure = flag_unsure_codewords(upright)
@@ -180,5 +182,5 @@ pub proof fn one_label_per_format(upright: Grid, a: Label, b: Label) {
   prove codewords.repair(received, unsure, a.layout) is some(repaired)
     and repaired.content() == a.content
     and repaired.content() == b.content
-  writer.drawings_look_alike(a.symbol, b.symbol, a.content, a.layout, a.mask)
+  writer.drawings_look_alike(a.grid, b.grid, a.content, a.layout, a.mask)
 }
