@@ -104,16 +104,6 @@ export fn encode(carton: Record, permitted_side: Int) -> Symbol fails EncodeErro
     }
   }
 
-  claim if carton.flaw() is none
-      and carton.text() returns text
-      and text.size <= segments.max_text_size {
-    every other: Layout {
-      if layouts.fits(other, segments.encode(text).size, permitted_side) {
-        if succeeds { Int(result.level) >= Int(other.level) } else { fails :ambiguous }
-      }
-    }
-  }
-
   // A clean label isn't within the capacity of any sound symbol for another record.
   claim if succeeds {
     not could_be_sound_symbol_of_other_record(to_grid(result.squares, result.side), carton.text())

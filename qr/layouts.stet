@@ -89,7 +89,7 @@ pub fn Layout.block_plan(self) -> BlockPlan {
 // Returns how many data codewords the whole symbol has.
 pub fn Layout.data_size(self) -> Size { @block_plan().count * @block_plan().data_size }
 
-pub spec fn fits(layout: Layout, bit_count: Int, permitted_side: Int) -> Bool {
+spec fn fits(layout: Layout, bit_count: Int, permitted_side: Int) -> Bool {
   bit_count <= 8 * layout.data_size() and 17 + 4 * layout.version <= permitted_side
 }
 

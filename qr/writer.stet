@@ -97,19 +97,12 @@ pub fn write(text: [u8], permitted_side: Int) -> Drawings? {
       }
   }
 
+  // No permitted symbol that could hold the text is stronger, or is as strong and smaller.
   claim every other: Layout {
     if has_room(other, text) and layouts.side_of(other.version) <= permitted_side {
       result is some(written)
         and Int(written.layout.level) >= Int(other.level)
         and (written.layout.level != other.level or written.layout.version <= other.version)
-    }
-  }
-
-  claim if text.size <= segments.max_text_size {
-    every other: Layout {
-      if layouts.fits(other, segments.encode(text).size, permitted_side) {
-        result is some(written) and Int(written.layout.level) >= Int(other.level)
-      }
     }
   }
 
