@@ -115,10 +115,7 @@ export fn encode(carton: Record, permitted_side: Int) -> Symbol fails EncodeErro
     writer.write(carton.text(), permitted_side) is some(drawings)
       and every drawing in drawings.grids {
         is_weaker_symbol(drawing, drawings.layout)
-          or could_be_sound_symbol_of_other_record(
-            to_grid(to_squares(drawing), drawing.side()),
-            carton.text(),
-          )
+          or could_be_sound_symbol_of_other_record(drawing, carton.text())
       }
   }
 
@@ -133,25 +130,16 @@ export fn encode(carton: Record, permitted_side: Int) -> Symbol fails EncodeErro
   if pairs.is_sound_at_stronger_level(written.content, written.layout) { fail :ambiguous }
   chosen = written.grids.first_where(drawing => is_unmistakable(drawing, carton.text()))
     else fail :ambiguous
-  squares = to_squares(chosen)
-  proof writer.copy_is_symbol(
-    to_grid(squares, chosen.side()),
-    chosen,
-    carton.text(),
-    written.content,
-    written.layout,
-  )
-  Symbol { side: chosen.side(), level: written.layout.level, squares }
+  proof squares_are_the_drawing(chosen)
+  Symbol { side: chosen.side(), level: written.layout.level, squares: to_squares(chosen) }
 }
 
 // An orchard can be chosen so that a drawing is within the capacity of another record's, when
 // turned. Here the weaker of a pair counts too, since a record's mask must never change.
 fn is_unmistakable(drawing: Grid, text: [u8]) -> Bool {
-  claim result
-    == not could_be_sound_symbol_of_other_record(to_grid(to_squares(drawing), drawing.side()), text)
+  claim result == not could_be_sound_symbol_of_other_record(drawing, text)
 
-  printed = to_grid(to_squares(drawing), drawing.side()) catch _ { never }
-  reader.read(printed).all(reading => reading.text == text or record.parse(reading.text) is none)
+  reader.read(drawing).all(reading => reading.text == text or record.parse(reading.text) is none)
 }
 
 fn to_squares(drawing: Grid) -> List<u8> {
@@ -213,6 +201,8 @@ fn to_grid(squares: [u8], side: Int) -> Grid fails DecodeError {
       if at.row < side and at.column < side {
         squares.get(at.row * side + at.column)
           == u8(Int(result.is_black(at)) + 2 * Int(result.is_unsure(at)))
+      } else {
+        result.square(at) is :white
       }
     }
   }

@@ -1,4 +1,4 @@
-// Steps for the claims on `decode`, and for those in promise.stet.
+// Steps for the claims on `encode` and `decode`, and for those in promise.stet.
 
 part of cartons
 
@@ -62,6 +62,17 @@ proof fn long_record_has_no_room(carton: Record) {
     prove every layout: Layout { not writer.has_room(layout, text) } by {
       if writer.has_room(layout, text) { writer.room_is_limited(layout, text) }
     }
+  }
+}
+
+proof fn squares_are_the_drawing(drawing: Grid) {
+  require drawing.is_printable()
+  claim if to_squares(drawing) returns squares {
+    to_grid(squares, drawing.side()) returns printed and printed == drawing
+  }
+
+  if to_squares(drawing) returns squares and to_grid(squares, drawing.side()) returns printed {
+    grid.same_squares_same_grid(printed, drawing)
   }
 }
 

@@ -31,7 +31,11 @@ pub fn Grid.of(version: Version, squares: [Square]) -> Grid {
   require squares.size == layouts.side_of(version) * layouts.side_of(version)
   claim result.version == version
   claim every at: Position {
-    if is_inside(at, version) { squares.get(index_of(at, version)) == result.square(at) }
+    if is_inside(at, version) {
+      squares.get(index_of(at, version)) == result.square(at)
+    } else {
+      result.square(at) is :white
+    }
   }
 
   var grid = Grid.white(version)
@@ -68,11 +72,36 @@ pub fn Grid.set(edit self, at: Position, is_black: Bool) {
 // Lists the squares row by row.
 pub fn Grid.squares(self) -> List<Square> { positions(@version).map(at => @square(at)) }
 
+// Says that a grid has no unsure square, and that any room beyond its own squares is white.
+pub spec fn Grid.is_printable(self) -> Bool {
+  every at: Position {
+    if is_inside(at, @version) { not @is_unsure(at) } else { @square(at) is :white }
+  }
+}
+
 // Says that two grids are the same size, and have the same black squares.
 pub spec fn Grid.looks_like(self, other: Grid) -> Bool {
   other.version == @version and every at: Position {
     if is_inside(at, @version) { @is_black(at) == other.is_black(at) }
   }
+}
+
+pub proof fn same_squares_same_grid(a: Grid, b: Grid) {
+  require a.version == b.version, every at: Position { a.square(at) == b.square(at) }
+  claim a == b
+
+  prove every row in 0..max_side {
+    every column in 0..max_side { a.rows[row][column] == b.rows[row][column] }
+  } by {
+    same_square(a, b, Position { row, column })
+  }
+}
+
+proof fn same_square(a: Grid, b: Grid, at: Position) {
+  require every other: Position { a.square(other) == b.square(other) }
+  claim a.rows[at.row][at.column] == b.rows[at.row][at.column]
+
+  prove a.square(at) == b.square(at)
 }
 
 // Returns the grid after a quarter turn anticlockwise.

@@ -1,5 +1,6 @@
 // A mask flips some of a symbol's data squares, so that it has no large blots or false finders to
-// confuse a camera. The writer tries all eight, and keeps the one with the lowest penalty.
+// confuse a camera. The writer draws a symbol under all eight, and ranks them by their penalties.
+// `encode` in cartons.stet takes the lowest that can't be mistaken for another record's symbol.
 
 import ./grid { Grid, Position }
 

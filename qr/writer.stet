@@ -93,6 +93,7 @@ pub fn write(text: [u8], permitted_side: Int) -> Drawings? {
       and has_every_mask(written.grids, written.layout)
       and every drawing in written.grids {
         drawing.version == written.layout.version
+          and drawing.is_printable()
           and is_symbol_for(drawing, text, written.content, written.layout)
       }
   }
@@ -135,12 +136,12 @@ pub fn write(text: [u8], permitted_side: Int) -> Drawings? {
 // Draws a symbol from its interleaved codewords.
 pub fn draw(content: [u8], layout: Layout, mask: Mask) -> Grid {
   proved require content.size == layouts.codeword_count(layout.version)
-  claim result.version == layout.version
+  claim result.version == layout.version and result.is_printable()
   claim shows(result, content, layout, mask)
 
   var drawing = Grid.white(layout.version)
   for done, at in grid.positions(layout.version) {
-    invariant drawing.version == layout.version
+    invariant drawing.version == layout.version and drawing.is_printable()
     invariant every other: Position {
       if grid.is_inside(other, layout.version)
           and grid.index_of(other, layout.version) < done
@@ -157,11 +158,14 @@ pub fn draw(content: [u8], layout: Layout, mask: Mask) -> Grid {
   spec both = copies[0] + copies[1]
   spec spelled = bits.spelling(marks, patterns.format_width)
   proof marks_are_spelled(marks)
+  proof patterns.listed_squares_are_inside(layout.version)
   for done, positions in patterns.format_positions(layout.version) {
     invariant drawing.version == layout.version and shows_patterns(drawing, layout.version)
+    invariant drawing.is_printable()
     invariant every i in 0..15 * done { drawing.is_black(both[i]) == spelled[i % 15] }
 
     for index, at in positions {
+      invariant drawing.is_printable()
       invariant every i in 0..15 * done + index { drawing.is_black(both[i]) == spelled[i % 15] }
 
       drawing.set(at, (marks >> (positions.size - 1 - index)) & 1 == 1)
@@ -178,6 +182,7 @@ pub fn draw(content: [u8], layout: Layout, mask: Mask) -> Grid {
   stream = bits.from_bytes(content)
   for index, at in patterns.data_positions(layout.version) {
     invariant drawing.version == layout.version and shows_patterns(drawing, layout.version)
+    invariant drawing.is_printable()
     invariant shows_marks(drawing, layout.version, Format { level: layout.level, mask })
     invariant shows_data(drawing, patterns.data_positions(layout.version)[..index], content, mask)
 
@@ -195,7 +200,8 @@ fn draw_with_every_mask(content: [u8], layout: Layout) -> List<Grid> {
   proved require content.size == layouts.codeword_count(layout.version)
   claim has_every_mask(result, layout)
   claim every drawing in result {
-    any mask in 0..masks.mask_count { shows(drawing, content, layout, mask) }
+    drawing.is_printable()
+      and any mask in 0..masks.mask_count { shows(drawing, content, layout, mask) }
   }
 
   drawings = List.filled_by(masks.mask_count, mask => draw(content, layout, mask))

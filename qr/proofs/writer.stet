@@ -21,37 +21,6 @@ pub proof fn room_is_limited(layout: Layout, text: [u8]) {
   }
 }
 
-pub proof fn copy_is_symbol(
-  printed: Grid,
-  drawing: Grid,
-  text: [u8],
-  content: [u8],
-  layout: Layout,
-) {
-  require is_symbol_for(drawing, text, content, layout), printed.looks_like(drawing)
-  claim is_symbol_for(printed, text, content, layout)
-
-  prove every symbol: DrawnSymbol {
-    if symbol.is_sound()
-        and symbol.grid == drawing
-        and symbol.text == text
-        and symbol.content == content
-        and symbol.layout == layout {
-      is_symbol_for(printed, text, content, layout)
-    }
-  } by {
-    copy_shows_same(printed, drawing, symbol.content, symbol.layout, symbol.mask)
-    prove DrawnSymbol { ..symbol, grid: printed }.is_sound()
-  }
-}
-
-proof fn copy_shows_same(printed: Grid, drawing: Grid, content: [u8], layout: Layout, mask: Mask) {
-  require shows(drawing, content, layout, mask), printed.looks_like(drawing)
-  claim shows(printed, content, layout, mask)
-
-  patterns.listed_squares_are_inside(layout.version)
-}
-
 pub proof fn sound_symbol_has_room(symbol: DrawnSymbol) {
   require symbol.is_sound()
   claim has_room(symbol.layout, symbol.text)
