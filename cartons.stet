@@ -84,8 +84,7 @@ export fn encode(carton: Record, permitted_side: Int) -> Symbol fails EncodeErro
     every square in result.squares { square <= 1 }
   }
 
-  // The squares are a whole symbol, at the level that's reported, and it holds the record's text.
-  // It's never the weaker of a pair.
+  // The squares are a label for the record's text, at the level that's reported.
   claim if succeeds {
     is_label_for(to_grid(result.squares, result.side), carton.text(), result.level)
   }
@@ -109,14 +108,12 @@ export fn encode(carton: Record, permitted_side: Int) -> Symbol fails EncodeErro
     not could_be_sound_symbol_of_other_record(to_grid(result.squares, result.side), carton.text())
   }
 
-  // A record that fits is only refused if its label is the weaker of a pair, or is near another
-  // record's symbol, under each of the masks.
+  // A record that fits is only refused if, under each of the masks, its symbol is the weaker of a
+  // pair, or is within the capacity of a sound symbol for another record.
   claim if fails :ambiguous {
-    writer.write(carton.text(), permitted_side) is some(drawings)
-      and every drawing in drawings.grids {
-        is_weaker_symbol(drawing, drawings.layout)
-          or could_be_sound_symbol_of_other_record(drawing, carton.text())
-      }
+    writer.write(carton.text(), permitted_side) is some(symbols) and every symbol in symbols {
+      pairs.is_weaker(symbol) or could_be_sound_symbol_of_other_record(symbol.grid, carton.text())
+    }
   }
 
   if carton.flaw() is some(flaw) { fail error_for(flaw) }
@@ -126,20 +123,23 @@ export fn encode(carton: Record, permitted_side: Int) -> Symbol fails EncodeErro
   proof long_record_has_no_room(carton)
   if carton.text_size() > segments.max_text_size { fail :too_long }
 
-  written = writer.write(carton.text(), permitted_side) else fail :too_long
-  if pairs.is_sound_at_stronger_level(written.content, written.layout) { fail :ambiguous }
-  chosen = written.grids.first_where(drawing => is_unmistakable(drawing, carton.text()))
-    else fail :ambiguous
-  proof squares_are_the_drawing(chosen)
-  Symbol { side: chosen.side(), level: written.layout.level, squares: to_squares(chosen) }
+  symbols = writer.write(carton.text(), permitted_side) else fail :too_long
+
+  // If the symbol is the weaker of a pair under one mask, it is under them all.
+  if pairs.is_sound_at_stronger_level(symbols[0].content, symbols[0].layout) { fail :ambiguous }
+
+  label = symbols.first_where(is_unmistakable) else fail :ambiguous
+  proof squares_are_the_drawing(label.grid)
+  Symbol { side: label.grid.side(), level: label.layout.level, squares: to_squares(label.grid) }
 }
 
-// An orchard can be chosen so that a drawing is within the capacity of another record's, when
+// An orchard can be chosen so that its symbol is within the capacity of another record's, when
 // turned. Here the weaker of a pair counts too, since a record's mask must never change.
-fn is_unmistakable(drawing: Grid, text: [u8]) -> Bool {
-  claim result == not could_be_sound_symbol_of_other_record(drawing, text)
+fn is_unmistakable(symbol: DrawnSymbol) -> Bool {
+  claim result == not could_be_sound_symbol_of_other_record(symbol.grid, symbol.text)
 
-  reader.read(drawing).all(reading => reading.text == text or record.parse(reading.text) is none)
+  reader.read(symbol.grid)
+    .all(reading => reading.text == symbol.text or record.parse(reading.text) is none)
 }
 
 fn to_squares(drawing: Grid) -> List<u8> {

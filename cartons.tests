@@ -60,7 +60,8 @@ test side_and_level {
 test "an ordinary label has the mask with the lowest penalty" (orchard: Orchard) {
   carton = carton_from(orchard)
   written = writer.write(carton.text(), 33) else panic("it fits")
-  expect written.grids.map(masks.penalty).min() == masks.penalty(encode(carton, 33).grid())
+  expect written.map(symbol => masks.penalty(symbol.grid)).min()
+    == masks.penalty(encode(carton, 33).grid())
 }
 
 test "a label that's damaged to its capacity gives back its record" (
@@ -140,7 +141,7 @@ test "a grid that isn't one of ours is refused" {
   expect decode(List.filled(625, u8(2)), 25) fails :unreadable
 
   advert = writer.write("EAT MORE ORANGES", 21) else panic("it fits")
-  expect scan_of(advert.grids[0]) fails :not_a_record
+  expect scan_of(advert[0].grid) fails :not_a_record
 }
 
 const low_25 = Layout { version: 2, level: :low }
@@ -422,7 +423,7 @@ test "the wider capacity decides whether a grid is ambiguous" {
 
 test "a wet symbol that isn't a record is refused as that" {
   advert = writer.write("EAT MORE ORANGES", 25) else panic("it fits")
-  var sampled = copy advert.grids[0]
+  var sampled = copy advert[0].grid
   scuffs.make_unsure(edit sampled, area((11, 17), (1, 25)))
   expect scan_of(sampled) fails :not_a_record
 }
@@ -486,7 +487,7 @@ test "a numbered label is read in any turn, and when it's wet" {
 test "a sound symbol with a bad number isn't a record" {
   ending = each(":", ":0", ":12A", ":1000000000")
   written = writer.write("D1234-07:1A:20270108{ending}", 33) else panic("it fits")
-  expect scan_of(written.grids[0]) fails :not_a_record
+  expect scan_of(written[0].grid) fails :not_a_record
 }
 
 test "a number that looks like a date isn't taken for one" {
@@ -505,12 +506,12 @@ test "a number that looks like a date isn't taken for one" {
 test "an unnumbered label is never written so that it reads as a numbered one too" {
   carton = carton_from("nmuxyjyafmbljljdmgqdiuiutudsxdeulc|vb~wxh}xauwebbbgv}}jsg~qxgx`thc`|r")
   written = writer.write(carton.text(), 33) else panic("it fits")
-  expect reader.read(written.grids[0]).map(reading => reading.text)
+  expect reader.read(written[0].grid).map(reading => reading.text)
     == [carton.text(), numbered(7, "A", "1").text()]
-  expect scan_of(written.grids[0]) fails :ambiguous
+  expect scan_of(written[0].grid) fails :ambiguous
 
   symbol = encode(carton, 33)
-  expect symbol.grid() == written.grids[1]
+  expect symbol.grid() == written[1].grid
   expect scan_of(scuffs.turned_clockwise(symbol.grid(), each(0..4))).record == carton
 }
 
@@ -527,12 +528,12 @@ fn neighbor_of_pair() -> Record {
 test "a label's mask passes over a drawing that's near the weaker of a pair" {
   carton = neighbor_of_pair()
   written = writer.write(carton.text(), 33) else panic("it fits")
-  expect reader.read(written.grids[0]).map(reading => (reading.text, reading.blocks.layout.level))
+  expect reader.read(written[0].grid).map(reading => (reading.text, reading.blocks.layout.level))
     == [(carton.text(), :low), (carton_from("A").text(), :medium)]
-  expect encode(carton, 33).grid() == written.grids[1]
+  expect encode(carton, 33).grid() == written[1].grid
 
   // That symbol isn't a label, so the drawing would be read.
-  expect scan_of(scuffs.turned_clockwise(written.grids[0], each(0..4))).record == carton
+  expect scan_of(scuffs.turned_clockwise(written[0].grid, each(0..4))).record == carton
 }
 
 // This orchard was solved for, so that its label passes level M's parity check. That level's data
@@ -637,8 +638,8 @@ test "of two records with the same data squares, only the stronger is read" {
   expect label.outcome() == "repaired 0/0, unsure 0/0, spare 4"
 
   weaker = writer.write(numbered(4, paired_orchard, "a").text(), 21) else panic("it fits")
-  twin =
-    weaker.grids.min_by(drawing => drawing.count_wrong(label.sampled)) else panic("there are 8")
+  twin = weaker.map(symbol => symbol.grid).min_by(drawing => drawing.count_wrong(label.sampled))
+    else panic("there are 8")
   copies = patterns.format_positions(1)
   first = each(0, 1)
   for at in copies[first] { label.sampled.set(at, twin.is_black(at)) }

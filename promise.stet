@@ -95,15 +95,6 @@ spec fn is_label_for(printed: Grid, text: [u8], level: Level) -> Bool {
   }
 }
 
-spec fn is_weaker_symbol(drawing: Grid, layout: Layout) -> Bool {
-  any symbol: DrawnSymbol {
-    symbol.is_sound()
-      and pairs.is_weaker(symbol)
-      and symbol.grid == drawing
-      and symbol.layout == layout
-  }
-}
-
 spec fn Scan.is_true_of(self, sampled: Grid) -> Bool {
   upright = sampled.turned_back_by(@quarter_turns)
   0 <= @quarter_turns < 4 and any label: DrawnSymbol {

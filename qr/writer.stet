@@ -11,9 +11,6 @@ import ./masks { Mask }
 import ./patterns
 import ./segments
 
-// This is one symbol under each of the masks, from the lowest penalty to the highest.
-pub data Drawings { layout: Layout, content: List<u8>, grids: List<Grid> }
-
 // An undamaged symbol, and all that went into it. It may not be sound, and a sound one may not be a
 // label, which pairs.stet defines.
 pub data DrawnSymbol { grid: Grid, layout: Layout, mask: Mask, content: List<u8>, text: List<u8> }
@@ -28,16 +25,6 @@ pub spec fn DrawnSymbol.is_sound(self) -> Bool {
 }
 
 pub spec fn DrawnSymbol.format(self) -> Format { Format { level: @layout.level, mask: @mask } }
-
-pub spec fn is_symbol_for(drawing: Grid, text: [u8], content: [u8], layout: Layout) -> Bool {
-  any symbol: DrawnSymbol {
-    symbol.is_sound()
-      and symbol.grid == drawing
-      and symbol.text == text
-      and symbol.content == content
-      and symbol.layout == layout
-  }
-}
 
 // Says that some segments, however they're cut, fit the text in a layout's data codewords.
 pub spec fn has_room(layout: Layout, text: [u8]) -> Bool {
@@ -70,12 +57,15 @@ pub spec fn shows_marks(drawing: Grid, version: layouts.Version, format: Format)
   }
 }
 
-spec fn has_every_mask(grids: [Grid], layout: Layout) -> Bool {
-  every mask in 0..masks.mask_count {
-    any drawing in grids {
-      shows_marks(drawing, layout.version, Format { level: layout.level, mask })
+// Says that these are all the same symbol but for the mask, and that they have every mask.
+spec fn are_under_every_mask(symbols: [DrawnSymbol]) -> Bool {
+  symbols.size == masks.mask_count
+    and (every symbol in symbols {
+      symbol.layout == symbols[0].layout and symbol.content == symbols[0].content
+    })
+    and every mask in 0..masks.mask_count {
+      any symbol in symbols { symbol.mask == mask }
     }
-  }
 }
 
 spec fn shows_data(drawing: Grid, positions: [Position], content: [u8], mask: Mask) -> Bool {
@@ -85,25 +75,24 @@ spec fn shows_data(drawing: Grid, positions: [Position], content: [u8], mask: Ma
   }
 }
 
+// Returns the text's symbol under each of the masks, from the lowest penalty to the highest.
 // Returns none if the text doesn't fit the permitted size at any level.
-pub fn write(text: [u8], permitted_side: Int) -> Drawings? {
-  claim if result is some(written) {
-    layouts.side_of(written.layout.version) <= permitted_side
-      and written.content.size == layouts.codeword_count(written.layout.version)
-      and has_every_mask(written.grids, written.layout)
-      and every drawing in written.grids {
-        drawing.version == written.layout.version
-          and drawing.is_printable()
-          and is_symbol_for(drawing, text, written.content, written.layout)
-      }
+pub fn write(text: [u8], permitted_side: Int) -> List<DrawnSymbol>? {
+  claim if result is some(symbols) {
+    are_under_every_mask(symbols) and every symbol in symbols {
+      symbol.is_sound()
+        and symbol.text == text
+        and symbol.grid.is_printable()
+        and symbol.grid.side() <= permitted_side
+    }
   }
 
   // No permitted symbol that could hold the text is stronger, or is as strong and smaller.
   claim every other: Layout {
     if has_room(other, text) and layouts.side_of(other.version) <= permitted_side {
-      result is some(written)
-        and Int(written.layout.level) >= Int(other.level)
-        and (written.layout.level != other.level or written.layout.version <= other.version)
+      result is some(symbols)
+        and Int(symbols[0].layout.level) >= Int(other.level)
+        and (symbols[0].layout.level != other.level or symbols[0].layout.version <= other.version)
     }
   }
 
@@ -116,21 +105,14 @@ pub fn write(text: [u8], permitted_side: Int) -> Drawings? {
   if text.size > segments.max_text_size { return none }
 
   stream = segments.encode(text)
-  chosen = try layouts.choose(stream.size, permitted_side)
+  layout = try layouts.choose(stream.size, permitted_side)
   spec spelled = stream
-  data = segments.to_codewords(stream, chosen.data_size())
-  content = codewords.with_parity(data, chosen)
-  grids = draw_with_every_mask(content, chosen)
+  data = segments.to_codewords(stream, layout.data_size())
   proof segments.text_reads_back(spelled, text, data)
-  prove every drawing in grids { is_symbol_for(drawing, text, content, chosen) } by {
-    prove every mask in 0..masks.mask_count {
-      if shows(drawing, content, chosen, mask) { is_symbol_for(drawing, text, content, chosen) }
-    } by {
-      prove DrawnSymbol { grid: drawing, layout: chosen, mask, content, text }.is_sound()
-    }
-  }
-
-  Drawings { layout: chosen, content, grids }
+  content = codewords.with_parity(data, layout)
+  drawings = List.filled_by(masks.mask_count, mask => draw(content, layout, mask))
+  rank_masks(drawings)
+    .map(mask => DrawnSymbol { grid: drawings[mask], layout, mask, content, text })
 }
 
 // Draws a symbol from its interleaved codewords.
@@ -196,17 +178,14 @@ pub fn draw(content: [u8], layout: Layout, mask: Mask) -> Grid {
   drawing
 }
 
-fn draw_with_every_mask(content: [u8], layout: Layout) -> List<Grid> {
-  proved require content.size == layouts.codeword_count(layout.version)
-  claim has_every_mask(result, layout)
-  claim every drawing in result {
-    drawing.is_printable()
-      and any mask in 0..masks.mask_count { shows(drawing, content, layout, mask) }
-  }
-
-  drawings = List.filled_by(masks.mask_count, mask => draw(content, layout, mask))
+// Takes a drawing for each mask, and lists the masks from the lowest penalty to the highest.
+fn rank_masks(drawings: [Grid]) -> List<Mask> {
+  proved require drawings.size == masks.mask_count
+  claim result.size == masks.mask_count
+  claim every mask in 0..masks.mask_count { result.has(mask) }
 
   // A sort would work out the penalties again for each comparison.
-  scored = drawings.map(drawing => (masks.penalty(drawing), drawing))
-  scored.sorted_by(((penalty, _)) => penalty).map(((_, drawing)) => drawing)
+  penalties = drawings.map(masks.penalty)
+  every_mask: List<Mask> = List.filled_by(masks.mask_count, mask => mask)
+  every_mask.sorted_by(mask => penalties[mask])
 }

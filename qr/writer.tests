@@ -41,12 +41,13 @@ test "the mask with the lowest penalty comes first" {
   content = codewords.with_parity(segments.to_codewords(segments.encode("01234567"), 9), layout)
   written = write("01234567", 21) else panic("it fits")
   drawings = List.filled_by(8, mask => draw(content, layout, mask))
-  expect drawings.has(written.grids[0])
-  expect drawings.all(other => masks.penalty(written.grids[0]) <= masks.penalty(other))
+  expect drawings.has(written[0].grid)
+  expect drawings.all(other => masks.penalty(written[0].grid) <= masks.penalty(other))
 }
 
 fn level_for(character: Str, count: Size, permitted_side: Int) -> layouts.Level? {
-  write(character.repeat(count), permitted_side)?.layout.level
+  symbols = try write(character.repeat(count), permitted_side)
+  symbols[0].layout.level
 }
 
 // These are the edges in the standard's table of how many characters each symbol holds.
