@@ -72,39 +72,14 @@ fn generator(degree: ParityCount) -> List<u8> {
   claim result.size == degree + 1 and result[0] == 1
   claim passes_parity(result, degree)
 
-  var product = List.filled(degree + 1, u8(0))
-  product[0] = 1
+  var product = List<u8>()
+  product.reserve(degree + 1)
+  product.push(1)
   for factor in 0..degree {
-    invariant product.size == degree + 1 and product[0] == 1
-    invariant every i in factor + 1..product.size { product[i] == 0 }
-    invariant every r in 0..factor {
-      field.value_at(product[..factor + 1], field.power_of_two(r)) == 0
-    }
+    invariant product.size == factor + 1 and product[0] == 1
+    invariant every r in 0..factor { field.value_at(product, field.power_of_two(r)) == 0 }
 
-    spec before = product
-    root = field.power_of_two(factor)
-    for i in reverse 0..factor + 1 {
-      invariant product.size == degree + 1
-      invariant every j in 0..product.size {
-        product[j]
-          == if i < j <= factor + 1 {
-            before[j] ^ field.multiply(before[j - 1], root)
-          } else {
-            before[j]
-          }
-      }
-
-      product[i + 1] ^= field.multiply(product[i], root)
-    }
-
-    prove every r in 0..factor + 1 {
-      field.value_at(product[..factor + 2], field.power_of_two(r)) == 0
-    } by {
-      field.zero_and_one(root)
-      field.zero_and_one(root ^ field.power_of_two(r))
-      field.zero_and_one(field.value_at(before[..factor + 1], root))
-      field.times_factor(product[..factor + 2], before[..factor + 1], root, field.power_of_two(r))
-    }
+    product = with_root(product, field.power_of_two(factor))
   }
 
   product
@@ -264,33 +239,33 @@ fn with_unsure_roots(polynomial: [u8], unsure: [Bool]) -> List<u8> {
 }
 
 // Multiplies a polynomial by (x - root).
-fn with_root(polynomial: [u8], root: u8) -> List<u8> {
-  claim result.size == polynomial.size + 1 and (polynomial.size == 0 or result[0] == polynomial[0])
+fn with_root(take polynomial: List<u8>, root: u8) -> List<u8> {
+  spec before = old polynomial
+  claim result.size == before.size + 1 and (before.size == 0 or result[0] == before[0])
   claim every x: u8 {
-    (field.value_at(result, x) == 0) == (x == root or field.value_at(polynomial, x) == 0)
+    (field.value_at(result, x) == 0) == (x == root or field.value_at(before, x) == 0)
   }
 
-  var product = polynomial + [0]
+  polynomial.push(0)
   proof field.zero_and_one(root)
-  for i, coefficient in polynomial {
-    invariant product.size == polynomial.size + 1
-    invariant every j in 0..product.size {
-      product[j]
-        == (polynomial + [0])[j]
-          ^ if j <= i { field.multiply(([0] + polynomial)[j], root) } else { 0 }
+  for i in reverse 0..polynomial.size - 1 {
+    invariant polynomial.size == before.size + 1
+    invariant every j in 0..polynomial.size {
+      polynomial[j]
+        == (before + [0])[j] ^ if j > i { field.multiply(([0] + before)[j], root) } else { 0 }
     }
 
-    product[i + 1] ^= field.multiply(coefficient, root)
+    polynomial[i + 1] ^= field.multiply(polynomial[i], root)
   }
 
   prove every x: u8 {
-    (field.value_at(product, x) == 0) == (x == root or field.value_at(polynomial, x) == 0)
+    (field.value_at(polynomial, x) == 0) == (x == root or field.value_at(before, x) == 0)
   } by {
-    field.times_factor(product, polynomial, root, x)
-    field.only_zero_makes_zero(field.value_at(polynomial, x), x ^ root)
+    field.times_factor(polynomial, before, root, x)
+    field.only_zero_makes_zero(field.value_at(before, x), x ^ root)
   }
 
-  product
+  polynomial
 }
 
 // A polynomial of degree `error_count` whose roots are the positions of the wrong codewords. The
