@@ -201,6 +201,7 @@ what that means, also by comparing squares.
   than permitted. A valid record is refused only if no permitted symbol could hold it, however its
   text were cut into numeric, alphanumeric and byte segments, or if under each of the eight masks its
   symbol is the weaker of a pair or is within the capacity of a sound symbol for another record.
+- **A stronger level repairs more codewords in all** than a weaker one of the same size.
 - **No label is written with a number outside the range, and no scan gives one.** A number in the range
   is never refused as `bad_number`.
 - **A numbered text is the text without the number, a colon, and digits whose value is the number.** No

@@ -117,8 +117,8 @@ pub fn choose(bit_count: Int, permitted_side: Int) -> Layout? {
   none
 }
 
-// A stronger level is never a worse one: what `choose` prefers can repair more codewords in all
-// than any weaker level of the same size.
+// `choose` and its claims rank the levels only by their order in Level. This guards that order, and
+// the capacities in `block_plan_of`: in one size, a stronger level repairs more codewords in all.
 pub proof fn stronger_repairs_more(version: Version, weaker: Level, stronger: Level) {
   require Int(weaker) < Int(stronger)
   claim block_plan_of(version, weaker).count * block_plan_of(version, weaker).capacity

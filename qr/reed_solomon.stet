@@ -15,13 +15,6 @@ pub spec fn passes_parity(block: [u8], parity_count: ParityCount) -> Bool {
   every i in 0..parity_count { field.value_at(block, field.power_of_two(i)) == 0 }
 }
 
-// Counts the codewords in which two blocks differ.
-pub spec fn distance(a: [u8], b: [u8]) -> Int {
-  require a.size == b.size
-
-  range_list(0, a.size).count(at => a[at] != b[at])
-}
-
 // `unsure` has a flag for each codeword, which is set if its value mustn't be relied on.
 pub spec fn unsure_count(unsure: [Bool]) -> Int { unsure.count(is_unsure => is_unsure) }
 

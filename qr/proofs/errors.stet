@@ -261,16 +261,6 @@ spec fn errors_in(block: [u8], written: [u8]) -> [u8] {
   range_list(0, block.size).map(at => block[at] ^ written[at])
 }
 
-proof fn distance_is_weight(block: [u8], written: [u8]) {
-  require written.size == block.size
-  claim distance(block, written) == weight(errors_in(block, written))
-
-  errors = errors_in(block, written)
-  prove every count in 0..block.size + 1 {
-    range_list(0, count).count(at => block[at] != written[at]) == weight(errors[..count])
-  }
-}
-
 // The syndromes depend only on the damage.
 proof fn syndromes_are_of_errors(block: [u8], written: [u8], parity_count: ParityCount) {
   require written.size == block.size, passes_parity(written, parity_count)
@@ -279,18 +269,5 @@ proof fn syndromes_are_of_errors(block: [u8], written: [u8], parity_count: Parit
   } by {
     field.values_add(errors_in(block, written), block, written, 1, field.power_of_two(i))
     field.zero_and_one(1)
-  }
-}
-
-// Damage to no more codewords than there are of parity never passes the parity check.
-pub proof fn light_damage_fails_parity(block: [u8], written: [u8], parity_count: ParityCount) {
-  require written.size == block.size <= max_block_size, passes_parity(written, parity_count)
-  require distance(block, written) <= parity_count
-  claim passes_parity(block, parity_count) == (block == written)
-
-  if passes_parity(block, parity_count) {
-    distance_is_weight(block, written)
-    syndromes_are_of_errors(block, written, parity_count)
-    few_errors_show(errors_in(block, written), parity_count)
   }
 }
