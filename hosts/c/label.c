@@ -23,6 +23,9 @@ static const char *const level_names[] = {
     [cartons_Level_high] = "H",
 };
 
+// These stand for the squares 0, 1 and 2, which are white, black and unsure.
+static const char square_characters[] = ".#?";
+
 static int usage(void) {
   fputs("usage: label write ORCHARD GRADE YYYY-MM-DD [PERMITTED_SIDE [NUMBER]]\n"
         "       label read < GRID\n",
@@ -35,11 +38,15 @@ static int refuse(cartons_Str why) {
   return FAILED;
 }
 
+static int complain(const char *why) {
+  fprintf(stderr, "label: %s\n", why);
+  return FAILED;
+}
+
 // Output is buffered, so a failed write may not show until it's flushed.
 static int finish_output(void) {
   if (fflush(stdout) == 0 && !ferror(stdout)) return 0;
-  fputs("label: can't write the output\n", stderr);
-  return FAILED;
+  return complain("can't write the output");
 }
 
 // A capacity of 0 tells the library that the bytes are ours, and only lent.
@@ -57,14 +64,16 @@ static bool parse_date(const char *text, cartons_Date *date) {
   return sscanf(text, "%" SCNd64 "-%" SCNd64 "-%" SCNd64, &date->year, &date->month, &date->day) == 3;
 }
 
-static bool parse_number(const char *text, int64_t *number) {
+// Unlike a carton's number, a size may have white space before it, and is a usage error if it overflows.
+static bool parse_permitted_side(const char *text, int64_t *side) {
   char *end;
   errno = 0;
-  *number = strtoll(text, &end, 10);
+  *side = strtoll(text, &end, 10);
   return errno == 0 && end != text && *end == '\0';
 }
 
-// A whole number that overflows isn't a usage error. strtoll gives its limit, which the library refuses.
+// This takes only digits, with or without a sign. A number that overflows isn't a usage error: strtoll
+// gives its limit, which the library refuses.
 static bool parse_carton_number(const char *text, int64_t *number) {
   const char *digits = text + (*text == '-' || *text == '+');
   *number = strtoll(text, NULL, 10);
@@ -80,7 +89,7 @@ static int write_label(const cartons_Record *carton, int64_t permitted_side) {
   cartons_Symbol *symbol = &result.ok;
   for (int64_t row = 0; row < symbol->side; row++) {
     for (int64_t column = 0; column < symbol->side; column++) {
-      putchar(symbol->squares.data[row * symbol->side + column] ? '#' : '.');
+      putchar(square_characters[symbol->squares.data[row * symbol->side + column]]);
     }
     putchar('\n');
   }
@@ -106,49 +115,7 @@ static void print_field(const char *name, cartons_U8List value) {
   putchar('\n');
 }
 
-// Reads a line without its ending, and returns false if there's none. Unlike fgets it gives the width,
-// so a zero byte can't pass for the end. A line that doesn't fit is given a width of `room`, which is
-// more than `line` holds of it.
-static bool read_line(char *line, size_t room, size_t *width) {
-  size_t size = 0;
-  int byte;
-  while ((byte = getchar()) != EOF && byte != '\n' && size < room - 1) line[size++] = (char)byte;
-  if (byte == EOF && (size == 0 || ferror(stdin))) return false;
-
-  bool fits = byte == EOF || byte == '\n';
-  if (size > 0 && line[size - 1] == '\r') size--;
-  line[size] = '\0';
-  *width = fits ? size : room;
-  return true;
-}
-
-static int read_label(void) {
-  // These stand for the squares 0, 1 and 2.
-  static const char marks[] = ".#?";
-  uint8_t squares[cartons_max_side * cartons_max_side];
-  size_t count = 0;
-  int64_t side = 0;
-  char line[cartons_max_side + sizeof "\r\n"];
-  for (size_t width; read_line(line, sizeof line, &width);) {
-    if (width == 0) continue;
-    if (side == 0) side = (int64_t)width;
-    if (width != (size_t)side || strspn(line, marks) != width || count + width > sizeof squares) {
-      fputs("label: a grid is up to 33 equal rows of #, . and ?\n", stderr);
-      return FAILED;
-    }
-    for (size_t at = 0; at < width; at++) squares[count++] = (uint8_t)(strchr(marks, line[at]) - marks);
-  }
-  if (ferror(stdin)) {
-    fputs("label: can't read the input\n", stderr);
-    return FAILED;
-  }
-
-  cartons_ScanOrDecodeError result = cartons_decode((cartons_Bytes){squares, count}, side);
-  if (result.kind == cartons_ScanOrDecodeError_failed) {
-    return refuse(cartons_DecodeError_message(result.failed));
-  }
-
-  cartons_Scan *scan = &result.ok;
+static void print_scan(const cartons_Scan *scan) {
   cartons_Date packed = scan->record.packed;
   print_field("orchard", scan->record.orchard);
   print_field("grade", scan->record.grade);
@@ -161,7 +128,72 @@ static int read_label(void) {
   printf("unsure   %" PRId64 " squares, %" PRId64 " codewords\n", scan->unsure_squares,
          scan->unsure_codewords);
   printf("spare    %" PRId64 " codewords\n", scan->spare);
-  cartons_drop_Scan(scan);
+}
+
+// This is a line without its ending. It has its own width, so that a zero byte can't pass for the end.
+typedef struct {
+  char text[cartons_max_side + sizeof "\r\n"];
+  size_t width;
+} Line;
+
+typedef enum { WHOLE_LINE, LINE_TOO_LONG, NO_MORE_LINES } LineOutcome;
+
+static LineOutcome read_line(Line *line) {
+  size_t size = 0;
+  int byte;
+  while ((byte = getchar()) != EOF && byte != '\n') {
+    if (size == sizeof line->text - 1) return LINE_TOO_LONG;
+    line->text[size++] = (char)byte;
+  }
+  if (byte == EOF && (size == 0 || ferror(stdin))) return NO_MORE_LINES;
+
+  if (size > 0 && line->text[size - 1] == '\r') size--;
+  line->text[size] = '\0';
+  line->width = size;
+  return WHOLE_LINE;
+}
+
+// The side is the width of the rows. It's for the library to say whether there are as many of them.
+typedef struct {
+  uint8_t squares[cartons_max_side * cartons_max_side];
+  size_t count, side;
+} Grid;
+
+// Returns false if the line isn't all squares, differs in width from the rows above, or doesn't fit.
+static bool add_row(Grid *grid, const Line *line) {
+  if (grid->side == 0) grid->side = line->width;
+  if (line->width != grid->side || strspn(line->text, square_characters) != line->width) return false;
+  if (grid->count + line->width > sizeof grid->squares) return false;
+
+  for (size_t at = 0; at < line->width; at++) {
+    grid->squares[grid->count++] = (uint8_t)(strchr(square_characters, line->text[at]) - square_characters);
+  }
+  return true;
+}
+
+// Skips empty lines, and returns false at the first other line that isn't a row of the grid.
+static bool read_grid(Grid *grid) {
+  grid->count = grid->side = 0;
+  Line line;
+  LineOutcome outcome;
+  while ((outcome = read_line(&line)) == WHOLE_LINE) {
+    if (line.width > 0 && !add_row(grid, &line)) return false;
+  }
+  return outcome == NO_MORE_LINES;
+}
+
+static int read_label(void) {
+  Grid grid;
+  if (!read_grid(&grid)) return complain("a grid is up to 33 equal rows of #, . and ?");
+  if (ferror(stdin)) return complain("can't read the input");
+
+  cartons_ScanOrDecodeError result = cartons_decode((cartons_Bytes){grid.squares, grid.count}, (int64_t)grid.side);
+  if (result.kind == cartons_ScanOrDecodeError_failed) {
+    return refuse(cartons_DecodeError_message(result.failed));
+  }
+
+  print_scan(&result.ok);
+  cartons_drop_Scan(&result.ok);
   return finish_output();
 }
 
@@ -173,7 +205,7 @@ int main(int argc, char **argv) {
   cartons_Record carton = {.orchard = lend(argv[2]), .grade = lend(argv[3])};
   int64_t permitted_side = cartons_max_side;
   if (!parse_date(argv[4], &carton.packed)) return usage();
-  if (argc >= 6 && !parse_number(argv[5], &permitted_side)) return usage();
+  if (argc >= 6 && !parse_permitted_side(argv[5], &permitted_side)) return usage();
   if (argc == 7 && !parse_carton_number(argv[6], &carton.number)) return usage();
   return write_label(&carton, permitted_side);
 }
