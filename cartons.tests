@@ -5,6 +5,7 @@ import ./qr/codewords
 import ./qr/format_marks { Format }
 import ./qr/masks
 import ./qr/patterns
+import ./qr/samples
 import ./qr/scuffs
 
 type Orchard = List<u8> where 1 <= it.size <= 60
@@ -145,6 +146,7 @@ test "a grid that isn't one of ours is refused" {
 }
 
 const low_25 = Layout { version: 2, level: :low }
+const low_33 = Layout { version: 4, level: :low }
 
 // Spells the usual record as one byte segment, which isn't how `encode` would.
 fn byte_segment() -> List<Bool> {
@@ -155,15 +157,11 @@ fn byte_segment() -> List<Bool> {
   stream + bits.from_bytes(text)
 }
 
-fn drawn_from(data: [u8], mask: masks.Mask) -> Grid {
-  writer.draw(codewords.with_parity(data, low_25), low_25, mask)
-}
-
 test "another writer's segments and padding are read" {
   var stream = byte_segment()
   stream.grow_to(8 * low_25.data_size(), false)
 
-  scan = scan_of(drawn_from(bits.to_bytes(stream), each(0..8)))
+  scan = scan_of(samples.draw_stream(stream, low_25, each(0..8)))
   expect scan.record == carton_from("D1234-07", "1A")
   expect (scan.level, scan.repaired_squares, scan.repaired_codewords, scan.spare) == (:low, 0, 0, 4)
 }
@@ -171,13 +169,11 @@ test "another writer's segments and padding are read" {
 test "a symbol with an ECI segment is unreadable" {
   var eci = List<Bool>()
   bits.append(edit eci, 0b0111_00011010, 12)
-  data = segments.to_codewords(eci + byte_segment(), low_25.data_size())
-  expect scan_of(drawn_from(data, each(0..8))) fails :unreadable
+  expect scan_of(samples.draw_stream(eci + byte_segment(), low_25, each(0..8))) fails :unreadable
 }
 
 test "a symbol with no segments isn't a record" {
-  data = segments.to_codewords([], low_25.data_size())
-  expect scan_of(drawn_from(data, each(0..8))) fails :not_a_record
+  expect scan_of(samples.draw_stream([], low_25, each(0..8))) fails :not_a_record
 }
 
 test "a mirror image is refused" {
@@ -241,7 +237,7 @@ test "a clean drawing that's within the capacity of another record is refused" {
     "67c6b0373b292a8b024e4c06d6143327ab69dca1be642d39d1c4c3b1b615e16d76cb",
   ]
   carton = carton_from(codec.from_hex(halves.join("")) else panic("it's hex"))
-  drawing = drawn_with_mask(carton, 2)
+  drawing = samples.draw_text(carton.text(), low_33, 2)
 
   [own, other] = reader.read(drawing) else panic("there are two readings")
   expect own.text == carton.text() and own.repaired_squares == 0
@@ -250,21 +246,14 @@ test "a clean drawing that's within the capacity of another record is refused" {
   expect scan_of(encode(carton, 33).grid()).record == carton
 }
 
-// Draws the largest symbol at the weakest level, under a mask of the test's choice.
-fn drawn_with_mask(carton: Record, mask: masks.Mask) -> Grid {
-  layout = Layout { version: 4, level: :low }
-  data = segments.to_codewords(segments.encode(carton.text()), layout.data_size())
-  writer.draw(codewords.with_parity(data, layout), layout, mask)
-}
-
 // This orchard was solved for, so that its data squares look much the same after a half turn.
 test "a label that also reads upside down has its true turn and counts" {
   halves = [
     "f42f2b550f6a8a7405595530ded7d9c1451405ccd00155b3b55f218f11e885fc00819f",
     "a09a229a9bbab02a408704ee6ce9210d01d6052a8a2b495c058e9a6e6eee912a1a00",
   ]
-  var sampled =
-    drawn_with_mask(carton_from(codec.from_hex(halves.join("")) else panic("it's hex")), 0)
+  carton = carton_from(codec.from_hex(halves.join("")) else panic("it's hex"))
+  var sampled = samples.draw_text(carton.text(), low_33, 0)
   flipped = each(0..3)
   for column in 0..flipped { scuffs.flip(edit sampled, Position { row: 0, column }) }
   if each(false, true) { scuffs.make_unsure(edit sampled, area((2, 3), (1, 7))) }
@@ -280,7 +269,7 @@ test "a label that also reads upside down has its true turn and counts" {
 // of another record's label after a quarter turn.
 test "a label is never written so that it reads as two records" {
   carton = carton_from("o|g|uz|z}x|mj~pwn\{irheq}mkiralnipgo\{wpuzhq~vwmkdnvwci~vqpowvl}xakndln")
-  expect scan_of(drawn_with_mask(carton, 0)) fails :ambiguous
+  expect scan_of(samples.draw_text(carton.text(), low_33, 0)) fails :ambiguous
 
   symbol = encode(carton, 33)
   scan = scan_of(scuffs.turned_clockwise(symbol.grid(), each(0..4)))
@@ -662,9 +651,9 @@ fn answer_for(sampled: Grid) -> Text {
   "{codec.hex(scan.text)} {scan.level.name}"
 }
 
-// This is a symbol that any writer could have drawn. Its text may not be a record, and may fill its
-// data, so that a weaker level reads on into its parity.
-fn any_symbol(edit rng: random.Rng, layout: Layout, mask: masks.Mask) -> Grid {
+// This is a text that any writer could have put in a symbol. It may not be a record, and may fill
+// the data, so that a weaker level reads on into its parity.
+fn any_text(edit rng: random.Rng, layout: Layout) -> List<u8> {
   ending =
     rng.choice([":1:20270108", ":1:20270108:", ":1:20270108:4", "7"]) else panic("there are 4")
   var text = copy ending.bytes[max(0, ending.size - layout.data_size())..]
@@ -674,8 +663,7 @@ fn any_symbol(edit rng: random.Rng, layout: Layout, mask: masks.Mask) -> Grid {
     text = longer
   }
 
-  data = segments.to_codewords(segments.encode(text), layout.data_size())
-  writer.draw(codewords.with_parity(data, layout), layout, mask)
+  text
 }
 
 test "false format marks never change what a symbol says" (
@@ -685,7 +673,7 @@ test "false format marks never change what a symbol says" (
   seed: u64,
 ) {
   var rng = random.new(seed)
-  var sampled = any_symbol(edit rng, layout, mask)
+  var sampled = samples.draw_text(any_text(edit rng, layout), layout, mask)
   answer = answer_for(sampled)
   expect answer == "not_a_record" or answer.ends_with(layout.level.name)
 

@@ -1,10 +1,6 @@
 import random
+import ./samples
 import ./scuffs
-
-fn drawn(text: [u8], layout: Layout, mask: Mask) -> Grid {
-  data = segments.to_codewords(segments.encode(text), layout.data_size())
-  writer.draw(codewords.with_parity(data, layout), layout, mask)
-}
 
 // Returns as many bytes as the symbol holds.
 fn random_text(edit rng: random.Rng, layout: Layout) -> List<u8> {
@@ -19,7 +15,8 @@ test "a clean symbol needs no repair, in every layout, mask and turn" {
   for layout in every_layout() {
     for mask in 0..8 {
       for quarter_turns in 0..4 {
-        readings = read(scuffs.turned_clockwise(drawn("Navel", layout, mask), quarter_turns))
+        readings =
+          read(scuffs.turned_clockwise(samples.draw_text("Navel", layout, mask), quarter_turns))
         expect readings.size == 1
         expect readings[0].text == "Navel".bytes and readings[0].blocks.layout == layout
         expect readings[0].quarter_turns == quarter_turns
@@ -37,7 +34,7 @@ test "the worst damage within the capacity is repaired, and counted" (
   var rng = random.new(seed)
   for layout in every_layout() {
     text = random_text(edit rng, layout)
-    var symbol = drawn(text, layout, mask)
+    var symbol = samples.draw_text(text, layout, mask)
     flipped = scuffs.spoil_codewords(edit symbol, edit rng, layout, layout.block_plan().capacity)
       + scuffs.spoil_patterns(edit symbol, edit rng)
       + scuffs.spoil_format(edit symbol, edit rng)
@@ -54,7 +51,7 @@ test "the worst damage within the capacity is repaired, and counted" (
 test "one codeword beyond the capacity is refused" (mask: Mask, seed: u64) {
   var rng = random.new(seed)
   for layout in every_layout() {
-    var symbol = drawn(random_text(edit rng, layout), layout, mask)
+    var symbol = samples.draw_text(random_text(edit rng, layout), layout, mask)
     _ = scuffs.spoil_codewords(edit symbol, edit rng, layout, layout.block_plan().capacity + 1)
     expect read(symbol).is_empty()
   }
@@ -76,7 +73,7 @@ test "every layout is read with as many unsure codewords as it can take, and no 
   var rng = random.new(seed)
   for layout in every_layout() {
     text = random_text(edit rng, layout)
-    var symbol = drawn(text, layout, mask)
+    var symbol = samples.draw_text(text, layout, mask)
     doubt_codewords(edit symbol, edit rng, layout, layout.block_plan().parity_size - 3)
     expect read(symbol).map(reading => (reading.text, reading.repaired_squares)) == [(text, 0)]
 
@@ -86,7 +83,7 @@ test "every layout is read with as many unsure codewords as it can take, and no 
 }
 
 test "a symbol with both copies of its format marks unreadable is refused" {
-  var symbol = drawn("Navel", Layout { version: 1, level: :high }, 3)
+  var symbol = samples.draw_text("Navel", Layout { version: 1, level: :high }, 3)
   for positions in patterns.format_positions(1) {
     _ = scuffs.flip_bits(edit symbol, positions, 0b1111)
   }

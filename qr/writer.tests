@@ -1,3 +1,5 @@
+import ./samples
+
 fn picture_of(symbol: Grid) -> Text {
   var picture = ""
   for at in grid.positions(symbol.version) {
@@ -10,8 +12,7 @@ fn picture_of(symbol: Grid) -> Text {
 
 test "the standard's example symbol, square for square" {
   layout = Layout { version: 1, level: :medium }
-  content = codewords.with_parity(segments.to_codewords(segments.encode("01234567"), 16), layout)
-  expect picture_of(draw(content, layout, 2)) == """
+  expect picture_of(samples.draw_text("01234567", layout, 2)) == """
     #######..#.##.#######
     #.....#..####.#.....#
     #.###.#.#.....#.###.#
@@ -38,9 +39,8 @@ test "the standard's example symbol, square for square" {
 
 test "the mask with the lowest penalty comes first" {
   layout = Layout { version: 1, level: :high }
-  content = codewords.with_parity(segments.to_codewords(segments.encode("01234567"), 9), layout)
   written = write("01234567", 21) else panic("it fits")
-  drawings = List.filled_by(8, mask => draw(content, layout, mask))
+  drawings = List.filled_by(8, mask => samples.draw_text("01234567", layout, mask))
   expect drawings.has(written[0].grid)
   expect drawings.all(other => masks.penalty(written[0].grid) <= masks.penalty(other))
 }
