@@ -7,14 +7,21 @@ import ./qr/masks
 import ./qr/patterns
 import ./qr/samples
 import ./qr/scuffs
+import ./record { Date }
 
 type Orchard = List<u8> where 1 <= it.size <= 60
 type Turns = Int where 0 <= it <= 3
 
-const packing_day = record.Date { year: 2027, month: 1, day: 8 }
+const packing_day = Date { year: 2027, month: 1, day: 8 }
 
-fn carton_from(orchard: [u8], grade: [u8] = "1") -> Record {
-  Record { orchard, grade, packed: packing_day }
+// With no arguments, this is the usual record, which is the one in README.md.
+fn carton_of(
+  orchard: [u8] = "D1234-07",
+  grade: [u8] = "1A",
+  number: Int = 0,
+  packed: Date = packing_day,
+) -> Record {
+  Record { orchard, grade, packed, number }
 }
 
 fn Symbol.grid(self) -> Grid { to_grid(@squares, @side) }
@@ -28,7 +35,7 @@ fn grid_from(picture: Str, side: Int) -> Grid {
 }
 
 test "a clean label gives back its record" {
-  carton = carton_from("D1234-07")
+  carton = carton_of("D1234-07", "1")
   symbol = encode(carton, 25)
   expect decode(symbol.squares, symbol.side) == Scan {
     record: carton,
@@ -43,23 +50,20 @@ test "a clean label gives back its record" {
   }
 }
 
-fn side_and_level(orchard: Str, permitted_side: Int) -> (Int, Level) {
-  symbol = encode(carton_from(orchard), permitted_side)
-  (symbol.side, symbol.level)
-}
+test "a label has the strongest level that fits, in the smallest size for it" {
+  expect label_for(carton_of("D1234", "1"), 21) == "21 quartile D1234:1:20270108"
 
-test side_and_level {
-  "D1234", 21                 => (21, :quartile)
-  "D1234-07", 21              => (21, :medium)
-  "D1234-07", 24              => (21, :medium)
-  "D1234-07", 25              => (25, :high)
-  "D1234-07", Int.max_value() => (25, :high)
-  "Môreson blok 7", 25        => (25, :medium)
-  "Môreson blok 7", 29        => (29, :high)
+  carton = carton_of(grade: "1")
+  expect label_for(carton, each(21, 24)) == "21 medium D1234-07:1:20270108"
+  expect label_for(carton, each(25, Int.max_value())) == "25 high D1234-07:1:20270108"
+
+  accented = carton_of("Môreson blok 7", "1")
+  expect label_for(accented, 25) == "25 medium Môreson blok 7:1:20270108"
+  expect label_for(accented, 29) == "29 high Môreson blok 7:1:20270108"
 }
 
 test "an ordinary label has the mask with the lowest penalty" (orchard: Orchard) {
-  carton = carton_from(orchard)
+  carton = carton_of(orchard, "1")
   written = writer.write(carton.text(), 33) else panic("it fits")
   expect written.map(symbol => masks.penalty(symbol.grid)).min()
     == masks.penalty(encode(carton, 33).grid())
@@ -71,7 +75,7 @@ test "a label that's damaged to its capacity gives back its record" (
   seed: u64,
 ) {
   var rng = random.new(seed)
-  carton = carton_from(orchard)
+  carton = carton_of(orchard, "1")
   for permitted_side in [21, 25, 29, 33] {
     symbol = encode(carton, permitted_side) catch e {
       expect e == :too_long and permitted_side < 33
@@ -100,7 +104,7 @@ test "a label that's damaged to its capacity gives back its record" (
 
 test "a copy of the format marks that's damaged into another format misleads nobody" {
   // The second record leaves no room for a terminator, so a weaker level reads on into its parity.
-  carton = carton_from(each("D1234-07", "KIRKWOOD 7"))
+  carton = carton_of(each("D1234-07", "KIRKWOOD 7"), "1")
   symbol = encode(carton, 25)
   expect symbol.level == :high
   for positions in patterns.format_positions(2) {
@@ -118,16 +122,13 @@ test "a copy of the format marks that's damaged into another format misleads nob
 }
 
 test "a record that can't be written is refused" {
-  expect encode(carton_from(""), 33) fails :no_orchard
-  expect encode(carton_from("A", ""), 33) fails :no_grade
-  expect encode(carton_from("A", "1:2"), 33) fails :colon_in_grade
-  expect encode(
-    Record { ..carton_from("A"), packed: record.Date { ..packing_day, day: 32 } },
-    33,
-  ) fails :bad_date
-  expect encode(carton_from("A"), 20) fails :side_too_small
-  expect encode(carton_from("Sondagsriviervallei"), 21) fails :too_long
-  expect encode(carton_from("7".repeat(1_000_000)), 33) fails :too_long
+  expect encode(carton_of("", "1"), 33) fails :no_orchard
+  expect encode(carton_of("A", ""), 33) fails :no_grade
+  expect encode(carton_of("A", "1:2"), 33) fails :colon_in_grade
+  expect encode(carton_of("A", "1", packed: Date { ..packing_day, day: 32 }), 33) fails :bad_date
+  expect encode(carton_of("A", "1"), 20) fails :side_too_small
+  expect encode(carton_of("Sondagsriviervallei", "1"), 21) fails :too_long
+  expect encode(carton_of("7".repeat(1_000_000), "1"), 33) fails :too_long
 }
 
 test "a grid that isn't one of ours is refused" {
@@ -162,7 +163,7 @@ test "another writer's segments and padding are read" {
   stream.grow_to(8 * low_25.data_size(), false)
 
   scan = scan_of(samples.draw_stream(stream, low_25, each(0..8)))
-  expect scan.record == carton_from("D1234-07", "1A")
+  expect scan.record == carton_of()
   expect (scan.level, scan.repaired_squares, scan.repaired_codewords, scan.spare) == (:low, 0, 0, 4)
 }
 
@@ -178,7 +179,7 @@ test "a symbol with no segments isn't a record" {
 
 test "a mirror image is refused" {
   version = each(1..5)
-  symbol = encode(carton_from("D1234-07".repeat(version)), layouts.side_of(version))
+  symbol = encode(carton_of("D1234-07".repeat(version), "1"), layouts.side_of(version))
   expect symbol.side == layouts.side_of(version)
 
   mirrored = symbol.squares.chunks(symbol.side).map(row => row.reversed()).flat_map(row => copy row)
@@ -236,7 +237,7 @@ test "a clean drawing that's within the capacity of another record is refused" {
     "6c3395891fb7c85f4b4f9f474db2739614332b884eab68755c0b2da90c8d21dc0ae4",
     "67c6b0373b292a8b024e4c06d6143327ab69dca1be642d39d1c4c3b1b615e16d76cb",
   ]
-  carton = carton_from(codec.from_hex(halves.join("")) else panic("it's hex"))
+  carton = carton_of(codec.from_hex(halves.join("")) else panic("it's hex"), "1")
   drawing = samples.draw_text(carton.text(), low_33, 2)
 
   [own, other] = reader.read(drawing) else panic("there are two readings")
@@ -252,7 +253,7 @@ test "a label that also reads upside down has its true turn and counts" {
     "f42f2b550f6a8a7405595530ded7d9c1451405ccd00155b3b55f218f11e885fc00819f",
     "a09a229a9bbab02a408704ee6ce9210d01d6052a8a2b495c058e9a6e6eee912a1a00",
   ]
-  carton = carton_from(codec.from_hex(halves.join("")) else panic("it's hex"))
+  carton = carton_of(codec.from_hex(halves.join("")) else panic("it's hex"), "1")
   var sampled = samples.draw_text(carton.text(), low_33, 0)
   flipped = each(0..3)
   for column in 0..flipped { scuffs.flip(edit sampled, Position { row: 0, column }) }
@@ -268,7 +269,7 @@ test "a label that also reads upside down has its true turn and counts" {
 // This orchard was solved for, so that its drawing with the lowest penalty is within the capacity
 // of another record's label after a quarter turn.
 test "a label is never written so that it reads as two records" {
-  carton = carton_from("o|g|uz|z}x|mj~pwn\{irheq}mkiralnipgo\{wpuzhq~vwmkdnvwci~vqpowvl}xakndln")
+  carton = carton_of("o|g|uz|z}x|mj~pwn\{irheq}mkiralnipgo\{wpuzhq~vwmkdnvwci~vqpowvl}xakndln", "1")
   expect scan_of(samples.draw_text(carton.text(), low_33, 0)) fails :ambiguous
 
   symbol = encode(carton, 33)
@@ -279,7 +280,7 @@ test "a label is never written so that it reads as two records" {
 // One wrong square is enough for the exception in `label_reads_back`, if the orchard is solved for.
 // The grid is refused though one label is nearer, by rule 1 in NOTES.md.
 test "a label that one wrong square makes ambiguous is refused" {
-  carton = carton_from("jdunqmsg~j`vjnsaiyiewgpoawctxeqdal}t`ye|dvaca~rwlh}ymrhmbax~jgoeczv|a")
+  carton = carton_of("jdunqmsg~j`vjnsaiyiewgpoawctxeqdal}t`ye|dvaca~rwlh}ymrhmbax~jgoeczv|a", "1")
   var sampled = encode(carton, 33).grid()
   expect scan_of(sampled).record == carton
 
@@ -290,19 +291,19 @@ test "a label that one wrong square makes ambiguous is refused" {
 // This is a label that a test is damaging. Its rows and columns count from 1.
 type Smudged { carton: Record, level: Level, sampled: Grid }
 
-fn printed(orchard: Str, grade: Str, permitted_side: Int, side: Int, level: Level) -> Smudged {
-  printed_for(carton_from(orchard, grade), permitted_side, side, level)
-}
-
-fn printed_for(carton: Record, permitted_side: Int, side: Int, level: Level) -> Smudged {
+// Writes a label, and expects it to have this side and level.
+fn printed(carton: Record, permitted_side: Int, side: Int, level: Level) -> Smudged {
   symbol = encode(carton, permitted_side)
   expect (symbol.side, symbol.level) == (side, level)
   Smudged { carton, level, sampled: symbol.grid() }
 }
 
-fn label_a() -> Smudged { printed("D1234-07", "1A", 33, 25, :high) }
-fn label_b() -> Smudged { printed("D1234-07", "1A", 21, 21, :medium) }
-fn label_c() -> Smudged { printed("Môreson blok 7", "Klas 1", 33, 33, :high) }
+fn label_21_medium() -> Smudged { printed(carton_of(), 21, 21, :medium) }
+fn label_25_high() -> Smudged { printed(carton_of(), 33, 25, :high) }
+
+fn label_33_high() -> Smudged {
+  printed(carton_of("Môreson blok 7", "Klas 1"), 33, 33, :high)
+}
 
 // Each span is its first row or column, and its last.
 fn area(rows: (Int, Int), columns: (Int, Int)) -> List<Position> {
@@ -337,14 +338,14 @@ fn Smudged.outcome(self) -> Text {
 }
 
 test "wrong codewords use up the spare" {
-  var label = label_a()
+  var label = label_25_high()
   expect label.outcome() == "repaired 0/0, unsure 0/0, spare 14"
   for at in area((11, 13), (1, 25)) { label.sampled.set(at, false) }
   expect label.outcome() == "repaired 34/13, unsure 0/0, spare 1"
 }
 
 test "unsure codewords may use all of the parity but three" {
-  wet = label_a().unsure((11, 17), (1, 25))
+  wet = label_25_high().unsure((11, 17), (1, 25))
   expect wet.outcome() == "repaired 0/0, unsure 175/25, spare 0"
   expect wet.flipped(10, [25]).outcome() == "repaired 1/0, unsure 175/25, spare 0"
   expect wet.unsure((25, 25), (25, 25)).outcome() == "unreadable"
@@ -352,22 +353,23 @@ test "unsure codewords may use all of the parity but three" {
 }
 
 test "beside many unsure codewords, a wrong one counts twice" {
-  wet = label_a().unsure((11, 13), (1, 25))
+  wet = label_25_high().unsure((11, 13), (1, 25))
   expect wet.outcome() == "repaired 0/0, unsure 75/17, spare 4"
   expect wet.flipped(25, [19, 21, 23, 25]).outcome() == "repaired 4/4, unsure 75/17, spare 0"
   expect wet.flipped(25, [15, 19, 21, 23, 25]).outcome() == "unreadable"
 }
 
 test "a block is read if it's within either of its limits" {
-  scuffed = label_b().flipped(21, [15, 17, 19]).unsure((21, 21), (21, 21))
+  scuffed = label_21_medium().flipped(21, [15, 17, 19]).unsure((21, 21), (21, 21))
   expect scuffed.outcome() == "repaired 3/3, unsure 1/1, spare 0"
   expect scuffed.unsure((21, 21), (13, 13)).outcome() == "unreadable"
-  expect label_b().unsure((10, 10), (8, 21)).outcome() == "repaired 0/0, unsure 14/7, spare 0"
-  expect label_b().unsure((10, 10), (6, 21)).outcome() == "unreadable"
+  expect label_21_medium().unsure((10, 10), (8, 21)).outcome()
+    == "repaired 0/0, unsure 14/7, spare 0"
+  expect label_21_medium().unsure((10, 10), (6, 21)).outcome() == "unreadable"
 }
 
 test "one copy of the format marks is enough, with six unsure squares or their worth" {
-  one_copy = label_a().unsure((9, 9), (18, 25)).unsure((19, 25), (9, 9))
+  one_copy = label_25_high().unsure((9, 9), (18, 25)).unsure((19, 25), (9, 9))
   wet = one_copy.unsure((1, 6), (9, 9))
   expect wet.outcome() == "repaired 0/0, unsure 21/0, spare 14"
   expect wet.unsure((8, 8), (9, 9)).outcome() == "unreadable"
@@ -378,15 +380,17 @@ test "one copy of the format marks is enough, with six unsure squares or their w
 }
 
 test "the worst block decides the spare" {
-  expect label_c().unsure((10, 10), (1, 33)).outcome() == "repaired 0/0, unsure 33/19, spare 2"
-  expect label_c().unsure((11, 20), (1, 33)).outcome() == "repaired 0/0, unsure 330/48, spare 0"
-  expect label_c().unsure((10, 20), (1, 33)).outcome() == "unreadable"
+  expect label_33_high().unsure((10, 10), (1, 33)).outcome()
+    == "repaired 0/0, unsure 33/19, spare 2"
+  expect label_33_high().unsure((11, 20), (1, 33)).outcome()
+    == "repaired 0/0, unsure 330/48, spare 0"
+  expect label_33_high().unsure((10, 20), (1, 33)).outcome() == "unreadable"
 }
 
 test "an unsure finder uses no capacity, but a 3 there is refused" {
-  expect label_a().unsure((1, 7), (1, 7)).outcome() == "repaired 0/0, unsure 49/0, spare 14"
+  expect label_25_high().unsure((1, 7), (1, 7)).outcome() == "repaired 0/0, unsure 49/0, spare 14"
 
-  var squares = to_squares(label_a().sampled)
+  var squares = to_squares(label_25_high().sampled)
   squares[each(0, 624)] = 3
   expect decode(squares, 25) fails :bad_square
 }
@@ -394,7 +398,7 @@ test "an unsure finder uses no capacity, but a 3 there is refused" {
 // With this square flipped, another record's label has ten wrong codewords, which is its capacity.
 test "the wider capacity decides whether a grid is ambiguous" {
   orchard = "jdunqmsg~j`vjnsaiyiewgpoawctxeqdal}t`ye|dvaca~rwlh}ymrhmbax~jgoeczv|a"
-  var label = printed(orchard, "1", 33, 33, :low).flipped(25, [3])
+  var label = printed(carton_of(orchard, "1"), 33, 33, :low).flipped(25, [3])
   expect label.outcome() == "ambiguous"
 
   // An unsure codeword that was right takes the other label past its capacity.
@@ -426,11 +430,8 @@ test "noise with unsure squares is refused" (version: layouts.Version, seed: u64
   expect decode(noise, side) fails :unreadable
 }
 
-fn numbered(number: Int, orchard: Str = "D1234-07", grade: Str = "1A") -> Record {
-  Record { ..carton_from(orchard, grade), number }
-}
-
-// Writes a label and reads it back, and gives its size, its level and its text.
+// Writes a label and reads it back. Gives its size, level and text, or the reason that there's
+// none.
 fn label_for(carton: Record, permitted_side: Int) -> Text {
   symbol = encode(carton, permitted_side) catch e { return "{e.name}" }
   scan = scan_of(symbol.grid())
@@ -439,35 +440,34 @@ fn label_for(carton: Record, permitted_side: Int) -> Text {
 }
 
 test label_for {
-  numbered(4711), 33          => "29 high D1234-07:1A:20270108:4711"
-  numbered(0), 33             => "25 high D1234-07:1A:20270108"
-  numbered(1), 33             => "29 high D1234-07:1A:20270108:1"
-  numbered(1), 25             => "25 quartile D1234-07:1A:20270108:1"
-  numbered(1), 21             => "21 low D1234-07:1A:20270108:1"
-  numbered(999_999_999), 33   => "29 high D1234-07:1A:20270108:999999999"
-  numbered(999_999_999), 21   => "too_long"
-  numbered(4711), 21          => "21 low D1234-07:1A:20270108:4711"
-  numbered(-1), 33            => "bad_number"
-  numbered(-1), 20            => "bad_number"
-  numbered(1_000_000_000), 33 => "bad_number"
-  numbered(1_000_000_000), 20 => "bad_number"
+  carton_of(number: 4711), 33          => "29 high D1234-07:1A:20270108:4711"
+  carton_of(), 33                      => "25 high D1234-07:1A:20270108"
+  carton_of(number: 1), 33             => "29 high D1234-07:1A:20270108:1"
+  carton_of(number: 1), 25             => "25 quartile D1234-07:1A:20270108:1"
+  carton_of(number: 1), 21             => "21 low D1234-07:1A:20270108:1"
+  carton_of(number: 999_999_999), 33   => "29 high D1234-07:1A:20270108:999999999"
+  carton_of(number: 999_999_999), 21   => "too_long"
+  carton_of(number: 4711), 21          => "21 low D1234-07:1A:20270108:4711"
+  carton_of(number: -1), 33            => "bad_number"
+  carton_of(number: -1), 20            => "bad_number"
+  carton_of(number: 1_000_000_000), 33 => "bad_number"
+  carton_of(number: 1_000_000_000), 20 => "bad_number"
 }
 
 test "a bad date is refused before a bad number" {
-  packed = record.Date { year: 2027, month: 2, day: 29 }
-  expect encode(Record { ..numbered(each(-1, 1_000_000_000)), packed }, 33) fails :bad_date
+  packed = Date { year: 2027, month: 2, day: 29 }
+  expect encode(carton_of(number: each(-1, 1_000_000_000), packed: packed), 33) fails :bad_date
 }
 
 test "a long number may cost a level" {
-  expect label_for(numbered(4711, "Môreson blok 7", "Klas 1"), 33)
+  expect label_for(carton_of("Môreson blok 7", "Klas 1", 4711), 33)
     == "33 high Môreson blok 7:Klas 1:20270108:4711"
-  expect label_for(numbered(999_999_999, "Môreson blok 7", "Klas 1"), 33)
+  expect label_for(carton_of("Môreson blok 7", "Klas 1", 999_999_999), 33)
     == "33 quartile Môreson blok 7:Klas 1:20270108:999999999"
 }
 
 test "a numbered label is read in any turn, and when it's wet" {
-  carton = numbered(4711)
-  label = Smudged { carton, level: :high, sampled: encode(carton, 33).grid() }
+  label = printed(carton_of(number: 4711), 33, 29, :high)
   expect label.outcome() == "repaired 0/0, unsure 0/0, spare 11"
   expect label.unsure((11, 13), (1, 29)).outcome() == "repaired 0/0, unsure 87/20, spare 3"
   expect label.unsure((11, 17), (1, 29)).outcome() == "unreadable"
@@ -480,23 +480,19 @@ test "a sound symbol with a bad number isn't a record" {
 }
 
 test "a number that looks like a date isn't taken for one" {
-  expect label_for(numbered(20_270_109), 33) == "29 high D1234-07:1A:20270108:020270109"
+  expect label_for(carton_of(number: 20_270_109), 33) == "29 high D1234-07:1A:20270108:020270109"
 
-  lookalike = Record {
-    ..carton_from("D1234-07:1A", "20270108"),
-    packed: record.Date { ..packing_day, day: 9 },
-  }
-
+  lookalike = carton_of("D1234-07:1A", "20270108", packed: Date { ..packing_day, day: 9 })
   expect label_for(lookalike, 33) == "29 high D1234-07:1A:20270108:20270109"
 }
 
 // This orchard was solved for, so that its drawing with the lowest penalty is within the capacity
 // of a numbered label when it's turned. That drawing was its label before there were numbers.
 test "an unnumbered label is never written so that it reads as a numbered one too" {
-  carton = carton_from("nmuxyjyafmbljljdmgqdiuiutudsxdeulc|vb~wxh}xauwebbbgv}}jsg~qxgx`thc`|r")
+  carton = carton_of("nmuxyjyafmbljljdmgqdiuiutudsxdeulc|vb~wxh}xauwebbbgv}}jsg~qxgx`thc`|r", "1")
   written = writer.write(carton.text(), 33) else panic("it fits")
   expect reader.read(written[0].grid).map(reading => reading.text)
-    == [carton.text(), numbered(7, "A", "1").text()]
+    == [carton.text(), carton_of("A", "1", 7).text()]
   expect scan_of(written[0].grid) fails :ambiguous
 
   symbol = encode(carton, 33)
@@ -511,14 +507,14 @@ fn neighbor_of_pair() -> Record {
     "909dc0ae969984e09f8482858cb0f188cfeb8bfc96faa2f3dcc1e9f6b5b9d09dd3c5c8",
     "eda1c1d7cac6c2938981f081d1e9bfeca584e0dedaeca9ae989887afb0a3fab58cbf",
   ]
-  carton_from(codec.from_hex(halves.join("")) else panic("it's hex"))
+  carton_of(codec.from_hex(halves.join("")) else panic("it's hex"), "1")
 }
 
 test "a label's mask passes over a drawing that's near the weaker of a pair" {
   carton = neighbor_of_pair()
   written = writer.write(carton.text(), 33) else panic("it fits")
   expect reader.read(written[0].grid).map(reading => (reading.text, reading.blocks.layout.level))
-    == [(carton.text(), :low), (carton_from("A").text(), :medium)]
+    == [(carton.text(), :low), (carton_of("A", "1").text(), :medium)]
   expect encode(carton, 33).grid() == written[1].grid
 
   // That symbol isn't a label, so the drawing would be read.
@@ -528,7 +524,7 @@ test "a label's mask passes over a drawing that's near the weaker of a pair" {
 // This orchard was solved for, so that its label passes level M's parity check. That level's data
 // ends in the middle of the date, so it has no text, and isn't a sound symbol.
 test "a stronger level's parity alone doesn't cost a record its label" {
-  carton = carton_from("holdkmm", "a")
+  carton = carton_of("holdkmm", "a")
   expect label_for(carton, 21) == "21 low holdkmm:a:20270108"
 
   [reading] = reader.read(encode(carton, 21).grid()) else panic("there's one reading")
@@ -547,12 +543,9 @@ fn Smudged.marks_end_with(take self, ending: Str) -> Smudged {
 
 fn Smudged.left_copy_wet(take self) -> Smudged { @unsure((9, 9), (1, 8)) }
 
-fn packed_on(month: Int, day: Int, take carton: Record) -> Record {
-  Record { ..carton, packed: record.Date { year: 2027, month, day } }
-}
-
 fn carton_4_scuffed() -> Smudged {
-  printed_for(packed_on(3, 20, numbered(4, "K7")), 21, 21, :quartile).marks_end_with("..#..#.")
+  carton = carton_of("K7", "1A", 4, Date { year: 2027, month: 3, day: 20 })
+  printed(carton, 21, 21, :quartile).marks_end_with("..#..#.")
 }
 
 test "marks that are scuffed into a weaker level's don't give another carton" {
@@ -565,23 +558,23 @@ test "marks that are scuffed into a weaker level's don't make a label ambiguous"
 
 test "scuffed marks don't change the number or the grade of a label with two blocks" {
   carton = each(
-    packed_on(4, 22, numbered(9_037_177, "D26", "1")),
-    packed_on(2, 12, carton_from("KIRKWOOD 9410", "Klas 1")),
+    carton_of("D26", "1", 9_037_177, Date { year: 2027, month: 4, day: 22 }),
+    carton_of("KIRKWOOD 9410", "Klas 1", packed: Date { year: 2027, month: 2, day: 12 }),
   )
-  scuffed = printed_for(carton, 33, 29, :high).marks_end_with("..##...#")
+  scuffed = printed(carton, 33, 29, :high).marks_end_with("..##...#")
   expect scuffed.outcome() == "repaired 5/0, unsure 0/0, spare 11"
   expect scuffed.left_copy_wet().outcome() == "unreadable"
 }
 
 test "scuffed marks don't give a carton that's two levels weaker" {
-  var scuffed = printed_for(numbered(16_297, grade: "CAT 1"), 25, 25, :quartile)
+  var scuffed = printed(carton_of(grade: "CAT 1", number: 16_297), 25, 25, :quartile)
   for row in [0, 1, 3, 4] { scuffed.sampled.set(Position { row, column: 8 }, false) }
   expect scuffed.outcome() == "repaired 4/0, unsure 0/0, spare 11"
   expect scuffed.unsure((9, 9), (18, 25)).outcome() == "unreadable"
 }
 
 test "scuffed marks don't give the right record with a false level and figures" {
-  scuffed = label_a().marks_end_with(".....")
+  scuffed = label_25_high().marks_end_with(".....")
   expect scuffed.outcome() == "repaired 4/0, unsure 0/0, spare 14"
   expect scuffed.left_copy_wet().outcome() == "unreadable"
 }
@@ -611,7 +604,7 @@ test "scuffed marks don't make a carton of a symbol that isn't a record" {
     #.....#.####......###
     #######..#..##.#.#..#
     """
-  clean = Smudged { carton: numbered(0), level: :quartile, sampled: grid_from(picture, 21) }
+  clean = Smudged { carton: carton_of(), level: :quartile, sampled: grid_from(picture, 21) }
   scuffed = clean.marks_end_with("..#..#.")
   expect clean.outcome() == "not_a_record"
   expect scuffed.outcome() == "not_a_record"
@@ -623,10 +616,10 @@ test "scuffed marks don't make a carton of a symbol that isn't a record" {
 const paired_orchard = "870495nw"
 
 test "of two records with the same data squares, only the stronger is read" {
-  var label = printed(paired_orchard, "a", 21, 21, :medium)
+  var label = printed(carton_of(paired_orchard, "a"), 21, 21, :medium)
   expect label.outcome() == "repaired 0/0, unsure 0/0, spare 4"
 
-  weaker = writer.write(numbered(4, paired_orchard, "a").text(), 21) else panic("it fits")
+  weaker = writer.write(carton_of(paired_orchard, "a", 4).text(), 21) else panic("it fits")
   twin = weaker.map(symbol => symbol.grid).min_by(drawing => drawing.count_wrong(label.sampled))
     else panic("there are 8")
   copies = patterns.format_positions(1)
@@ -640,7 +633,7 @@ test "of two records with the same data squares, only the stronger is read" {
 }
 
 test "a record whose label would be the weaker of a pair is refused" {
-  carton = numbered(4, paired_orchard, "a")
+  carton = carton_of(paired_orchard, "a", 4)
   expect label_for(carton, 21) == "ambiguous"
   expect label_for(carton, 25) == "25 quartile 870495nw:a:20270108:4"
 }
@@ -703,23 +696,19 @@ fn number_to_try(last: Int) -> Int {
   if last >= 10_000_101 { 999_999_999 } else { last }
 }
 
-// Gives a label's size and level, or the reason that there's none.
-fn size_for(carton: Record, permitted_side: Int) -> Text {
-  symbol = encode(carton, permitted_side) catch e { return "{e.name}" }
-  "{symbol.side} {symbol.level.name}"
+fn kirkwood_label(number: Int) -> Text {
+  label_for(carton_of("Kirkwood Noord", "KLAS 1", number), 25)
 }
 
-fn kirkwood_size(number: Int) -> Text { size_for(numbered(number, "Kirkwood Noord", "KLAS 1"), 25) }
-
-test kirkwood_size {
-  10_000_100  => "25 low"
-  99_999_999  => "25 low"
+test kirkwood_label {
+  10_000_100  => "25 low Kirkwood Noord:KLAS 1:20270108:10000100"
+  99_999_999  => "25 low Kirkwood Noord:KLAS 1:20270108:99999999"
   10_000_101  => "too_long"
   999_999_999 => "too_long"
 }
 
 test "the advised trial warns a line that a number like a date won't fit" {
-  expect kirkwood_size(number_to_try(99_999_999)) == "too_long"
+  expect kirkwood_label(number_to_try(99_999_999)) == "too_long"
 }
 
 // These are the numbers at which a spelling gets longer or shorter, with their neighbors.
@@ -737,7 +726,7 @@ test "no carton in a line's count takes more room than the advised trial" (
   orchard: Orchard,
   drawn: [CartonNumber; 2],
 ) {
-  carton = carton_from(orchard)
+  carton = carton_of(orchard, "1")
   numbers = turning_numbers[..] + drawn[..]
   rooms = numbers.map(number => bits_for(Record { ..carton, number }))
   for last in numbers {
