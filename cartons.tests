@@ -8,31 +8,10 @@ import ./qr/patterns
 import ./qr/samples
 import ./qr/scuffs
 import ./record { Date }
-
-type Orchard = List<u8> where 1 <= it.size <= 60
-type Turns = Int where 0 <= it <= 3
-
-const packing_day = Date { year: 2027, month: 1, day: 8 }
-
-// With no arguments, this is the usual record, which is the one in README.md.
-fn carton_of(
-  orchard: [u8] = "D1234-07",
-  grade: [u8] = "1A",
-  number: Int = 0,
-  packed: Date = packing_day,
-) -> Record {
-  Record { orchard, grade, packed, number }
+import ./tests/helpers {
+  Orchard, Turns, carton_of, grid_from, grid_of, label_for, packing_day, scan_of,
 }
-
-fn Symbol.grid(self) -> Grid { to_grid(@squares, @side) }
-
-fn scan_of(sampled: Grid) -> Scan {
-  decode(sampled.squares().map(square => u8(Int(square))), sampled.side())
-}
-
-fn grid_from(picture: Str, side: Int) -> Grid {
-  to_grid(picture.replace("\n", "").bytes.map(square => u8(Int(square == '#'))), side)
-}
+import ./tests/smudged { Smudged, area, label_21_medium, label_25_high, label_33_high, printed }
 
 test "a clean label gives back its record" {
   carton = carton_of("D1234-07", "1")
@@ -66,7 +45,7 @@ test "an ordinary label has the mask with the lowest penalty" (orchard: Orchard)
   carton = carton_of(orchard, "1")
   written = writer.write(carton.text(), 33) else panic("it fits")
   expect written.map(symbol => masks.penalty(symbol.grid)).min()
-    == masks.penalty(encode(carton, 33).grid())
+    == masks.penalty(grid_of(encode(carton, 33)))
 }
 
 test "a label that's damaged to its capacity gives back its record" (
@@ -82,7 +61,7 @@ test "a label that's damaged to its capacity gives back its record" (
       continue
     }
 
-    var sampled = symbol.grid()
+    var sampled = grid_of(symbol)
     layout = Layout { version: sampled.version, level: symbol.level }
     flipped = scuffs.spoil_codewords(edit sampled, edit rng, layout, layout.block_plan().capacity)
       + scuffs.spoil_patterns(edit sampled, edit rng)
@@ -110,12 +89,12 @@ test "a copy of the format marks that's damaged into another format misleads nob
   for positions in patterns.format_positions(2) {
     for level in Level.all {
       for mask in 0..8 {
-        var sampled = symbol.grid()
+        var sampled = grid_of(symbol)
         scuffs.set_marks(edit sampled, positions, Format { level, mask })
 
         scan = scan_of(sampled)
         expect scan.record == carton and scan.level == :high
-        expect scan.repaired_squares == sampled.count_wrong(symbol.grid())
+        expect scan.repaired_squares == sampled.count_wrong(grid_of(symbol))
       }
     }
   }
@@ -244,7 +223,7 @@ test "a clean drawing that's within the capacity of another record is refused" {
   expect own.text == carton.text() and own.repaired_squares == 0
   expect other.quarter_turns == 2 and other.text != own.text
   expect scan_of(drawing) fails :ambiguous
-  expect scan_of(encode(carton, 33).grid()).record == carton
+  expect scan_of(grid_of(encode(carton, 33))).record == carton
 }
 
 // This orchard was solved for, so that its data squares look much the same after a half turn.
@@ -273,7 +252,7 @@ test "a label is never written so that it reads as two records" {
   expect scan_of(samples.draw_text(carton.text(), low_33, 0)) fails :ambiguous
 
   symbol = encode(carton, 33)
-  scan = scan_of(scuffs.turned_clockwise(symbol.grid(), each(0..4)))
+  scan = scan_of(scuffs.turned_clockwise(grid_of(symbol), each(0..4)))
   expect scan.record == carton and scan.repaired_squares == 0
 }
 
@@ -281,60 +260,11 @@ test "a label is never written so that it reads as two records" {
 // The grid is refused though one label is nearer, by rule 1 in NOTES.md.
 test "a label that one wrong square makes ambiguous is refused" {
   carton = carton_of("jdunqmsg~j`vjnsaiyiewgpoawctxeqdal}t`ye|dvaca~rwlh}ymrhmbax~jgoeczv|a", "1")
-  var sampled = encode(carton, 33).grid()
+  var sampled = grid_of(encode(carton, 33))
   expect scan_of(sampled).record == carton
 
   scuffs.flip(edit sampled, Position { row: 24, column: 2 })
   expect scan_of(sampled) fails :ambiguous
-}
-
-// This is a label that a test is damaging. Its rows and columns count from 1.
-type Smudged { carton: Record, level: Level, sampled: Grid }
-
-// Writes a label, and expects it to have this side and level.
-fn printed(carton: Record, permitted_side: Int, side: Int, level: Level) -> Smudged {
-  symbol = encode(carton, permitted_side)
-  expect (symbol.side, symbol.level) == (side, level)
-  Smudged { carton, level, sampled: symbol.grid() }
-}
-
-fn label_21_medium() -> Smudged { printed(carton_of(), 21, 21, :medium) }
-fn label_25_high() -> Smudged { printed(carton_of(), 33, 25, :high) }
-
-fn label_33_high() -> Smudged {
-  printed(carton_of("Môreson blok 7", "Klas 1"), 33, 33, :high)
-}
-
-// Each span is its first row or column, and its last.
-fn area(rows: (Int, Int), columns: (Int, Int)) -> List<Position> {
-  grid.positions(4)
-    .filter(at => rows.0 <= at.row + 1 <= rows.1 and columns.0 <= at.column + 1 <= columns.1)
-}
-
-fn Smudged.unsure(take self, rows: (Int, Int), columns: (Int, Int)) -> Smudged {
-  scuffs.make_unsure(edit @sampled, area(rows, columns))
-  self
-}
-
-fn Smudged.flipped(take self, row: Int, columns: [Int]) -> Smudged {
-  for column in columns {
-    scuffs.flip(edit @sampled, Position { row: row - 1, column: column - 1 })
-  }
-
-  self
-}
-
-// Reads it in each turn, and gives its counts as squares/codewords.
-fn Smudged.outcome(self) -> Text {
-  outcomes = List.filled_by(4, quarter_turns => {
-    scan = scan_of(scuffs.turned_clockwise(@sampled, quarter_turns)) catch e { return "{e.name}" }
-    expect (scan.record, scan.level, scan.quarter_turns) == (@carton, @level, quarter_turns)
-    "repaired {scan.repaired_squares}/{scan.repaired_codewords}, "
-      + "unsure {scan.unsure_squares}/{scan.unsure_codewords}, spare {scan.spare}"
-  })
-
-  expect outcomes.all(outcome => outcome == outcomes[0])
-  outcomes[0]
 }
 
 test "wrong codewords use up the spare" {
@@ -430,15 +360,6 @@ test "noise with unsure squares is refused" (version: layouts.Version, seed: u64
   expect decode(noise, side) fails :unreadable
 }
 
-// Writes a label and reads it back. Gives its size, level and text, or the reason that there's
-// none.
-fn label_for(carton: Record, permitted_side: Int) -> Text {
-  symbol = encode(carton, permitted_side) catch e { return "{e.name}" }
-  scan = scan_of(symbol.grid())
-  expect scan.record == carton
-  "{symbol.side} {symbol.level.name} {scan.text.utf8_lossy()}"
-}
-
 test label_for {
   carton_of(number: 4711), 33          => "29 high D1234-07:1A:20270108:4711"
   carton_of(), 33                      => "25 high D1234-07:1A:20270108"
@@ -496,8 +417,8 @@ test "an unnumbered label is never written so that it reads as a numbered one to
   expect scan_of(written[0].grid) fails :ambiguous
 
   symbol = encode(carton, 33)
-  expect symbol.grid() == written[1].grid
-  expect scan_of(scuffs.turned_clockwise(symbol.grid(), each(0..4))).record == carton
+  expect grid_of(symbol) == written[1].grid
+  expect scan_of(scuffs.turned_clockwise(grid_of(symbol), each(0..4))).record == carton
 }
 
 // This orchard was solved for. After a half turn, its drawing with the lowest penalty is within the
@@ -515,7 +436,7 @@ test "a label's mask passes over a drawing that's near the weaker of a pair" {
   written = writer.write(carton.text(), 33) else panic("it fits")
   expect reader.read(written[0].grid).map(reading => (reading.text, reading.blocks.layout.level))
     == [(carton.text(), :low), (carton_of("A", "1").text(), :medium)]
-  expect encode(carton, 33).grid() == written[1].grid
+  expect grid_of(encode(carton, 33)) == written[1].grid
 
   // That symbol isn't a label, so the drawing would be read.
   expect scan_of(scuffs.turned_clockwise(written[0].grid, each(0..4))).record == carton
@@ -527,21 +448,10 @@ test "a stronger level's parity alone doesn't cost a record its label" {
   carton = carton_of("holdkmm", "a")
   expect label_for(carton, 21) == "21 low holdkmm:a:20270108"
 
-  [reading] = reader.read(encode(carton, 21).grid()) else panic("there's one reading")
+  [reading] = reader.read(grid_of(encode(carton, 21))) else panic("there's one reading")
   content = reading.blocks.codewords()
   expect codewords.with_parity(content[..16], Layout { version: 1, level: :medium }) == content
 }
-
-// Row 9 starts with part of one copy of the format marks, and ends with part of the other.
-fn Smudged.marks_end_with(take self, ending: Str) -> Smudged {
-  for at, square in ending.bytes {
-    @sampled.set(Position { row: 8, column: @sampled.side() - ending.size + at }, square == '#')
-  }
-
-  self
-}
-
-fn Smudged.left_copy_wet(take self) -> Smudged { @unsure((9, 9), (1, 8)) }
 
 fn carton_4_scuffed() -> Smudged {
   carton = carton_of("K7", "1A", 4, Date { year: 2027, month: 3, day: 20 })
