@@ -11,6 +11,7 @@ import ./record { Date }
 import ./tests/helpers {
   Orchard, Turns, carton_of, grid_from, grid_of, label_for, packing_day, scan_of,
 }
+import ./tests/solved
 import ./tests/smudged { Smudged, area, label_21_medium, label_25_high, label_33_high, printed }
 
 test "a clean label gives back its record" {
@@ -121,50 +122,14 @@ test "noise is refused" (version: layouts.Version, seed: u64) {
   expect decode(List.filled_by(side * side, _ => u8(rng.below(2))), side) fails :unreadable
 }
 
-// This grid was solved for, so that it's within the capacity of one label upright and of another
-// after a quarter turn.
 test "a grid that's within the capacity of two records is refused" {
-  picture = """
-    #######.#.##.###..#######
-    #.....#..#..#####.#.....#
-    #.###.#..#..#..#..#.###.#
-    #.###.#..#.###..#.#.###.#
-    #.###.#.####......#.###.#
-    #.....#....##..##.#.....#
-    #######.#.#.#.#.#.#######
-    ........##..#...#........
-    ..#..##.#...###..#...#..#
-    ..#..##....##.##...#.#.##
-    .#.##.....######..#..####
-    ..#.##..#.#....#.#.##..#.
-    .######....#..#.#.##.####
-    #..##.#.####..##.###..#.#
-    ##.#####.....#..#.#####..
-    #..####.######.###.#.#.##
-    .#.##.#.#.##..#.###.#....
-    #.##....#.#.#.###...#.#.#
-    .######...###.#...#.#...#
-    #.##..#.#.....#.#...#.#..
-    .####.#.#.#.##..#####.#..
-    ...####...#.#.#.#.#.#..#.
-    ...####.#####.#.#.#.##..#
-    ..#.###...###.########.#.
-    #.#...#...#.#.#......#.##
-    """
-  sampled = grid_from(picture, 25)
-
+  sampled = solved.grid_of_two_records()
   expect reader.read(sampled).map(reading => reading.quarter_turns) == [0, 1]
   expect scan_of(scuffs.turned_clockwise(sampled, each(0..4))) fails :ambiguous
 }
 
-// This orchard was solved for, so that one of its drawings is within the capacity of another
-// record's label after a half turn.
 test "a clean drawing that's within the capacity of another record is refused" {
-  halves = [
-    "6c3395891fb7c85f4b4f9f474db2739614332b884eab68755c0b2da90c8d21dc0ae4",
-    "67c6b0373b292a8b024e4c06d6143327ab69dca1be642d39d1c4c3b1b615e16d76cb",
-  ]
-  carton = carton_of(codec.from_hex(halves.join("")) else panic("it's hex"), "1")
+  carton = solved.ambiguous_after_half_turn()
   drawing = samples.draw_text(carton.text(), low_33, 2)
 
   [own, other] = reader.read(drawing) else panic("there are two readings")
@@ -174,13 +139,8 @@ test "a clean drawing that's within the capacity of another record is refused" {
   expect scan_of(grid_of(encode(carton, 33))).record == carton
 }
 
-// This orchard was solved for, so that its data squares look much the same after a half turn.
 test "a label that also reads upside down has its true turn and counts" {
-  halves = [
-    "f42f2b550f6a8a7405595530ded7d9c1451405ccd00155b3b55f218f11e885fc00819f",
-    "a09a229a9bbab02a408704ee6ce9210d01d6052a8a2b495c058e9a6e6eee912a1a00",
-  ]
-  carton = carton_of(codec.from_hex(halves.join("")) else panic("it's hex"), "1")
+  carton = solved.alike_upside_down()
   var sampled = samples.draw_text(carton.text(), low_33, 0)
   flipped = each(0..3)
   for column in 0..flipped { scuffs.flip(edit sampled, Position { row: 0, column }) }
@@ -193,10 +153,8 @@ test "a label that also reads upside down has its true turn and counts" {
     == (quarter_turns, flipped, 0)
 }
 
-// This orchard was solved for, so that its drawing with the lowest penalty is within the capacity
-// of another record's label after a quarter turn.
 test "a label is never written so that it reads as two records" {
-  carton = carton_of("o|g|uz|z}x|mj~pwn\{irheq}mkiralnipgo\{wpuzhq~vwmkdnvwci~vqpowvl}xakndln", "1")
+  carton = solved.ambiguous_after_quarter_turn()
   expect scan_of(samples.draw_text(carton.text(), low_33, 0)) fails :ambiguous
 
   symbol = encode(carton, 33)
@@ -204,21 +162,21 @@ test "a label is never written so that it reads as two records" {
   expect scan.record == carton and scan.repaired_squares == 0
 }
 
+// With this square flipped, another record's label has ten wrong codewords, which is its capacity.
+fn barely_ambiguous() -> Smudged {
+  printed(solved.one_square_from_ambiguous(), 33, 33, :low).flipped(25, [3])
+}
+
 // One wrong square is enough for the exception in `label_reads_back`, if the orchard is solved for.
 // The grid is refused though one label is nearer, by rule 1 in NOTES.md.
 test "a label that one wrong square makes ambiguous is refused" {
-  carton = carton_of("jdunqmsg~j`vjnsaiyiewgpoawctxeqdal}t`ye|dvaca~rwlh}ymrhmbax~jgoeczv|a", "1")
-  var sampled = grid_of(encode(carton, 33))
-  expect scan_of(sampled).record == carton
-
-  scuffs.flip(edit sampled, Position { row: 24, column: 2 })
-  expect scan_of(sampled) fails :ambiguous
+  carton = solved.one_square_from_ambiguous()
+  expect scan_of(grid_of(encode(carton, 33))).record == carton
+  expect barely_ambiguous().outcome() == "ambiguous"
 }
 
-// With this square flipped, another record's label has ten wrong codewords, which is its capacity.
 test "the wider capacity decides whether a grid is ambiguous" {
-  orchard = "jdunqmsg~j`vjnsaiyiewgpoawctxeqdal}t`ye|dvaca~rwlh}ymrhmbax~jgoeczv|a"
-  var label = printed(carton_of(orchard, "1"), 33, 33, :low).flipped(25, [3])
+  var label = barely_ambiguous()
   expect label.outcome() == "ambiguous"
 
   // An unsure codeword that was right takes the other label past its capacity.
@@ -243,10 +201,8 @@ test "noise with unsure squares is refused" (version: layouts.Version, seed: u64
   expect decode(noise, side) fails :unreadable
 }
 
-// This orchard was solved for, so that its drawing with the lowest penalty is within the capacity
-// of a numbered label when it's turned. That drawing was its label before there were numbers.
 test "an unnumbered label is never written so that it reads as a numbered one too" {
-  carton = carton_of("nmuxyjyafmbljljdmgqdiuiutudsxdeulc|vb~wxh}xauwebbbgv}}jsg~qxgx`thc`|r", "1")
+  carton = solved.ambiguous_with_numbered_label()
   written = writer.write(carton.text(), 33) else panic("it fits")
   expect reader.read(written[0].grid).map(reading => reading.text)
     == [carton.text(), carton_of("A", "1", 7).text()]
@@ -257,18 +213,8 @@ test "an unnumbered label is never written so that it reads as a numbered one to
   expect scan_of(scuffs.turned_clockwise(grid_of(symbol), each(0..4))).record == carton
 }
 
-// This orchard was solved for. After a half turn, its drawing with the lowest penalty is within the
-// capacity of another record's symbol at level M, whose data squares are sound at level Q too.
-fn neighbor_of_pair() -> Record {
-  halves = [
-    "909dc0ae969984e09f8482858cb0f188cfeb8bfc96faa2f3dcc1e9f6b5b9d09dd3c5c8",
-    "eda1c1d7cac6c2938981f081d1e9bfeca584e0dedaeca9ae989887afb0a3fab58cbf",
-  ]
-  carton_of(codec.from_hex(halves.join("")) else panic("it's hex"), "1")
-}
-
 test "a label's mask passes over a drawing that's near the weaker of a pair" {
-  carton = neighbor_of_pair()
+  carton = solved.neighbor_of_pair()
   written = writer.write(carton.text(), 33) else panic("it fits")
   expect reader.read(written[0].grid).map(reading => (reading.text, reading.blocks.layout.level))
     == [(carton.text(), :low), (carton_of("A", "1").text(), :medium)]
@@ -278,10 +224,8 @@ test "a label's mask passes over a drawing that's near the weaker of a pair" {
   expect scan_of(scuffs.turned_clockwise(written[0].grid, each(0..4))).record == carton
 }
 
-// This orchard was solved for, so that its label passes level M's parity check. That level's data
-// ends in the middle of the date, so it has no text, and isn't a sound symbol.
 test "a stronger level's parity alone doesn't cost a record its label" {
-  carton = carton_of("holdkmm", "a")
+  carton = solved.with_stronger_parity()
   expect label_for(carton, 21) == "21 low holdkmm:a:20270108"
 
   [reading] = reader.read(grid_of(encode(carton, 21))) else panic("there's one reading")
@@ -289,15 +233,11 @@ test "a stronger level's parity alone doesn't cost a record its label" {
   expect codewords.with_parity(content[..16], Layout { version: 1, level: :medium }) == content
 }
 
-// This orchard was solved for. Its data squares at level M with no number are also those at level L
-// with the number 4.
-const paired_orchard = "870495nw"
-
 test "of two records with the same data squares, only the stronger is read" {
-  var label = printed(carton_of(paired_orchard, "a"), 21, 21, :medium)
+  var label = printed(solved.stronger_of_pair(), 21, 21, :medium)
   expect label.outcome() == "repaired 0/0, unsure 0/0, spare 4"
 
-  weaker = writer.write(carton_of(paired_orchard, "a", 4).text(), 21) else panic("it fits")
+  weaker = writer.write(solved.weaker_of_pair().text(), 21) else panic("it fits")
   twin = weaker.map(symbol => symbol.grid).min_by(drawing => drawing.count_wrong(label.sampled))
     else panic("there are 8")
   copies = patterns.format_positions(1)
@@ -311,7 +251,7 @@ test "of two records with the same data squares, only the stronger is read" {
 }
 
 test "a record whose label would be the weaker of a pair is refused" {
-  carton = carton_of(paired_orchard, "a", 4)
+  carton = solved.weaker_of_pair()
   expect label_for(carton, 21) == "ambiguous"
   expect label_for(carton, 25) == "25 quartile 870495nw:a:20270108:4"
 }
