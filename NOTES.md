@@ -40,7 +40,8 @@ README.md explains the words that these rules use, such as *sound*, *label*, *un
 - The first flaw decides the refusal, in this order: `no_orchard`, `no_grade`, `colon_in_grade`,
   `bad_date`, `bad_number`, `side_too_small` and `too_long`.
 - The mask is the one with the lowest penalty among those whose drawing isn't within the capacity of a
-  sound symbol for another record. Here the weaker of a pair counts too.
+  sound symbol for another record. Here the weaker of a pair counts too. If there's no such mask, the
+  record is refused as `ambiguous`.
 
 ### Reading
 - A grid of the wrong size is refused as `bad_size`. Otherwise a square that isn't 0, 1 or 2 is refused as
@@ -55,7 +56,7 @@ README.md explains the words that these rules use, such as *sound*, *label*, *un
 
 ### The small caller
 - A refusal exits with 1, and a usage error with 2.
-- The permitted size is a whole number that fits in 64 bits. It may have spaces before it, and a sign.
+- The permitted size is a whole number that fits in 64 bits. It may have white space before it, and a sign.
   Anything else is a usage error.
 - The carton number is digits, with or without a sign, and anything else is a usage error. A whole number
   that's out of range, however long, is refused as `bad_number`.
