@@ -31,6 +31,13 @@ proof fn readings_are_the_labels(sampled: Grid, readings: [Reading]) {
   claim every reading in readings {
     is_only_record(reading, readings) == not could_be_label_of_other_record(sampled, reading.text)
   }
+
+  // Each reading is of some label. Without this step, the proof takes a long search.
+  prove every reading in readings {
+    any label: DrawnSymbol {
+      could_be_label_in_some_turn(sampled, label) and label.text == reading.text
+    }
+  }
 }
 
 proof fn same_format_counts_alike(upright: Grid, symbol: DrawnSymbol) {
@@ -79,10 +86,4 @@ proof fn squares_are_the_drawing(drawing: Grid) {
 proof fn scan_has_room(scan: Scan, sampled: Grid) {
   require scan.is_true_of(sampled)
   claim writer.has_room(Layout { version: sampled.version, level: scan.level }, scan.text)
-
-  prove every symbol: DrawnSymbol {
-    if symbol.is_sound() { writer.has_room(symbol.layout, symbol.text) }
-  } by {
-    writer.sound_symbol_has_room(symbol)
-  }
 }

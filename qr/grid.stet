@@ -100,8 +100,6 @@ pub proof fn same_squares_same_grid(a: Grid, b: Grid) {
 proof fn same_square(a: Grid, b: Grid, at: Position) {
   require every other: Position { a.square(other) == b.square(other) }
   claim a.rows[at.row][at.column] == b.rows[at.row][at.column]
-
-  prove a.square(at) == b.square(at)
 }
 
 // Returns the grid after a quarter turn anticlockwise.

@@ -68,12 +68,7 @@ fn generator(degree: ParityCount) -> List<u8> {
   var product = List<u8>()
   product.reserve(degree + 1)
   product.push(1)
-  for factor in 0..degree {
-    invariant product.size == factor + 1 and product[0] == 1
-    invariant every r in 0..factor { field.value_at(product, field.power_of_two(r)) == 0 }
-
-    product = with_root(product, field.power_of_two(factor))
-  }
+  for factor in 0..degree { product = with_root(product, field.power_of_two(factor)) }
 
   product
 }

@@ -21,11 +21,6 @@ pub proof fn room_is_limited(layout: Layout, text: [u8]) {
   }
 }
 
-pub proof fn sound_symbol_has_room(symbol: DrawnSymbol) {
-  require symbol.is_sound()
-  claim has_room(symbol.layout, symbol.text)
-}
-
 // `shows` leaves no square open.
 pub proof fn drawings_look_alike(a: Grid, b: Grid, content: [u8], layout: Layout, mask: Mask) {
   require shows(a, content, layout, mask), shows(b, content, layout, mask)
